@@ -1,0 +1,14 @@
+# Notes
+
+## Open questions
+- The spec doesn't say what the three commands do. Here, proceed lets the probe fall, hover brakes it and holds it, and retreat ends the attempt but saves the site for another try.
+- It doesn't say whether the probe can be lost. Here it can't: its safety limits always save it, and what the player can lose is a site, its sample and fuel.
+- Does "no panel reveals anything early" cover the replay? Here it does, so the mission clock skips ahead by one signal delay before the replay opens.
+
+## Rules that must always hold
+1. I never see anything before its signal could have reached me.
+2. My commands arrive one signal delay after I send them, in the order that I sent them, and I can't take one back.
+3. The prediction uses only the reports that I've received and the commands that I've sent, along with the briefing's figures for the site.
+4. The prediction doesn't lie: the real probe is inside it, and it only widens as it looks further past the last report.
+5. The probe keeps the safety limits that it announced, whatever I send, and gives up for no other reason.
+6. The replay shows what I really knew at each moment, beside what really happened.
