@@ -1,0 +1,15 @@
+// The places to sample, and all that mission control knows about them in advance.
+import ./units { Grams, Pull, Seconds }
+
+// `delay` is how long a signal takes each way. The real pull is never further than `spread` from
+// `usual_pull`.
+pub table Site | title: Str | delay: Seconds | usual_pull: Pull | spread: Pull
+    | full_sample: Grams {
+  flats   | "Heron Flats"   | 120 | 1000 | 150 | 100
+  crater  | "Kettle Crater" | 180 | 1100 | 250 | 150
+  chimney | "The Chimney"   | 240 | 1200 | 350 | 250
+}
+
+pub fn Site.weakest_pull(self) -> Pull { @usual_pull - @spread }
+
+pub fn Site.strongest_pull(self) -> Pull { @usual_pull + @spread }
