@@ -1,0 +1,103 @@
+// The probe: how it moves, how it obeys commands, and the safety limits that it keeps by itself.
+import ./site { Site }
+import ./units { Grams, Micrometers, Milligrams, Pull, Speed, cm_per_second, kilogram, meter }
+
+pub const start_height = 250 * meter
+
+// The announced safety limits. The probe aborts if it's over `speed_limit` while it's under
+// `slow_zone`, or if its fuel is down to `fuel_reserve`.
+pub const slow_zone = 20 * meter
+pub const speed_limit = 30 * cm_per_second
+pub const fuel_reserve = 2 * kilogram
+
+// A touch at this speed or less collects a site's full sample.
+pub const gentle_touch = 8 * cm_per_second
+
+// Whatever the reason, the probe leaves with one short burn of its escape thruster.
+pub const escape_burn = 1 * kilogram
+const escape_speed = 50 * cm_per_second
+
+const braking: Pull = 5000
+
+// A hover is trimmed for the site's usual pull, so the probe sinks or rises at this many times the
+// difference.
+const hover_drift = 15
+
+pub type Command = proceed | hover | retreat
+
+// Why the probe left.
+pub type Outcome = touched(Speed) | retreated | too_fast | low_fuel
+
+pub type Mode = falling | hovering | leaving(Outcome)
+
+pub data Probe { height: Micrometers, speed: Speed, fuel: Milligrams, mode: Mode }
+
+pub fn Probe.released(fuel: Milligrams) -> Probe {
+  Probe { height: start_height, speed: 0, fuel, mode: :falling }
+}
+
+pub fn Probe.outcome(self) -> Outcome? {
+  if @mode is :leaving(outcome) { outcome } else { none }
+}
+
+pub fn Probe.has_left(self) -> Bool { @mode is :leaving(_) }
+
+// Whether it has finished braking, and now only drifts.
+pub fn Probe.is_holding(self) -> Bool { @mode is :hovering and @speed < cm_per_second }
+
+// Returns the probe one second later. It obeys the commands that reach it, in order, then moves,
+// and then checks its limits.
+pub fn Probe.after_second(self, site: Site, commands: [Command], pull: Pull) -> Probe {
+  next = @after_commands(commands).moved(site, pull)
+  if next.reason_to_leave() is some(outcome) { next.leaving(outcome) } else { next }
+}
+
+fn Probe.after_commands(self, commands: [Command]) -> Probe {
+  var probe = self
+  for command in commands { probe = probe.obeying(command) }
+  probe
+}
+
+pub fn Probe.obeying(self, command: Command) -> Probe {
+  if @has_left() { return self }
+  match command {
+    :proceed => Probe { ..self, mode: :falling }
+    :hover => Probe { ..self, mode: :hovering }
+    :retreat => @leaving(:retreated)
+  }
+}
+
+fn Probe.moved(self, site: Site, pull: Pull) -> Probe {
+  (speed, burn) = match @mode {
+    :falling => (@speed + pull, 500)
+    :hovering => (max(@speed + pull - braking, (pull - site.usual_pull) * hover_drift), 5 * pull)
+    :leaving(_) => (@speed, 0)
+  }
+
+  Probe { height: max(@height - speed, 0), speed, fuel: @fuel - burn, mode: @mode }
+}
+
+// The speed limit comes first, so reaching the ground too fast collects nothing.
+fn Probe.reason_to_leave(self) -> Outcome? {
+  if @has_left() { return none }
+  if @height < slow_zone and @speed > speed_limit { return :too_fast }
+  if @height == 0 { return :touched(@speed) }
+  if @fuel <= fuel_reserve { return :low_fuel }
+  none
+}
+
+fn Probe.leaving(self, outcome: Outcome) -> Probe {
+  Probe {
+    height: @height,
+    speed: -escape_speed,
+    fuel: @fuel - escape_burn,
+    mode: :leaving(outcome),
+  }
+}
+
+// A harder touch scatters the dust, so the sample shrinks steadily to a tenth at the speed limit.
+pub fn Outcome.sample(self, site: Site) -> Grams {
+  :touched(speed) = self else return 0
+  excess = max(speed - gentle_touch, 0)
+  site.full_sample - site.full_sample * 9 * excess / (10 * (speed_limit - gentle_touch))
+}

@@ -1,0 +1,70 @@
+fn falling(height: Micrometers, speed: Speed) -> Probe {
+  Probe { height, speed, fuel: 10 * kilogram, mode: :falling }
+}
+
+// Flies at Heron Flats under its usual pull, with these commands in the first second.
+fn Probe.flown(self, commands: [Command], seconds: Int) -> Probe {
+  var probe = @after_second(:flats, commands, 1000)
+  for _ in 1..seconds { probe = probe.after_second(:flats, [], 1000) }
+  probe
+}
+
+test "a fall gains speed and burns little" {
+  expect Probe.released(10 * kilogram).flown([], 100)
+    == Probe { height: 244_950_000, speed: 10 * cm_per_second, fuel: 9_950_000, mode: :falling }
+}
+
+test "a hover needs room to stop, and then holds its height on fuel" {
+  start = falling(100 * meter, 40 * cm_per_second)
+  expect not start.flown([:hover], 50).is_holding()
+  stopped = start.flown([:hover], 100)
+  expect stopped.is_holding() and stopped.height == 80_200_000
+  expect stopped.flown([], 100) == Probe { ..stopped, fuel: 9 * kilogram }
+}
+
+test "a hover sinks under a strong pull, and rises under a weak one" {
+  place = each(Site.all)
+  sinking = falling(meter, 0).after_second(place, [:hover], place.strongest_pull())
+  rising = falling(meter, 0).after_second(place, [:hover], place.weakest_pull())
+  expect sinking.height < meter < rising.height
+  expect sinking.is_holding() and rising.is_holding()
+}
+
+test "commands in one second are obeyed in order, and a retreat is final" {
+  start = falling(100 * meter, 0)
+  expect start.flown([:hover, :proceed], 1).mode == :falling
+  expect start.flown([:proceed, :hover], 1).mode == :hovering
+  expect start.flown([:retreat, :proceed], 10) == Probe {
+    height: 105 * meter,
+    speed: -500_000,
+    fuel: 9 * kilogram,
+    mode: :leaving(:retreated),
+  }
+}
+
+test "the speed limit is 30 cm/s, and applies only under 20 m" {
+  expect falling(10 * meter, 299_000).flown([], 1).outcome() is none
+  expect falling(10 * meter, 299_001).flown([], 1).outcome() == :too_fast
+  expect falling(20_500_000, 499_000).flown([], 1).outcome() is none
+  expect falling(20_499_999, 499_000).flown([], 1).outcome() == :too_fast
+}
+
+test "reaching the ground is a touch only within the speed limit" {
+  expect falling(1000, 299_000).flown([], 1).outcome() == :touched(300_000)
+  expect falling(1000, 299_001).flown([], 1).outcome() == :too_fast
+}
+
+test "it leaves when its fuel is down to the reserve" {
+  start = Probe.released(2_010_000)
+  expect start.flown([:hover], 1).outcome() is none
+  expect start.flown([:hover], 2).outcome() == :low_fuel
+  expect start.flown([:hover], 100).fuel == kilogram
+}
+
+test "a softer touch collects more" {
+  expect Outcome.touched(0).sample(:flats) == 100
+  expect Outcome.touched(8 * cm_per_second).sample(:flats) == 100
+  expect Outcome.touched(19 * cm_per_second).sample(:flats) == 55
+  expect Outcome.touched(30 * cm_per_second).sample(:chimney) == 25
+  expect Outcome.too_fast.sample(:flats) == 0
+}
