@@ -1,0 +1,40 @@
+// One sampling attempt: the real probe, mission control, and the slow link between them. The real
+// flight is private to this module, and leaves it only as signals that have had time to arrive.
+import ./asteroid
+import ./control { Control, Report }
+import ./probe { Command, Probe }
+import ./site { Site }
+import ./units { Milligrams }
+
+const seconds_between_reports = 15
+
+pub type Attempt {
+  pub readonly control: Control,
+  seed: u64,
+  // The real probe at each second so far.
+  track: List<Probe>,
+}
+  claim @track.size == @control.now + 1
+
+// The probe has already been falling for one delay when its first report arrives.
+pub fn Attempt.new(site: Site, fuel: Milligrams, seed: u64) -> Attempt {
+  var track: List<Probe> = [Probe.released(fuel)]
+  for time in 0..site.delay {
+    track.push(track[time].after_second(site, [], asteroid.pull_at(site, seed, time)))
+  }
+
+  Attempt { control: Control.new(site, track[0]), seed, track }
+}
+
+pub fn Attempt.send(edit self, command: Command) { @control.send(command) }
+
+// Lets one second pass, at both ends of the link.
+pub fn Attempt.tick(edit self) {
+  (site, now) = (@control.site, @control.now)
+  pull = asteroid.pull_at(site, @seed, now)
+  @track.push(@track[now].after_second(site, @control.arriving(now), pull))
+  @control.tick()
+
+  time = @control.now - site.delay
+  if time % seconds_between_reports == 0 { @control.receive(Report { time, probe: @track[time] }) }
+}

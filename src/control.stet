@@ -1,0 +1,65 @@
+// All that mission control knows: the reports that have reached it, and the commands that it has
+// sent. The prediction and the live panels are given this and nothing else.
+import ./probe { Command, Outcome, Probe }
+import ./site { Site }
+import ./units { Seconds }
+
+// How the probe was at `time`, which counts from its release.
+pub data Report { time: Size, probe: Probe }
+
+pub data Transmission { command: Command, arrives_at: Seconds }
+
+pub type Control {
+  pub readonly site: Site,
+  pub readonly now: Size,
+  pub readonly reports: List<Report>,
+  // The commands that were sent in each second so far, in order.
+  pub readonly sent: List<List<Command>>,
+}
+  claim @sent.size == @now + 1 and @reports.size > 0
+  // No report is here before its signal could have arrived.
+  claim every report in @reports { report.time + @site.delay <= @now }
+
+// Mission control joins an attempt when the report of the probe's release reaches it.
+pub fn Control.new(site: Site, released: Probe) -> Control {
+  Control {
+    site,
+    now: site.delay,
+    reports: [Report { time: 0, probe: released }],
+    sent: List.filled(site.delay + 1, List<Command>()),
+  }
+}
+
+pub fn Control.tick(edit self) {
+  @now += 1
+  @sent.push([])
+}
+
+pub fn Control.receive(edit self, report: Report) {
+  proved require report.time + @site.delay <= @now
+
+  @reports.push(report)
+}
+
+pub fn Control.send(edit self, command: Command) { @sent[@now].push(command) }
+
+pub fn Control.last_report(self) -> Report { @reports[@reports.size - 1] }
+
+// How the attempt ended, once that news has arrived.
+pub fn Control.outcome(self) -> Outcome? { @last_report().probe.outcome() }
+
+// The commands, of those sent so far, that reach the probe at `time`.
+pub fn Control.arriving(self, time: Seconds) -> List<Command> {
+  if @site.delay <= time <= @now + @site.delay { @sent[time - @site.delay] } else { [] }
+}
+
+// The commands whose effect no report has shown yet, oldest first. Those that arrive after `now`
+// are still in flight.
+pub fn Control.unconfirmed(self) -> List<Transmission> {
+  var pending = List<Transmission>()
+  for arrives_at in @last_report().time..=@now + @site.delay {
+    for command in @arriving(arrives_at) { pending.push(Transmission { command, arrives_at }) }
+  }
+
+  pending
+}
