@@ -1,3 +1,4 @@
+import ./forecast { Forecast }
 import ./units { kilogram }
 
 type Step = send(Command) | wait(u8)
@@ -92,6 +93,39 @@ fn Belts.wait(edit self, place: Site, seed: u64, seconds: Int) {
     if @down.size > place.delay {
       report = Report { time: @now - place.delay, probe: @down.remove(0) }
       if report.time % 15 == 0 { @received.push(report) }
+    }
+  }
+}
+
+test "the real probe stays inside a widening prediction" (
+  place: Site,
+  seed: u64,
+  steps: List<Step>,
+) {
+  var attempt = Attempt.new(place, 6 * kilogram, seed)
+  for step in steps {
+    match step {
+      :send(command) => attempt.send(command)
+      :wait(seconds) => attempt.wait(seconds)
+    }
+  }
+
+  predicted = Forecast.new(attempt.control, attempt.control.now + 900)
+  attempt.wait(900)
+  var width = 0
+  for time in predicted.start..=attempt.control.now {
+    (weak, real, strong) = (predicted.at(time).weak, attempt.track[time], predicted.at(time).strong)
+    if weak.has_left() { expect real.has_left() }
+    if not real.has_left() {
+      expect real.height <= weak.height and real.speed >= weak.speed
+    }
+
+    if not strong.has_left() {
+      expect real.mode == strong.mode
+      expect real.height >= strong.height and real.speed <= strong.speed
+      expect strong.fuel <= real.fuel <= weak.fuel
+      expect weak.height - strong.height >= width
+      width = weak.height - strong.height
     }
   }
 }

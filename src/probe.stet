@@ -52,13 +52,13 @@ pub fn Probe.after_second(self, site: Site, commands: [Command], pull: Pull) -> 
   if next.reason_to_leave() is some(outcome) { next.leaving(outcome) } else { next }
 }
 
-fn Probe.after_commands(self, commands: [Command]) -> Probe {
+pub fn Probe.after_commands(self, commands: [Command]) -> Probe {
   var probe = self
   for command in commands { probe = probe.obeying(command) }
   probe
 }
 
-pub fn Probe.obeying(self, command: Command) -> Probe {
+fn Probe.obeying(self, command: Command) -> Probe {
   if @has_left() { return self }
   match command {
     :proceed => Probe { ..self, mode: :falling }
