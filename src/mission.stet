@@ -1,0 +1,36 @@
+// The whole mission: the sites in turn, on one tank of fuel.
+import random
+import ./attempt { Attempt }
+import ./control { Control }
+import ./probe { Outcome, fuel_reserve }
+import ./site { Site }
+import ./units { Grams, Milligrams, kilogram }
+
+pub const full_tank = 24 * kilogram
+
+pub data LogEntry { site: Site, outcome: Outcome, fuel_left: Milligrams }
+
+pub type Mission { pub readonly seed: u64, pub readonly log: List<LogEntry> = [] }
+
+pub fn Mission.new(seed: u64) -> Mission { Mission { seed } }
+
+pub fn Mission.fuel(self) -> Milligrams { @log.last()?.fuel_left else full_tank }
+
+pub fn Mission.collected(self) -> Grams { @log.sum(entry => entry.outcome.sample(entry.site)) }
+
+// Returns none when the mission is over. Only a retreat leaves a site fit for another try.
+pub fn Mission.next_site(self) -> Site? {
+  if @fuel() <= fuel_reserve { return none }
+  Site.all.get(@log.count(entry => entry.outcome is not :retreated))
+}
+
+// Each attempt meets a different pull, so a replay gives away nothing about the next.
+pub fn Mission.next_attempt(self) -> Attempt? {
+  var seeds = random.stream(@seed, @log.size)
+  Attempt.new(try @next_site(), @fuel(), seeds.next())
+}
+
+pub fn Mission.record(edit self, known: Control) {
+  outcome = known.outcome() else panic("an attempt is recorded only once its outcome is known")
+  @log.push(LogEntry { site: known.site, outcome, fuel_left: known.last_report().probe.fuel })
+}

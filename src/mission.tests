@@ -1,0 +1,70 @@
+import ./forecast
+import ./units { meter }
+
+// Flies the next attempt as a player could, from the prediction alone. It hovers `stops` times on
+// the way down, as low as looks safe, and waits to see each hover confirmed.
+fn Mission.fly(edit self, stops: Int) {
+  var flight = @next_attempt() else return
+  for stop in 0..stops {
+    floor = if stop == 0 { 20 * meter } else { 2 * meter }
+    while forecast.prospects(flight.control, :hover).1 is :holds(height) and height > floor {
+      for _ in 0..5 { flight.tick() }
+    }
+
+    flight.send(:hover)
+    while flight.control.outcome() is none and not is_confirmed_hold(flight.control) {
+      flight.tick()
+    }
+
+    flight.send(:proceed)
+  }
+
+  @finish(flight)
+}
+
+fn is_confirmed_hold(known: Control) -> Bool {
+  known.last_report().probe.is_holding() and known.unconfirmed().is_empty()
+}
+
+fn Mission.finish(edit self, take flight: Attempt) {
+  while flight.control.outcome() is none { flight.tick() }
+  @record(flight.control)
+}
+
+fn collected_in_ten_missions(stops: Int) -> Grams {
+  var total = 0
+  for seed in 0..10 {
+    var game = Mission.new(u64(seed))
+    while game.next_site() is not none { game.fly(stops) }
+    total += game.collected()
+  }
+
+  total
+}
+
+// This is the game's balance: haste trips the speed limit, and waiting runs out of fuel.
+test "two stops at each site beat both one and three" {
+  balanced = collected_in_ten_missions(2)
+  expect balanced > 2000
+  expect balanced > collected_in_ten_missions(1) and balanced > collected_in_ten_missions(3)
+}
+
+test "an abort loses a site, and the mission ends after the last" {
+  var game = Mission.new(1)
+  while game.next_attempt() is some(flight) { game.finish(flight) }
+  expect game.log.map(entry => entry.site) == [:flats, :crater, :chimney]
+  expect game.log.all(entry => entry.outcome == :too_fast) and game.collected() == 0
+}
+
+test "a retreat keeps the site, but costs fuel, so it can't go on forever" {
+  var game = Mission.new(1)
+  while game.next_attempt() is some(next) {
+    var flight = next
+    expect flight.control.last_report().probe.fuel == game.fuel()
+    flight.send(:retreat)
+    game.finish(flight)
+  }
+
+  expect game.log.size == 20 and game.log.all(entry => entry.site == :flats)
+  expect game.fuel() == 1_600_000
+}
