@@ -11,7 +11,11 @@ import ./app { App }
 import ./view
 
 // Land a probe on an asteroid that's minutes away by radio.
-data Options is cli.Cli {}
+data Options {
+  seed: u64?,  // fly the same asteroid as in an earlier game
+}
+
+Options is cli.Cli
 
 // How long the program has to finish after a signal such as SIGTERM.
 const time_to_stop = 5s
@@ -19,9 +23,11 @@ const time_to_stop = 5s
 // Takes over the terminal, runs the view until it ends, and then puts the terminal back.
 fn run_on_screen(edit app: App) -> ui.Ending {
   (ending, received) = terminal.full_screen(time_to_stop, screen => with ScreenIo = screen.io() {
-    ui.run(edit app, (edit draft, edit provider) => with ui.View = edit provider {
-      view.show(edit draft)
-    })
+    ui.run(
+      edit app,
+      ui.Options { uses_mouse: false },
+      (edit draft, edit provider) => with ui.View = edit provider { view.show(edit draft) },
+    )
   })
 
   // If a signal stopped the program, it exits by that signal once main has returned.
@@ -30,8 +36,8 @@ fn run_on_screen(edit app: App) -> ui.Ending {
 }
 
 fn main() -> u8 {
-  _ = cli.read<Options>("minutes-old") catch e { return cli.report(e) }
-  var app = App.new()
+  options = cli.read<Options>("minutes-old") catch e { return cli.report(e) }
+  var app = App.new(options.seed else u64(Random.below(1_000_000)))
   ending = run_on_screen(edit app) catch e {
     return io.report(1, "minutes-old: can't use the terminal: {e}")
   }

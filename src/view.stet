@@ -1,13 +1,49 @@
 // Which screen is shown, and what each key does.
 import extra/term_ui as ui
-import ./app { App }
-import ./units
+import extra/tui { Style }
+import ./app { App, beats_per_second }
+import ./flight_screen
+import ./probe { Command }
+import ./units { Seconds, clock }
+import ./wording
 
 pub fn show(edit app: App) {
-  ui.panel(app.site.title, height: :fill, () => {
-    ui.label("Signals take {units.clock(app.site.delay)} each way.")
-  })
+  known = app.flight.control
+  title_bar("{known.site.title}, {clock(known.site.delay)} each way", clock_text(app, known.now))
+  flight_screen.show(known)
+
+  if known.outcome() is none {
+    command_keys(edit app)
+    clock_keys(edit app)
+  }
 
   if ui.is_pressed(:char('q'), help: "quit") { ui.quit() }
   ui.key_help()
+}
+
+fn title_bar(subject: Str, detail: Str) {
+  style = Style { reverse: true }
+  ui.row(gap: 2, padding: (1, 0), style: style, () => {
+    ui.label("MINUTES OLD TELEMETRY", style: Style { ..style, bold: true })
+    ui.label(subject, style: style, width: :fill)
+    ui.label(detail, style: style)
+  })
+}
+
+fn clock_text(app: App, now: Seconds) -> Text {
+  pace = if app.is_paused { "paused" } else { "×{app.pace.seconds_per_beat * beats_per_second}" }
+  "T+{clock(now)}  {pace}"
+}
+
+fn command_keys(edit app: App) {
+  for command in Command.all {
+    if ui.is_pressed(:char(wording.command_key(command)), help: command.name) { app.send(command) }
+  }
+}
+
+fn clock_keys(edit app: App) {
+  if ui.every("beat", 1s / beats_per_second) { app.beat() }
+  if ui.is_pressed(:char(' '), help: "pause") { app.toggle_pause() }
+  if ui.is_pressed(:char('+'), help: "faster") or ui.is_pressed(:char('=')) { app.change_pace(1) }
+  if ui.is_pressed(:char('-'), help: "slower") { app.change_pace(-1) }
 }

@@ -1,5 +1,80 @@
-test "the first screen names the site and its delay" {
-  var app = App.new(), session = ui.Session.new((80, 24))
-  frame = session.render((edit provider) => with ui.View = edit provider { show(edit app) })
-  expect frame.text().contains("Heron Flats") and frame.text().contains("2:00 each way")
+// A game on a screen with no terminal.
+type Player { app: App, session: ui.Session }
+
+fn Player.new(seed: u64 = 1, size: (Int, Int) = (80, 24)) -> Player {
+  var player = Player { app: App.new(seed), session: ui.Session.new(size) }
+  _ = player.screen()
+  player
+}
+
+fn Player.screen(edit self) -> Text {
+  @session.render((edit provider) => with ui.View = edit provider { show(edit @app) }).text()
+}
+
+fn Player.press(edit self, keys: Str) {
+  @session.send_keys(keys)
+  _ = @screen()
+}
+
+// Lets mission time pass at the normal pace, without drawing every frame.
+fn Player.wait(edit self, seconds: Seconds) {
+  for _ in 0..seconds / 3 { @app.beat() }
+}
+
+test "the panels show the last report, the prediction and the safety limits" {
+  var player = Player.new()
+  screen = player.screen()
+  expect screen.contains(
+    each(
+      "2:00 ago  250 m",
+      "now  242 to 244 m",
+      "2:00 ago  0 cm/s",
+      "now  10 to 14 cm/s",
+      "2:00 ago  24.0 kg",
+      "over 30 cm/s under 20 m",
+      "down to 2.0 kg of fuel",
+    )
+  )
+  expect not screen.contains("…")
+}
+
+test "a command is in flight, then unconfirmed, and then seen in a report" {
+  var player = Player.new()
+  player.press("h")
+  player.wait(30)
+  player.press("p")
+  expect player.screen().contains("proceed arrives in 2:00   hover arrives in 1:30")
+  player.wait(90)
+  expect player.screen().contains("Commands in flight: 1")
+  expect player.screen().contains("proceed arrives in 0:30   hover not yet confirmed")
+  player.wait(132)
+  expect player.screen().contains("2:12 old: falling")
+  player.wait(3)
+  expect player.screen().contains("2:00 old: braking")
+  expect not player.screen().contains("hover not yet")
+}
+
+test "the clock runs at 30 times real time, and can be paused, hurried or slowed" {
+  (keys, shown) = each(
+    ("", "T+2:03  ×30"),
+    (" ", "T+2:00  paused"),
+    ("++", "T+2:10  ×100"),
+    ("--", "T+2:01  ×10"),
+  )
+  var player = Player.new()
+  player.press(keys)
+  player.session.advance(100ms)
+  expect player.screen().contains(shown)
+}
+
+// The two real probes differ from their first second, and the report of second 15 arrives at 2:15.
+test "two different asteroids look the same until a signal could tell them apart" {
+  var one = Player.new(seed: 1), other = Player.new(seed: 3)
+  for key in ["h", "p", "", "r"] {
+    one.press(key)
+    other.press(key)
+    one.wait(3)
+    other.wait(3)
+    expect one.screen() == other.screen()
+  }
 }

@@ -1,0 +1,84 @@
+// How the screens word what the probe does, and the colors that tell old news from guesses.
+import extra/tui { Style }
+import ./forecast { Estimate, Prospect }
+import ./probe { Command, Outcome, Probe }
+import ./site { Site }
+import ./units { centimeters, kilograms, meters }
+
+pub const reported = Style { color: :green }
+pub const predicted = Style { color: :cyan }
+pub const commanded = Style { color: :yellow, bold: true }
+pub const alarming = Style { color: :red }
+pub const muted = Style { dim: true }
+
+pub table command_key(command: Command) -> Char {
+  :proceed => 'p'
+  :hover   => 'h'
+  :retreat => 'r'
+}
+
+pub fn activity(state: Probe, site: Site) -> Text {
+  match state.mode {
+    :falling => "falling"
+    :hovering => if state.is_holding() { "hovering" } else { "braking" }
+    :leaving(reason) => outcome(reason, site)
+  }
+}
+
+pub fn outcome(reason: Outcome, site: Site) -> Text {
+  match reason {
+    :touched(speed) => "touched at {centimeters(speed)} cm/s, got {reason.sample(site)} g"
+    :retreated => "retreated"
+    :too_fast => "aborted, too fast"
+    :low_fuel => "aborted, low on fuel"
+  }
+}
+
+pub table outcome_style(reason: Outcome) -> Style {
+  :touched(_)            => reported
+  :retreated             => commanded
+  :too_fast or :low_fuel => alarming
+}
+
+pub fn prospect(expected: Prospect, site: Site) -> (Text, Style) {
+  match expected {
+    :holds(height) => ("stop at {meters(height)} m", predicted)
+    :leaves(:touched(speed)) => {
+      ("{Outcome.touched(speed).sample(site)} g at {centimeters(speed)} cm/s", predicted)
+    }
+    :leaves(:retreated) => ("save the site", predicted)
+    :leaves(:too_fast) => ("ABORT, too fast", alarming)
+    :leaves(:low_fuel) => ("ABORT, low fuel", alarming)
+    :too_late => ("too late", muted)
+  }
+}
+
+pub table Gauge | title: Str | unit: Str {
+  height        | "Height"   | "m"
+  speed         | "Speed"    | "cm/s"
+  fuel          | "Fuel"     | "kg"
+}
+
+fn Gauge.number(self, state: Probe) -> Text {
+  match self {
+    :height => meters(state.height)
+    :speed => centimeters(state.speed)
+    :fuel => kilograms(state.fuel)
+  }
+}
+
+pub fn Gauge.reading(self, state: Probe) -> Text { "{@number(state)} {@unit}" }
+
+// Once the strongest pull would have made the probe leave, only the weakest still gives a bound.
+pub fn Gauge.range(self, estimate: Estimate) -> Text {
+  if estimate.weak.has_left() { return "gone by now" }
+
+  (weak, strong) = (@number(estimate.weak), @number(estimate.strong))
+  if estimate.strong.has_left() {
+    sign = if self is :speed { "≥" } else { "≤" }
+    return "{sign}{weak} {@unit}, or gone"
+  }
+
+  if weak == strong { return "{weak} {@unit}" }
+  if self is :speed { "{weak} to {strong} {@unit}" } else { "{strong} to {weak} {@unit}" }
+}
