@@ -1,6 +1,7 @@
 // The live panels. They're drawn from a Control alone, so they can't show the real probe.
 import extra/term_ui as ui
 import extra/tui { Frame, Run, Style }
+import ./chart
 import ./control { Control, Transmission }
 import ./forecast { Forecast }
 import ./probe { Command, fuel_reserve, slow_zone, speed_limit }
@@ -9,7 +10,11 @@ import ./wording { Gauge, commanded, muted, predicted, reported }
 
 pub fn show(known: Control) {
   status_line(known)
-  ui.row(height: :fill, () => gauges(known))
+  ui.row(height: :fill, () => {
+    gauges(known)
+    ui.panel("Descent", () => ui.canvas((edit frame) => chart.draw_known(edit frame, known)))
+  })
+
   uplink(known)
   ui.row(() => {
     choices(known)

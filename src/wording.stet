@@ -8,6 +8,7 @@ import ./units { centimeters, kilograms, meters }
 pub const reported = Style { color: :green }
 pub const predicted = Style { color: :cyan }
 pub const commanded = Style { color: :yellow, bold: true }
+pub const command_badge = Style { ..commanded, reverse: true }
 pub const alarming = Style { color: :red }
 pub const muted = Style { dim: true }
 

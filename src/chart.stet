@@ -1,0 +1,56 @@
+// The descent chart: the reports so far, and the prediction that fans out from the last of them.
+import extra/tui { Frame, Style }
+import ./control { Control }
+import ./forecast { Forecast }
+import ./plot { Plot, Window }
+import ./probe { start_height }
+import ./units { meter }
+import ./wording { alarming, commanded, predicted, reported }
+
+const zoomed_tops = [5 * meter, 10 * meter, 25 * meter, 50 * meter, 100 * meter, 150 * meter]
+
+// The window scrolls with the clock, and zooms in as the reports come from lower down.
+pub fn window_for(known: Control) -> Window {
+  height = known.last_report().probe.height
+  Window {
+    from: known.now - 2 * known.site.delay,
+    to: known.now + 3 * known.site.delay,
+    top: zoomed_tops.first_where(top => height < top - top / 10) else start_height,
+  }
+}
+
+pub fn draw_known(edit frame: Frame, known: Control) {
+  window = window_for(known)
+  var chart = Plot.new(frame, window) else return
+  mark_forecast(edit chart, Forecast.new(known, window.to))
+  for report in known.reports {
+    chart.mark(report.time, report.probe.height, report.probe.height, reported)
+  }
+
+  chart.draw_axes(edit frame)
+  chart.draw_line(edit frame, known.now - known.site.delay, "seen", reported)
+  chart.draw_line(edit frame, known.now, "now", predicted)
+  chart.draw_line(edit frame, known.now + known.site.delay, "arrival", commanded)
+  chart.draw_dots(edit frame)
+  for time in window.from..window.to {
+    for command in known.arriving(time) {
+      chart.draw_on_ground(edit frame, time, wording.command_key(command), wording.command_badge)
+    }
+  }
+}
+
+// Once the probe may have left, all that's known is that it's no higher than the weakest pull would
+// leave it. The band turns red if it may have aborted.
+fn mark_forecast(edit chart: Plot, ahead: Forecast) {
+  for offset, estimate in ahead.estimates {
+    if estimate.weak.has_left() { return }
+    low = if estimate.strong.has_left() { 0 } else { estimate.strong.height }
+    may_abort = estimate.strong.mode is :leaving(:too_fast | :low_fuel)
+    chart.mark(
+      ahead.start + offset,
+      low,
+      estimate.weak.height,
+      if may_abort { alarming } else { predicted },
+    )
+  }
+}

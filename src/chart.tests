@@ -1,0 +1,19 @@
+import ./probe { Probe }
+import ./units { kilogram }
+
+fn drawn(known: Control) -> Frame {
+  var frame = Frame.new((49, 10))
+  draw_known(edit frame, known)
+  frame
+}
+
+fn has_red(frame: Frame) -> Bool {
+  frame.runs().any(row => row.any(run => run.style == alarming))
+}
+
+test "the band is red where the probe may abort, until a hover is on its way" {
+  var known = Control.new(:flats, Probe { ..Probe.released(9 * kilogram), height: 80 * meter })
+  expect has_red(drawn(known)) and drawn(known).text().starts_with("100 m")
+  known.send(:hover)
+  expect not has_red(drawn(known)) and drawn(known).text().contains("▀h▀")
+}
