@@ -11,25 +11,43 @@ pub table Pace | seconds_per_beat: Int {
   fast         | 10
 }
 
+// Between attempts, the player sees the next briefing, or the summary if the mission is over.
+pub type Stage = between_attempts | flying(Attempt)
+
 pub type App {
-  pub readonly flight: Attempt,
+  pub readonly mission: Mission,
+  pub readonly stage: Stage = :between_attempts,
   pub readonly pace: Pace = :normal,
   pub readonly is_paused: Bool = false,
 }
 
-pub fn App.new(seed: u64) -> App {
-  App { flight: Mission.new(seed).next_attempt() else panic("a new mission has a site to try") }
+pub fn App.new(seed: u64) -> App { App { mission: Mission.new(seed) } }
+
+// Goes on to the next stage, if this one is over.
+pub fn App.advance(edit self) {
+  match @stage {
+    :between_attempts => @stage = :flying(@mission.next_attempt() else return)
+    :flying(flight) => {
+      if flight.control.outcome() is none { return }
+      @mission.record(flight.control)
+      @stage = :between_attempts
+    }
+  }
+
+  (@pace, @is_paused) = (:normal, false)
 }
 
-// The clock stops when the news of the outcome arrives.
+// A flight's clock stops when the news of its outcome arrives.
 pub fn App.beat(edit self) {
   if @is_paused { return }
   for _ in 0..@pace.seconds_per_beat {
-    if @flight.control.outcome() is none { @flight.tick() }
+    if edit @stage is :flying(flight) and flight.control.outcome() is none { flight.tick() }
   }
 }
 
-pub fn App.send(edit self, command: Command) { @flight.send(command) }
+pub fn App.send(edit self, command: Command) {
+  if edit @stage is :flying(flight) { flight.send(command) }
+}
 
 pub fn App.toggle_pause(edit self) { @is_paused = not @is_paused }
 

@@ -4,8 +4,8 @@ import extra/tui { Frame, Run, Style }
 import ./chart
 import ./control { Control, Transmission }
 import ./forecast { Forecast }
-import ./probe { Command, fuel_reserve, slow_zone, speed_limit }
-import ./units { centimeters, clock, kilograms, meters }
+import ./probe { Command }
+import ./units { clock }
 import ./wording { Gauge, commanded, muted, predicted, reported }
 
 pub fn show(known: Control) {
@@ -120,7 +120,6 @@ fn prospect_label(prospect: forecast.Prospect, known: Control) {
 fn safety_limits() {
   ui.panel("Safety limits", width: :fixed(29), padding: (1, 0), () => {
     ui.label("It aborts by itself if")
-    ui.label("• over {centimeters(speed_limit)} cm/s under {meters(slow_zone)} m")
-    ui.label("• down to {kilograms(fuel_reserve)} kg of fuel")
+    for limit in wording.safety_limits() { ui.label("• {limit}") }
   })
 }

@@ -18,10 +18,13 @@ pub fn Mission.fuel(self) -> Milligrams { @log.last()?.fuel_left else full_tank 
 
 pub fn Mission.collected(self) -> Grams { @log.sum(entry => entry.outcome.sample(entry.site)) }
 
-// Returns none when the mission is over. Only a retreat leaves a site fit for another try.
+// Only a retreat leaves a site fit for another try.
+pub fn Mission.sites_used(self) -> Size { @log.count(entry => entry.outcome is not :retreated) }
+
+// Returns none when the mission is over.
 pub fn Mission.next_site(self) -> Site? {
   if @fuel() <= fuel_reserve { return none }
-  Site.all.get(@log.count(entry => entry.outcome is not :retreated))
+  Site.all.get(@sites_used())
 }
 
 // Each attempt meets a different pull, so a replay gives away nothing about the next.

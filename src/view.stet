@@ -2,23 +2,43 @@
 import extra/term_ui as ui
 import extra/tui { Style }
 import ./app { App, beats_per_second }
+import ./control { Control }
 import ./flight_screen
+import ./mission_screen
 import ./probe { Command }
 import ./units { Seconds, clock }
 import ./wording
 
 pub fn show(edit app: App) {
-  known = app.flight.control
-  title_bar("{known.site.title}, {clock(known.site.delay)} each way", clock_text(app, known.now))
-  flight_screen.show(known)
-
-  if known.outcome() is none {
-    command_keys(edit app)
-    clock_keys(edit app)
+  match app.stage {
+    :between_attempts => between_attempts(edit app)
+    :flying(flight) => flying(edit app, flight.control)
   }
 
   if ui.is_pressed(:char('q'), help: "quit") { ui.quit() }
   ui.key_help()
+}
+
+fn between_attempts(edit app: App) {
+  if app.mission.next_site() is some(site) {
+    title_bar("Briefing", "")
+    mission_screen.briefing(app.mission, site)
+    if ui.is_pressed(:enter, help: "begin") { app.advance() }
+  } else {
+    title_bar("Homeward bound", "")
+    mission_screen.summary(app.mission)
+  }
+}
+
+fn flying(edit app: App, known: Control) {
+  title_bar("{known.site.title}, {clock(known.site.delay)} each way", clock_text(app, known.now))
+  flight_screen.show(known)
+  if known.outcome() is none {
+    command_keys(edit app)
+    clock_keys(edit app)
+  } else if ui.is_pressed(:enter, help: "continue") {
+    app.advance()
+  }
 }
 
 fn title_bar(subject: Str, detail: Str) {

@@ -21,8 +21,23 @@ fn Player.wait(edit self, seconds: Seconds) {
   for _ in 0..seconds / 3 { @app.beat() }
 }
 
-test "the panels show the last report, the prediction and the safety limits" {
+fn Player.in_flight(seed: u64 = 1) -> Player {
+  var player = Player.new(seed)
+  player.press("\r")
+  player
+}
+
+test "the briefing announces the delay and the safety limits, and fits the screen" {
   var player = Player.new()
+  screen = player.screen()
+  expect screen.contains(
+    each("Heron Flats", "2:00 each way", "over 30 cm/s under 20 m", "down to 2.0 kg")
+  )
+  expect not screen.contains("…")
+}
+
+test "the panels show the last report, the prediction and the safety limits" {
+  var player = Player.in_flight()
   screen = player.screen()
   expect screen.contains(
     each(
@@ -39,7 +54,7 @@ test "the panels show the last report, the prediction and the safety limits" {
 }
 
 test "a command is in flight, then unconfirmed, and then seen in a report" {
-  var player = Player.new()
+  var player = Player.in_flight()
   player.press("h")
   player.wait(30)
   player.press("p")
@@ -61,7 +76,7 @@ test "the clock runs at 30 times real time, and can be paused, hurried or slowed
     ("++", "T+2:10  ×100"),
     ("--", "T+2:01  ×10"),
   )
-  var player = Player.new()
+  var player = Player.in_flight()
   player.press(keys)
   player.session.advance(100ms)
   expect player.screen().contains(shown)
@@ -69,7 +84,7 @@ test "the clock runs at 30 times real time, and can be paused, hurried or slowed
 
 // The two real probes differ from their first second, and the report of second 15 arrives at 2:15.
 test "two different asteroids look the same until a signal could tell them apart" {
-  var one = Player.new(seed: 1), other = Player.new(seed: 3)
+  var one = Player.in_flight(seed: 1), other = Player.in_flight(seed: 3)
   for key in ["h", "p", "", "r"] {
     one.press(key)
     other.press(key)
@@ -77,4 +92,26 @@ test "two different asteroids look the same until a signal could tell them apart
     other.wait(3)
     expect one.screen() == other.screen()
   }
+}
+
+test "Enter doesn't skip a flight" {
+  var player = Player.in_flight()
+  before = player.screen()
+  player.press("\r")
+  expect player.screen() == before
+}
+
+test "a mission goes through every site to its summary" {
+  var player = Player.new()
+  for title in ["1 of 3: Heron Flats", "2 of 3: Kettle Crater", "3 of 3: The Chimney"] {
+    expect player.screen().contains(title)
+    player.press("\r")
+    player.wait(1200)
+    expect player.screen().contains("aborted, too fast. The attempt is over.")
+    player.press("\r")
+  }
+
+  expect player.screen().contains("Mission complete")
+  expect player.screen().contains("brings home 0 g of a possible 500 g")
+  expect player.screen().contains("--seed 1")
 }

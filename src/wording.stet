@@ -1,7 +1,7 @@
 // How the screens word what the probe does, and the colors that tell old news from guesses.
 import extra/tui { Style }
 import ./forecast { Estimate, Prospect }
-import ./probe { Command, Outcome, Probe }
+import ./probe { Command, Outcome, Probe, fuel_reserve, slow_zone, speed_limit }
 import ./site { Site }
 import ./units { centimeters, kilograms, meters }
 
@@ -16,6 +16,13 @@ pub table command_key(command: Command) -> Char {
   :proceed => 'p'
   :hover   => 'h'
   :retreat => 'r'
+}
+
+pub fn safety_limits() -> List<Text> {
+  [
+    "over {centimeters(speed_limit)} cm/s under {meters(slow_zone)} m",
+    "down to {kilograms(fuel_reserve)} kg of fuel",
+  ]
 }
 
 pub fn activity(state: Probe, site: Site) -> Text {

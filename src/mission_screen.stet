@@ -1,0 +1,117 @@
+// The screens between attempts: the briefing for a site, and the summary at the end.
+import extra/term_ui as ui
+import extra/tui { Style }
+import ./mission { Mission }
+import ./probe { Command, escape_burn, gentle_touch, start_height }
+import ./site { Site }
+import ./units { Grams, centimeters, clock, kilograms, meters }
+import ./wording { commanded, muted, predicted, reported }
+
+const probe_picture = ["", "      ▦▦▦─▟█▙─▦▦▦", "          ▞╿▚", ""]
+
+const asteroid_picture = [
+  "     ▁▂▃▄▅▅▄▄▃▃▄▃▂▁",
+  "  ▂▅███▓▒▓█████████▇▄▁",
+  " ▟█████████▓▒░▒▓██████▙",
+  " ▜██▓▒▓█████▓▓███▓▒▓██▛",
+]
+
+table explanation(command: Command) -> Str {
+  :proceed => "Fall, faster and faster. This burns almost nothing."
+  :hover   => "Brake slowly, then hold. This burns about 0.3 kg a minute."
+  :retreat => "End the attempt, but keep the site for another try."
+}
+
+table verdict(collected: Grams) -> Str {
+  0         => "The capsule comes home empty."
+  1..=99    => "A smudge of dust. The microscopes will make the most of it."
+  100..=249 => "A respectable haul, and years of work for the labs."
+  250..=349 => "Every lab on Earth gets a share."
+  else      => "They're naming the asteroid after you."
+}
+
+pub fn briefing(game: Mission, site: Site) {
+  ui.row(() => {
+    site_facts(game, site)
+    ui.column(width: :fixed(25), () => {
+      for line in probe_picture { ui.label(line, style: commanded) }
+      for line in asteroid_picture { ui.label(line, style: muted) }
+    })
+  })
+
+  if game.log.is_empty() { instructions() } else { log(game) }
+}
+
+fn site_facts(game: Mission, site: Site) {
+  title = "Site {Int(site) + 1} of {Site.all.size}: {site.title}"
+  sample = "{site.full_sample} g at up to {centimeters(gentle_touch)} cm/s, less if harder"
+  fuel = "{kilograms(game.fuel())} kg left, and leaving takes {kilograms(escape_burn)} kg"
+  ui.panel(title, width: :fill, padding: (1, 0), () => {
+    ui.label("Signals   {clock(site.delay)} each way")
+    ui.label("Pull      known to within {(100 * site.spread).ceil_div(site.usual_pull)}%")
+    ui.label("Sample    {sample}")
+    ui.label("Fuel      {fuel}")
+    ui.label("")
+    ui.label("The probe aborts, and the site is lost, if it's")
+    for limit in wording.safety_limits() { ui.label("• {limit}") }
+  })
+}
+
+fn instructions() {
+  ui.panel("How to fly", height: :fill, padding: (1, 0), () => {
+    ui.label(
+      "Magpie is falling from {meters(start_height)} m above the asteroid Tarry. Touch down softly."
+    )
+    ui.label("Green is what it reported, minutes ago.", style: reported)
+    ui.label(
+      "Blue is where it could be since then. That turns red where it may abort.",
+      style: predicted,
+    )
+    ui.label("")
+    for command in Command.all {
+      ui.row(() => {
+        ui.label(
+          "{wording.command_key(command)} {command.name}",
+          style: commanded,
+          width: :fixed(11),
+        )
+        ui.label(explanation(command))
+      })
+    }
+
+    ui.label("")
+    ui.text(
+      "Hover low, see where it really stopped, and drop again from there. Waiting to be sure "
+        + "costs fuel, and one tank has to last for every site."
+    )
+  })
+}
+
+pub fn summary(game: Mission) {
+  title = if game.sites_used() < Site.all.size { "Out of fuel" } else { "Mission complete" }
+  possible = Site.all.sum(site => site.full_sample)
+  ui.panel(title, padding: (1, 1), () => {
+    ui.label("Magpie brings home {game.collected()} g of a possible {possible} g.", style: Style {
+      bold: true,
+    })
+
+    ui.label(verdict(game.collected()))
+    ui.label("")
+    ui.label("To fly this asteroid again, start the game with --seed {game.seed}", style: muted)
+  })
+
+  log(game)
+}
+
+fn log(game: Mission) {
+  ui.panel("Mission log: {game.collected()} g aboard", padding: (1, 0), () => {
+    ui.scroll_list("log", game.log.size, follows_end: true, takes_focus: false, index => {
+      entry = game.log[index]
+      outcome = wording.outcome(entry.outcome, entry.site)
+      ui.label(
+        "{entry.site.title.pad_end(16)}{outcome.pad_end(34)}{kilograms(entry.fuel_left)} kg left",
+        style: wording.outcome_style(entry.outcome),
+      )
+    })
+  })
+}
