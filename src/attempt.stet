@@ -38,3 +38,8 @@ pub fn Attempt.tick(edit self) {
   time = @control.now - site.delay
   if time % seconds_between_reports == 0 { @control.receive(Report { time, probe: @track[time] }) }
 }
+
+// The real probe at each second, as far as a signal could have brought it.
+pub fn Attempt.recording(self) -> List<Probe> {
+  copy @track[..@control.now - @control.site.delay + 1]
+}

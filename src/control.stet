@@ -16,7 +16,8 @@ pub type Control {
   // The commands that were sent in each second so far, in order.
   pub readonly sent: List<List<Command>>,
 }
-  claim @sent.size == @now + 1 and @reports.size > 0
+  claim @sent.size == @now + 1
+  claim @reports.size > 0 and @reports[0].time == 0
   // No report is here before its signal could have arrived.
   claim every report in @reports { report.time + @site.delay <= @now }
 
@@ -62,4 +63,16 @@ pub fn Control.unconfirmed(self) -> List<Transmission> {
   }
 
   pending
+}
+
+// What mission control knew at the end of an earlier second.
+pub fn Control.as_of(self, time: Size) -> Control {
+  require @site.delay <= time <= @now
+
+  Control {
+    site: @site,
+    now: time,
+    reports: @reports.filter(report => report.time + @site.delay <= time),
+    sent: copy @sent[..time + 1],
+  }
 }

@@ -1,0 +1,35 @@
+// A finished attempt, and a position in it.
+import ./attempt { Attempt }
+import ./control { Control }
+import ./probe { Probe }
+import ./units { Seconds }
+
+pub type Replay {
+  // What mission control knew when it heard the outcome.
+  pub readonly at_end: Control,
+  // The real probe at each second until then.
+  pub readonly track: List<Probe>,
+  pub readonly time: Size,
+}
+
+// The recording has to cross the same distance as the reports, so this lets one more delay pass.
+pub fn Replay.new(take flight: Attempt) -> Replay {
+  require flight.control.outcome() is not none
+
+  at_end = flight.control
+  for _ in 0..at_end.site.delay { flight.tick() }
+  Replay { at_end, track: flight.recording(), time: at_end.site.delay }
+}
+
+// Stops at either end of what the player watched.
+pub fn Replay.move_by(edit self, seconds: Seconds) {
+  @time = (@time + seconds).clamp(@at_end.site.delay, @at_end.now)
+}
+
+pub fn Replay.known(self) -> Control { @at_end.as_of(@time) }
+
+pub fn Replay.real_probe(self) -> Probe { @track[@time] }
+
+pub fn Replay.left_at(self) -> Seconds {
+  @track.find_where(state => state.has_left()) else panic("a report has said that the probe left")
+}
