@@ -2,6 +2,8 @@
 import ./attempt { Attempt }
 import ./mission { Mission }
 import ./probe { Command }
+import ./replay { Replay }
+import ./units { Seconds }
 
 pub const beats_per_second = 10
 
@@ -12,7 +14,7 @@ pub table Pace | seconds_per_beat: Int {
 }
 
 // Between attempts, the player sees the next briefing, or the summary if the mission is over.
-pub type Stage = between_attempts | flying(Attempt)
+pub type Stage = between_attempts | flying(Attempt) | replaying(Replay)
 
 pub type App {
   pub readonly mission: Mission,
@@ -30,16 +32,19 @@ pub fn App.advance(edit self) {
     :flying(flight) => {
       if flight.control.outcome() is none { return }
       @mission.record(flight.control)
-      @stage = :between_attempts
+      @stage = :replaying(Replay.new(flight))
     }
+    :replaying(_) => @stage = :between_attempts
   }
 
-  (@pace, @is_paused) = (:normal, false)
+  @pace = if @stage is :replaying(_) { :fast } else { :normal }
+  @is_paused = false
 }
 
 // A flight's clock stops when the news of its outcome arrives.
 pub fn App.beat(edit self) {
   if @is_paused { return }
+  @move_replay(@pace.seconds_per_beat)
   for _ in 0..@pace.seconds_per_beat {
     if edit @stage is :flying(flight) and flight.control.outcome() is none { flight.tick() }
   }
@@ -47,6 +52,15 @@ pub fn App.beat(edit self) {
 
 pub fn App.send(edit self, command: Command) {
   if edit @stage is :flying(flight) { flight.send(command) }
+}
+
+pub fn App.move_replay(edit self, seconds: Seconds) {
+  if edit @stage is :replaying(tape) { tape.move_by(seconds) }
+}
+
+pub fn App.step_replay(edit self, seconds: Seconds) {
+  @move_replay(seconds)
+  @is_paused = true
 }
 
 pub fn App.toggle_pause(edit self) { @is_paused = not @is_paused }

@@ -1,16 +1,16 @@
 // The descent chart: the reports so far, and the prediction that fans out from the last of them.
-import extra/tui { Frame, Style }
+import extra/tui { Frame }
 import ./control { Control }
 import ./forecast { Forecast }
 import ./plot { Plot, Window }
-import ./probe { start_height }
+import ./probe { Probe, start_height }
 import ./units { meter }
-import ./wording { alarming, commanded, predicted, reported }
+import ./wording { actual, alarming, commanded, muted, predicted, reported }
 
 const zoomed_tops = [5 * meter, 10 * meter, 25 * meter, 50 * meter, 100 * meter, 150 * meter]
 
 // The window scrolls with the clock, and zooms in as the reports come from lower down.
-pub fn window_for(known: Control) -> Window {
+fn window_for(known: Control) -> Window {
   height = known.last_report().probe.height
   Window {
     from: known.now - 2 * known.site.delay,
@@ -37,6 +37,18 @@ pub fn draw_known(edit frame: Frame, known: Control) {
       chart.draw_on_ground(edit frame, time, wording.command_key(command), wording.command_badge)
     }
   }
+}
+
+// Draws the real track in the same window as `draw_known`, so that the two can be compared.
+pub fn draw_real(edit frame: Frame, track: [Probe], known: Control) {
+  var chart = Plot.new(frame, window_for(known)) else return
+  for time, state in track {
+    chart.mark(time, state.height, state.height, if time <= known.now { actual } else { muted })
+  }
+
+  chart.draw_axes(edit frame)
+  chart.draw_line(edit frame, known.now, "now", actual)
+  chart.draw_dots(edit frame)
 }
 
 // Once the probe may have left, all that's known is that it's no higher than the weakest pull would

@@ -6,13 +6,18 @@ import ./control { Control }
 import ./flight_screen
 import ./mission_screen
 import ./probe { Command }
+import ./replay { Replay }
+import ./replay_screen
 import ./units { Seconds, clock }
 import ./wording
+
+const replay_step: Seconds = 15
 
 pub fn show(edit app: App) {
   match app.stage {
     :between_attempts => between_attempts(edit app)
     :flying(flight) => flying(edit app, flight.control)
+    :replaying(tape) => replaying(edit app, tape)
   }
 
   if ui.is_pressed(:char('q'), help: "quit") { ui.quit() }
@@ -36,9 +41,20 @@ fn flying(edit app: App, known: Control) {
   if known.outcome() is none {
     command_keys(edit app)
     clock_keys(edit app)
-  } else if ui.is_pressed(:enter, help: "continue") {
+  } else if ui.is_pressed(:enter, help: "replay") {
     app.advance()
   }
+}
+
+fn replaying(edit app: App, tape: Replay) {
+  title_bar("Replay of {tape.at_end.site.title}", clock_text(app, tape.time))
+  replay_screen.show(tape)
+  if ui.is_pressed(:enter, help: "continue") { app.advance() }
+  clock_keys(edit app)
+  if ui.is_pressed(:left) { app.step_replay(-replay_step) }
+  if ui.is_pressed(:right) { app.step_replay(replay_step) }
+  if ui.is_pressed(:home) { app.move_replay(-tape.time) }
+  if ui.is_pressed(:end) { app.move_replay(tape.at_end.now) }
 }
 
 fn title_bar(subject: Str, detail: Str) {

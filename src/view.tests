@@ -109,9 +109,53 @@ test "a mission goes through every site to its summary" {
     player.wait(1200)
     expect player.screen().contains("aborted, too fast. The attempt is over.")
     player.press("\r")
+    expect player.screen().contains("What was really happening")
+    player.press("\r")
   }
 
   expect player.screen().contains("Mission complete")
   expect player.screen().contains("brings home 0 g of a possible 500 g")
   expect player.screen().contains("--seed 1")
+}
+
+test "the replay shows a probe that has aborted beside a player who still sees it falling" {
+  var player = Player.in_flight()
+  player.wait(1200)
+  player.press("\r\x1b[F\x1b[D")  // Enter, End and Left
+  screen = player.screen()
+  expect screen.lines().any(line => line.starts_with("│ falling") and line.contains("││ aborted"))
+  expect screen.contains("paused") and not screen.contains("…")
+}
+
+test "the replay plays by itself, and Home starts it again" {
+  var player = Player.in_flight()
+  player.wait(1200)
+  player.press("\r")
+  player.session.advance(100ms)
+  expect player.screen().contains("T+2:10")
+  player.press("\x1b[H")
+  expect player.screen().contains("T+2:00")
+}
+
+type Columns = Int where 1 <= it <= 200
+type Rows = Int where 1 <= it <= 60
+
+test "any keys at any size leave a screen that can be drawn and quit" (
+  seed: u64,
+  columns: Columns,
+  rows: Rows,
+  steps: List<(u8, u8)>,
+) {
+  var player = Player.new(seed, (columns, rows))
+  for (choice, pause) in steps {
+    events = player.session.active_events().filter(event => event is not :key(:char('q'), _))
+    if events.is_empty() { break }
+    player.session.send_event(events[choice % events.size])
+    _ = player.screen()
+    player.wait(3 * Int(pause))
+    _ = player.screen()
+  }
+
+  player.press("q")
+  expect player.session.has_quit()
 }

@@ -7,6 +7,7 @@ import ./units { centimeters, kilograms, meters }
 
 pub const reported = Style { color: :green }
 pub const predicted = Style { color: :cyan }
+pub const actual = Style { color: :magenta, bold: true }
 pub const commanded = Style { color: :yellow, bold: true }
 pub const command_badge = Style { ..commanded, reverse: true }
 pub const alarming = Style { color: :red }
