@@ -18,7 +18,7 @@ pub type Attempt {
 
 // The probe has already been falling for one delay when its first report arrives.
 pub fn Attempt.new(site: Site, fuel: Milligrams, seed: u64) -> Attempt {
-  var track: List<Probe> = [Probe.released(fuel)]
+  var track: List<Probe> = [Probe.released(site, fuel)]
   for time in 0..site.delay {
     track.push(track[time].after_second(site, [], asteroid.pull_at(site, seed, time)))
   }

@@ -12,7 +12,8 @@ fn Attempt.real_probe(self) -> Probe { @track[@control.now] }
 test "the first reading is already minutes old" {
   attempt = Attempt.new(:flats, 10 * kilogram, 1)
   expect attempt.control.now == 120
-  expect attempt.control.reports == [Report { time: 0, probe: Probe.released(10 * kilogram) }]
+  expect attempt.control.reports
+    == [Report { time: 0, probe: Probe.released(:flats, 10 * kilogram) }]
   expect attempt.real_probe().speed > 0
 }
 
@@ -53,9 +54,9 @@ test "left alone, the probe aborts, and the news takes a whole delay" (place: Si
 test "the link matches a model with two belts" (place: Site, seed: u64, steps: List<Step>) {
   var attempt = Attempt.new(place, 10 * kilogram, seed)
   var model = Belts {
-    probe: Probe.released(10 * kilogram),
+    probe: Probe.released(place, 10 * kilogram),
     up: List.filled(place.delay + 1, List<Command>()),
-    down: [Probe.released(10 * kilogram)],
+    down: [Probe.released(place, 10 * kilogram)],
   }
 
   model.wait(place, seed, place.delay)

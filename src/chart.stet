@@ -1,21 +1,22 @@
 // The descent chart: the reports so far, and the prediction that fans out from the last of them.
 import extra/tui { Frame }
-import ./control { Control }
+import ./control { Control, Report }
 import ./forecast { Forecast }
 import ./plot { Plot, Window }
-import ./probe { Probe, start_height }
+import ./probe { Probe }
 import ./units { meter }
 import ./wording { actual, alarming, commanded, muted, predicted, reported }
 
-const zoomed_tops = [5 * meter, 10 * meter, 25 * meter, 50 * meter, 100 * meter, 150 * meter]
+const zoomed_tops = [10, 25, 50, 100, 150, 250, 400].map(top => top * meter)
 
 // The window scrolls with the clock, and zooms in as the reports come from lower down.
 fn window_for(known: Control) -> Window {
   height = known.last_report().probe.height
+  highest = known.site.start_height()
   Window {
     from: known.now - 2 * known.site.delay,
     to: known.now + 3 * known.site.delay,
-    top: zoomed_tops.first_where(top => height < top - top / 10) else start_height,
+    top: zoomed_tops.first_where(top => height < top - top / 10 and top < highest) else highest,
   }
 }
 
@@ -23,9 +24,7 @@ pub fn draw_known(edit frame: Frame, known: Control) {
   window = window_for(known)
   var chart = Plot.new(frame, window) else return
   mark_forecast(edit chart, Forecast.new(known, window.to))
-  for report in known.reports {
-    chart.mark(report.time, report.probe.height, report.probe.height, reported)
-  }
+  mark_reports(edit chart, known.reports)
 
   chart.draw_axes(edit frame)
   chart.draw_line(edit frame, known.now - known.site.delay, "seen", reported)
@@ -49,6 +48,18 @@ pub fn draw_real(edit frame: Frame, track: [Probe], known: Control) {
   chart.draw_axes(edit frame)
   chart.draw_line(edit frame, known.now, "now", actual)
   chart.draw_dots(edit frame)
+}
+
+// Joins the reports with straight lines.
+fn mark_reports(edit chart: Plot, reports: [Report]) {
+  for index in 1..reports.size {
+    (from, to) = (reports[index - 1], reports[index])
+    rise = to.probe.height - from.probe.height
+    for time in from.time..=to.time {
+      height = from.probe.height + rise * (time - from.time) / (to.time - from.time)
+      chart.mark(time, height, height, reported)
+    }
+  }
 }
 
 // Once the probe may have left, all that's known is that it's no higher than the weakest pull would

@@ -12,8 +12,17 @@ fn has_red(frame: Frame) -> Bool {
 }
 
 test "the band is red where the probe may abort, until a hover is on its way" {
-  var known = Control.new(:flats, Probe { ..Probe.released(9 * kilogram), height: 80 * meter })
+  var known =
+    Control.new(:flats, Probe { ..Probe.released(:flats, 9 * kilogram), height: 80 * meter })
   expect has_red(drawn(known)) and drawn(known).text().starts_with("100 m")
   known.send(:hover)
   expect not has_red(drawn(known)) and drawn(known).text().contains("▀h▀")
+}
+
+test "reports are joined by a line" {
+  start = Probe.released(:flats, 9 * kilogram)
+  var known = Control.new(:flats, start)
+  for _ in 0..120 { known.tick() }
+  known.receive(Report { time: 120, probe: start })
+  expect drawn(known).text().starts_with("250 m ⠉⠉⠉⠉⠉⠉⠉⠉")
 }

@@ -2,7 +2,7 @@ import ./units { kilogram, meter }
 
 // Mission control at Heron Flats, with only the report of the release.
 fn control_at(now: Seconds) -> Control {
-  var known = Control.new(:flats, Probe.released(10 * kilogram))
+  var known = Control.new(:flats, Probe.released(:flats, 10 * kilogram))
   while known.now < now { known.tick() }
   known
 }
@@ -35,4 +35,11 @@ test "nothing can follow a retreat, even one sent in this second" {
   var known = control_at(120)
   known.send(:retreat)
   expect prospects(known, each(Command.all)) is (:too_late, :too_late)
+}
+
+test "every site leaves three minutes in which a hover is sure to stop" {
+  place = each(Site.all)
+  var known = Control.new(place, Probe.released(place, 10 * kilogram))
+  for _ in 0..180 { known.tick() }
+  expect prospects(known, :hover) is (:holds(_), :holds(_))
 }

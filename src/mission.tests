@@ -65,6 +65,6 @@ test "a retreat keeps the site, but costs fuel, so it can't go on forever" {
     game.finish(flight)
   }
 
-  expect game.log.size == 20 and game.log.all(entry => entry.site == :flats)
-  expect game.fuel() == 1_600_000
+  expect game.log.size == 32 and game.log.all(entry => entry.site == :flats)
+  expect game.fuel() == 1_160_000
 }

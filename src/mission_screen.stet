@@ -2,7 +2,7 @@
 import extra/term_ui as ui
 import extra/tui { Style }
 import ./mission { Mission }
-import ./probe { Command, escape_burn, gentle_touch, start_height }
+import ./probe { Command, escape_burn, gentle_touch }
 import ./site { Site }
 import ./units { Grams, centimeters, clock, kilograms, meters }
 import ./wording { commanded, muted, predicted, reported }
@@ -18,15 +18,15 @@ const asteroid_picture = [
 
 table explanation(command: Command) -> Str {
   :proceed => "Fall, faster and faster. This burns almost nothing."
-  :hover   => "Brake slowly, then hold. This burns about 0.3 kg a minute."
+  :hover   => "Brake slowly on 1.2 kg a minute, then hold on about 0.3."
   :retreat => "End the attempt, but keep the site for another try."
 }
 
 table verdict(collected: Grams) -> Str {
   0         => "The capsule comes home empty."
   1..=99    => "A smudge of dust. The microscopes will make the most of it."
-  100..=249 => "A respectable haul, and years of work for the labs."
-  250..=349 => "Every lab on Earth gets a share."
+  100..=299 => "A respectable haul, and years of work for the labs."
+  300..=449 => "Every lab on Earth gets a share."
   else      => "They're naming the asteroid after you."
 }
 
@@ -39,7 +39,7 @@ pub fn briefing(game: Mission, site: Site) {
     })
   })
 
-  if game.log.is_empty() { instructions() } else { log(game) }
+  if game.log.is_empty() { instructions(site) } else { log(game) }
 }
 
 fn site_facts(game: Mission, site: Site) {
@@ -57,11 +57,10 @@ fn site_facts(game: Mission, site: Site) {
   })
 }
 
-fn instructions() {
+fn instructions(site: Site) {
+  height = meters(site.start_height())
   ui.panel("How to fly", height: :fill, padding: (1, 0), () => {
-    ui.label(
-      "Magpie is falling from {meters(start_height)} m above the asteroid Tarry. Touch down softly."
-    )
+    ui.label("Magpie is falling from {height} m above the asteroid Tarry. Touch down softly.")
     ui.label("Green is what it reported, minutes ago.", style: reported)
     ui.label(
       "Blue is where it could be since then. That turns red where it may abort.",

@@ -2,8 +2,6 @@
 import ./site { Site }
 import ./units { Grams, Micrometers, Milligrams, Pull, Speed, cm_per_second, kilogram, meter }
 
-pub const start_height = 250 * meter
-
 // The announced safety limits. The probe aborts if it's over `speed_limit` while it's under
 // `slow_zone`, or if its fuel is down to `fuel_reserve`.
 pub const slow_zone = 20 * meter
@@ -23,6 +21,10 @@ const braking: Pull = 5000
 // difference.
 const hover_drift = 15
 
+const falling_burn: Milligrams = 500
+const holding_burn_per_pull: Milligrams = 5
+const braking_burn: Milligrams = 20_000
+
 pub type Command = proceed | hover | retreat
 
 // Why the probe left.
@@ -32,8 +34,8 @@ pub type Mode = falling | hovering | leaving(Outcome)
 
 pub data Probe { height: Micrometers, speed: Speed, fuel: Milligrams, mode: Mode }
 
-pub fn Probe.released(fuel: Milligrams) -> Probe {
-  Probe { height: start_height, speed: 0, fuel, mode: :falling }
+pub fn Probe.released(site: Site, fuel: Milligrams) -> Probe {
+  Probe { height: site.start_height(), speed: 0, fuel, mode: :falling }
 }
 
 pub fn Probe.outcome(self) -> Outcome? {
@@ -68,13 +70,22 @@ fn Probe.obeying(self, command: Command) -> Probe {
 }
 
 fn Probe.moved(self, site: Site, pull: Pull) -> Probe {
-  (speed, burn) = match @mode {
-    :falling => (@speed + pull, 500)
-    :hovering => (max(@speed + pull - braking, (pull - site.usual_pull) * hover_drift), 5 * pull)
-    :leaving(_) => (@speed, 0)
+  speed = match @mode {
+    :falling => @speed + pull
+    :hovering => max(@speed + pull - braking, (pull - site.usual_pull) * hover_drift)
+    :leaving(_) => @speed
   }
 
-  Probe { height: max(@height - speed, 0), speed, fuel: @fuel - burn, mode: @mode }
+  Probe { height: max(@height - speed, 0), speed, fuel: @fuel - @burn(pull), mode: @mode }
+}
+
+// The fuel for one second.
+fn Probe.burn(self, pull: Pull) -> Milligrams {
+  match @mode {
+    :falling => falling_burn
+    :hovering => if @is_holding() { holding_burn_per_pull * pull } else { braking_burn }
+    :leaving(_) => 0
+  }
 }
 
 // The speed limit comes first, so reaching the ground too fast collects nothing.

@@ -10,7 +10,7 @@ fn Probe.flown(self, commands: [Command], seconds: Int) -> Probe {
 }
 
 test "a fall gains speed and burns little" {
-  expect Probe.released(10 * kilogram).flown([], 100)
+  expect Probe.released(:flats, 10 * kilogram).flown([], 100)
     == Probe { height: 244_950_000, speed: 10 * cm_per_second, fuel: 9_950_000, mode: :falling }
 }
 
@@ -19,7 +19,8 @@ test "a hover needs room to stop, and then holds its height on fuel" {
   expect not start.flown([:hover], 50).is_holding()
   stopped = start.flown([:hover], 100)
   expect stopped.is_holding() and stopped.height == 80_200_000
-  expect stopped.flown([], 100) == Probe { ..stopped, fuel: 9 * kilogram }
+  expect stopped.fuel == 8_030_000
+  expect stopped.flown([], 100) == Probe { ..stopped, fuel: 7_530_000 }
 }
 
 test "a hover sinks under a strong pull, and rises under a weak one" {
@@ -55,7 +56,7 @@ test "reaching the ground is a touch only within the speed limit" {
 }
 
 test "it leaves when its fuel is down to the reserve" {
-  start = Probe.released(2_010_000)
+  start = Probe.released(:flats, 2_010_000)
   expect start.flown([:hover], 1).outcome() is none
   expect start.flown([:hover], 2).outcome() == :low_fuel
   expect start.flown([:hover], 100).fuel == kilogram
@@ -65,6 +66,6 @@ test "a softer touch collects more" {
   expect Outcome.touched(0).sample(:flats) == 100
   expect Outcome.touched(8 * cm_per_second).sample(:flats) == 100
   expect Outcome.touched(19 * cm_per_second).sample(:flats) == 55
-  expect Outcome.touched(30 * cm_per_second).sample(:chimney) == 25
+  expect Outcome.touched(30 * cm_per_second).sample(:chimney) == 35
   expect Outcome.too_fast.sample(:flats) == 0
 }

@@ -1,13 +1,22 @@
 // The places to sample, and all that mission control knows about them in advance.
-import ./units { Grams, Pull, Seconds }
+import ./units { Grams, Micrometers, Pull, Seconds, meter }
 
 // `delay` is how long a signal takes each way. The real pull is never further than `spread` from
 // `usual_pull`.
 pub table Site | title: Str | delay: Seconds | usual_pull: Pull | spread: Pull
     | full_sample: Grams {
   flats   | "Heron Flats"   | 120 | 1000 | 150 | 100
-  crater  | "Kettle Crater" | 180 | 1100 | 250 | 150
-  chimney | "The Chimney"   | 240 | 1200 | 350 | 250
+  crater  | "Kettle Crater" | 180 | 1100 | 220 | 150
+  chimney | "The Chimney"   | 240 | 1200 | 300 | 350
+}
+
+// A longer delay needs a higher start, or the first hover would already be too late.
+pub fn Site.start_height(self) -> Micrometers {
+  match self {
+    :flats => 250 * meter
+    :crater => 400 * meter
+    :chimney => 600 * meter
+  }
 }
 
 pub fn Site.weakest_pull(self) -> Pull { @usual_pull - @spread }

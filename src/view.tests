@@ -45,7 +45,7 @@ test "the panels show the last report, the prediction and the safety limits" {
       "now  242 to 244 m",
       "2:00 ago  0 cm/s",
       "now  10 to 14 cm/s",
-      "2:00 ago  24.0 kg",
+      "2:00 ago  37.0 kg",
       "over 30 cm/s under 20 m",
       "down to 2.0 kg of fuel",
     )
@@ -114,7 +114,7 @@ test "a mission goes through every site to its summary" {
   }
 
   expect player.screen().contains("Mission complete")
-  expect player.screen().contains("brings home 0 g of a possible 500 g")
+  expect player.screen().contains("brings home 0 g of a possible 600 g")
   expect player.screen().contains("--seed 1")
 }
 
