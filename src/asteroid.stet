@@ -9,7 +9,7 @@ const lump_seconds = 150
 // Each seed has a steady bias, and each lump adds to it or takes from it.
 pub fn pull_at(site: Site, seed: u64, time: Size) -> Pull {
   // The briefing's figures are honest.
-  claim site.weakest_pull() <= result <= site.strongest_pull()
+  claim site.allows(result)
 
   max_bias = site.spread * 3 / 5
   max_lump = site.spread - max_bias

@@ -47,17 +47,57 @@ pub fn Probe.has_left(self) -> Bool { @mode is :leaving(_) }
 // Whether it has finished braking, and now only drifts.
 pub fn Probe.is_holding(self) -> Bool { @mode is :hovering and @speed < cm_per_second }
 
+// The limits as the screens announce them.
+spec fn Probe.is_speeding(self) -> Bool { @height < 20_000_000 and @speed > 300_000 }
+
+pub spec fn Probe.is_safe(self) -> Bool {
+  match @mode {
+    :falling | :hovering => @height > 0 and not @is_speeding() and @fuel > 2_000_000
+    :leaving(:touched(speed)) => speed <= 300_000 and @fuel > 0
+    :leaving(_) => @fuel > 0
+  }
+}
+
 // Returns the probe one second later. It obeys the commands that reach it, in order, then moves,
 // and then checks its limits.
 pub fn Probe.after_second(self, site: Site, commands: [Command], pull: Pull) -> Probe {
+  claim if @is_safe() and site.allows(pull) { result.is_safe() }
+  claim if @has_left() { result.mode == @mode }
+
+  // It leaves only when it's told to, touches the ground or reaches a limit.
+  claim if not @has_left() {
+    unchecked = @after_commands(commands).moved(site, pull)
+    match result.mode {
+      :leaving(:retreated) => commands.has(:retreat)
+      :leaving(:too_fast) => unchecked.is_speeding()
+      :leaving(:low_fuel) => unchecked.fuel <= 2_000_000
+      :leaving(:touched(speed)) => unchecked.height == 0 and speed == unchecked.speed
+      :falling | :hovering => result == unchecked
+    }
+  }
+
   next = @after_commands(commands).moved(site, pull)
   if next.reason_to_leave() is some(outcome) { next.leaving(outcome) } else { next }
 }
 
 pub fn Probe.after_commands(self, commands: [Command]) -> Probe {
+  claim result == @obeyed(commands)
+
   var probe = self
-  for command in commands { probe = probe.obeying(command) }
+  for index, command in commands {
+    invariant probe == @obeyed(commands[..index])
+
+    probe = probe.obeying(command)
+  }
+
   probe
+}
+
+// A retreat is final, and otherwise the last command decides.
+spec fn Probe.obeyed(self, commands: [Command]) -> Probe {
+  if @has_left() or commands.size == 0 { return self }
+  if commands.has(:retreat) { return @leaving(:retreated) }
+  Probe { ..self, mode: if commands[commands.size - 1] is :hover { :hovering } else { :falling } }
 }
 
 fn Probe.obeying(self, command: Command) -> Probe {

@@ -22,3 +22,5 @@ pub fn Site.start_height(self) -> Micrometers {
 pub fn Site.weakest_pull(self) -> Pull { @usual_pull - @spread }
 
 pub fn Site.strongest_pull(self) -> Pull { @usual_pull + @spread }
+
+pub spec fn Site.allows(self, pull: Pull) -> Bool { @weakest_pull() <= pull <= @strongest_pull() }
