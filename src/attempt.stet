@@ -2,7 +2,7 @@
 // flight is private to this module, and leaves it only as signals that have had time to arrive.
 import ./asteroid
 import ./control { Control, Report }
-import ./probe { Command, Probe }
+import ./probe { Command, Probe, fuel_reserve }
 import ./site { Site }
 import ./units { Milligrams }
 
@@ -15,9 +15,22 @@ pub type Attempt {
   track: List<Probe>,
 }
   claim @track.size == @control.now + 1
+  claim every state in @track { state.is_safe() }
+  // Reports are true, and the newest one that could have arrived has.
+  claim @control.last_report().time == (@control.now - @control.site.delay) / 15 * 15
+  claim every report in @control.reports { report.probe == @track[report.time] }
+  // In each second, the probe obeys just the commands that were sent one delay before.
+  claim every time in 0..@control.now {
+    site = @control.site
+    commands: [Command] = if time < site.delay { [] } else { @control.sent[time - site.delay] }
+    @track[time + 1]
+      == @track[time].after_second(site, commands, asteroid.pull_at(site, @seed, time))
+  }
 
 // The probe has already been falling for one delay when its first report arrives.
 pub fn Attempt.new(site: Site, fuel: Milligrams, seed: u64) -> Attempt {
+  require fuel > fuel_reserve
+
   var track: List<Probe> = [Probe.released(site, fuel)]
   for time in 0..site.delay {
     track.push(track[time].after_second(site, [], asteroid.pull_at(site, seed, time)))
@@ -41,5 +54,8 @@ pub fn Attempt.tick(edit self) {
 
 // The real probe at each second, as far as a signal could have brought it.
 pub fn Attempt.recording(self) -> List<Probe> {
+  claim result.size - 1 + @control.site.delay == @control.now
+  claim every time, state in result { state == @track[time] }
+
   copy @track[..@control.now - @control.site.delay + 1]
 }

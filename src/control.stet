@@ -20,6 +20,17 @@ pub type Control {
   claim @reports.size > 0 and @reports[0].time == 0
   // No report is here before its signal could have arrived.
   claim every report in @reports { report.time + @site.delay <= @now }
+  // A command can't be recalled, moved to another second or overtaken.
+  claim every method {
+    @site == old @site
+      and @now >= old @now
+      and (every time in 0..old @now { @sent[time] == (old @sent)[time] })
+      and begins_with(@sent[old @now], (old @sent)[old @now])
+  }
+
+spec fn begins_with(commands: [Command], first: [Command]) -> Bool {
+  first.size <= commands.size and commands[..first.size] == first
+}
 
 // Mission control joins an attempt when the report of the probe's release reaches it.
 pub fn Control.new(site: Site, released: Probe) -> Control {
@@ -32,6 +43,8 @@ pub fn Control.new(site: Site, released: Probe) -> Control {
 }
 
 pub fn Control.tick(edit self) {
+  claim @now == old @now + 1 and @sent[@now].is_empty()
+
   @now += 1
   @sent.push([])
 }
@@ -42,7 +55,11 @@ pub fn Control.receive(edit self, report: Report) {
   @reports.push(report)
 }
 
-pub fn Control.send(edit self, command: Command) { @sent[@now].push(command) }
+pub fn Control.send(edit self, command: Command) {
+  claim @now == old @now and @sent[@now] == (old @sent)[@now] + [command]
+
+  @sent[@now].push(command)
+}
 
 pub fn Control.last_report(self) -> Report { @reports[@reports.size - 1] }
 
