@@ -2,9 +2,10 @@
 // flight is private to this module, and leaves it only as signals that have had time to arrive.
 import ./asteroid
 import ./control { Control, Report }
+import ./forecast { Forecast }
 import ./probe { Command, Probe, fuel_reserve }
 import ./site { Site }
-import ./units { Milligrams }
+import ./units { Milligrams, Pull }
 
 const seconds_between_reports = 15
 
@@ -23,9 +24,20 @@ pub type Attempt {
   claim every time in 0..@control.now {
     site = @control.site
     commands: [Command] = if time < site.delay { [] } else { @control.sent[time - site.delay] }
-    @track[time + 1]
-      == @track[time].after_second(site, commands, asteroid.pull_at(site, @seed, time))
+    asteroid.pull_at(site, @seed, time) returns _
+      and becomes(
+        @track[time],
+        @track[time + 1],
+        site,
+        commands,
+        asteroid.pull_at(site, @seed, time),
+      )
   }
+
+spec fn becomes(before: Probe, after: Probe, site: Site, commands: [Command], pull: Pull) -> Bool {
+  before.after_second(site, commands, pull) returns _
+    and after == before.after_second(site, commands, pull)
+}
 
 // The probe has already been falling for one delay when its first report arrives.
 pub fn Attempt.new(site: Site, fuel: Milligrams, seed: u64) -> Attempt {
@@ -58,4 +70,18 @@ pub fn Attempt.recording(self) -> List<Probe> {
   claim every time, state in result { state == @track[time] }
 
   copy @track[..@control.now - @control.site.delay + 1]
+}
+
+// The prediction doesn't lie, at any second from the last report until now.
+pub proof fn forecast_contains_real_probe(attempt: Attempt, until: Size, time: Size) {
+  require attempt.control.last_report().time <= time <= attempt.control.now, time <= until
+
+  claim Forecast.new(attempt.control, until).at(time).contains(attempt.track[time])
+
+  if time > attempt.control.last_report().time {
+    forecast_contains_real_probe(attempt, until, time - 1)
+    estimate = Forecast.new(attempt.control, until).at(time - 1)
+    pull = asteroid.pull_at(attempt.control.site, attempt.seed, time - 1)
+    forecast.still_contains(estimate, attempt.track[time - 1], attempt.control, time - 1, pull)
+  }
 }

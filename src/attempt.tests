@@ -1,4 +1,3 @@
-import ./forecast { Forecast }
 import ./units { kilogram }
 
 type Step = send(Command) | wait(u8)

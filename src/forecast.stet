@@ -7,21 +7,92 @@ import ./units { Micrometers, Pull, Seconds }
 
 pub data Estimate { weak: Probe, strong: Probe }
 
+pub spec fn Estimate.contains(self, real: Probe) -> Bool {
+  @strong.is_ahead_of(real) and real.is_ahead_of(@weak)
+}
+
+spec fn Estimate.width(self) -> Int { @weak.height - @strong.height }
+
+// The range of heights never narrows while the probe is sure to be there.
+spec fn never_narrows(estimates: [Estimate]) -> Bool {
+  every i in 1..estimates.size {
+    estimates[i].strong.has_left() or estimates[i].width() >= estimates[i - 1].width()
+  }
+}
+
+fn Estimate.after_second(self, known: Control, time: Seconds) -> Estimate {
+  (site, commands) = (known.site, known.arriving(time))
+  Estimate {
+    weak: @weak.after_second(site, commands, site.weakest_pull()),
+    strong: @strong.after_second(site, commands, site.strongest_pull()),
+  }
+}
+
+spec fn follows_commands(estimates: [Estimate], start: Int, known: Control) -> Bool {
+  every i in 1..estimates.size {
+    estimates[i - 1].after_second(known, start + i - 1) returns _
+      and estimates[i] == estimates[i - 1].after_second(known, start + i - 1)
+  }
+}
+
+pub proof fn still_contains(
+  estimate: Estimate,
+  real: Probe,
+  known: Control,
+  time: Size,
+  pull: Pull,
+) {
+  require estimate.contains(real), known.site.allows(pull)
+
+  spec site = known.site
+  spec commands = known.arriving(time)
+  claim estimate.after_second(known, time).contains(real.after_second(site, commands, pull))
+
+  probe.stronger_pull_stays_ahead(
+    site,
+    commands,
+    estimate.strong,
+    site.strongest_pull(),
+    real,
+    pull,
+  )
+  probe.stronger_pull_stays_ahead(site, commands, real, pull, estimate.weak, site.weakest_pull())
+}
+
 // Has an estimate for each second from `start`, which is the time of the last report.
 pub data Forecast { start: Size, estimates: List<Estimate> }
 
 // Supposes that nothing more is sent.
 pub fn Forecast.new(known: Control, until: Seconds) -> Forecast {
-  (site, report) = (known.site, known.last_report())
+  claim result.start == known.last_report().time
+  claim result.estimates.size == max(until - result.start, 0) + 1
+  claim result.estimates[0]
+    == Estimate { weak: known.last_report().probe, strong: known.last_report().probe }
+  claim follows_commands(result.estimates, result.start, known)
+
+  claim never_narrows(result.estimates)
+
+  report = known.last_report()
   var estimate = Estimate { weak: report.probe, strong: report.probe }
   var estimates: List<Estimate> = [estimate]
   for time in report.time..until {
-    commands = known.arriving(time)
-    estimate = Estimate {
-      weak: estimate.weak.after_second(site, commands, site.weakest_pull()),
-      strong: estimate.strong.after_second(site, commands, site.strongest_pull()),
-    }
+    invariant estimate.strong.is_ahead_of(estimate.weak)
+    invariant estimates.size == time - report.time + 1 and estimates[time - report.time] == estimate
+    invariant follows_commands(estimates, report.time, known)
 
+    invariant never_narrows(estimates)
+
+    spec site = known.site
+    proof probe.stronger_pull_stays_ahead(
+      site,
+      known.arriving(time),
+      estimate.strong,
+      site.strongest_pull(),
+      estimate.weak,
+      site.weakest_pull(),
+    )
+
+    estimate = estimate.after_second(known, time)
     estimates.push(estimate)
   }
 

@@ -81,11 +81,11 @@ pub fn Probe.after_second(self, site: Site, commands: [Command], pull: Pull) -> 
 }
 
 pub fn Probe.after_commands(self, commands: [Command]) -> Probe {
-  claim result == @obeyed(commands)
+  claim result.has_obeyed(self, commands)
 
   var probe = self
   for index, command in commands {
-    invariant probe == @obeyed(commands[..index])
+    invariant probe.has_obeyed(self, commands[..index])
 
     probe = probe.obeying(command)
   }
@@ -94,10 +94,17 @@ pub fn Probe.after_commands(self, commands: [Command]) -> Probe {
 }
 
 // A retreat is final, and otherwise the last command decides.
-spec fn Probe.obeyed(self, commands: [Command]) -> Probe {
-  if @has_left() or commands.size == 0 { return self }
-  if commands.has(:retreat) { return @leaving(:retreated) }
-  Probe { ..self, mode: if commands[commands.size - 1] is :hover { :hovering } else { :falling } }
+spec fn Probe.has_obeyed(self, before: Probe, commands: [Command]) -> Bool {
+  if before.has_left() or commands.size == 0 { return self == before }
+  if commands.has(:retreat) {
+    return @mode is :leaving(:retreated)
+      and @height == before.height
+      and @speed == -escape_speed
+      and @fuel == before.fuel - escape_burn
+  }
+
+  mode: Mode = if commands[commands.size - 1] is :hover { :hovering } else { :falling }
+  self == Probe { ..before, mode }
 }
 
 fn Probe.obeying(self, command: Command) -> Probe {
@@ -144,6 +151,31 @@ fn Probe.leaving(self, outcome: Outcome) -> Probe {
     fuel: @fuel - escape_burn,
     mode: :leaving(outcome),
   }
+}
+
+// Whether this probe is at least as far through its descent as the other.
+pub spec fn Probe.is_ahead_of(self, other: Probe) -> Bool {
+  if @has_left() { return true }
+  @mode == other.mode and @height <= other.height and @speed >= other.speed and @fuel <= other.fuel
+}
+
+// Under the same commands, a stronger pull keeps a probe ahead, and its lead in height never
+// shrinks. That's why two flights are enough to bound all the others.
+pub proof fn stronger_pull_stays_ahead(
+  site: Site,
+  commands: [Command],
+  ahead: Probe,
+  stronger: Pull,
+  behind: Probe,
+  weaker: Pull,
+) {
+  require ahead.is_ahead_of(behind)
+  require site.allows(stronger), site.allows(weaker), stronger >= weaker
+
+  spec first = ahead.after_second(site, commands, stronger)
+  spec second = behind.after_second(site, commands, weaker)
+  claim first.is_ahead_of(second)
+  claim first.has_left() or second.height - first.height >= behind.height - ahead.height
 }
 
 // A harder touch scatters the dust, so the sample shrinks steadily to a tenth at the speed limit.
