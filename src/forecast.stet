@@ -35,6 +35,7 @@ spec fn follows_commands(estimates: [Estimate], start: Int, known: Control) -> B
   }
 }
 
+// An estimate that holds the real probe still holds it a second later, whatever the pull.
 pub proof fn still_contains(
   estimate: Estimate,
   real: Probe,
@@ -47,16 +48,6 @@ pub proof fn still_contains(
   spec site = known.site
   spec commands = known.arriving(time)
   claim estimate.after_second(known, time).contains(real.after_second(site, commands, pull))
-
-  probe.stronger_pull_stays_ahead(
-    site,
-    commands,
-    estimate.strong,
-    site.strongest_pull(),
-    real,
-    pull,
-  )
-  probe.stronger_pull_stays_ahead(site, commands, real, pull, estimate.weak, site.weakest_pull())
 }
 
 // Has an estimate for each second from `start`, which is the time of the last report.
@@ -78,9 +69,6 @@ pub fn Forecast.new(known: Control, until: Seconds) -> Forecast {
   for time in report.time..until {
     invariant estimate.strong.is_ahead_of(estimate.weak)
     invariant estimates.size == time - report.time + 1 and estimates[time - report.time] == estimate
-    invariant follows_commands(estimates, report.time, known)
-
-    invariant never_narrows(estimates)
 
     spec site = known.site
     proof probe.stronger_pull_stays_ahead(

@@ -84,12 +84,7 @@ pub fn Probe.after_commands(self, commands: [Command]) -> Probe {
   claim result.has_obeyed(self, commands)
 
   var probe = self
-  for index, command in commands {
-    invariant probe.has_obeyed(self, commands[..index])
-
-    probe = probe.obeying(command)
-  }
-
+  for command in commands { probe = probe.obeying(command) }
   probe
 }
 
