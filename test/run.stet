@@ -1,4 +1,4 @@
-// Types into the built program, PROGRAM, on a terminal of its own, and checks what it draws.
+// Plays one short attempt in the built program, PROGRAM, on a terminal of its own.
 import exec
 import net
 import settings
@@ -7,7 +7,10 @@ import extra/tui
 
 // Plays the program's output on `screen`, which is a terminal emulator, until that shows `text`.
 fn wait_for(terminal: net.Conn, edit screen: tui.Pane, text: Str) {
+  // A flight never stops drawing, so a limit on each read isn't enough.
+  start = Clock.monotonic()
   while not screen.frame(0).text().contains(text) {
+    if Clock.monotonic() - start > 60s { panic("it never showed {text}") }
     output = tasks.limit_waits(10s, () => terminal.next()) catch _ { none }
     _ = screen.push(output else panic("it didn't show {text}, but {screen.frame(0).text()}"))
   }
@@ -28,6 +31,16 @@ fn main() {
   terminal = Exec.stream(child, :input) else panic("it has no terminal")
   var screen = tui.Pane.new(80, 24, 0)
   wait_for(terminal, edit screen, "Heron Flats")
+  terminal.add("\r".bytes)
+  wait_for(terminal, edit screen, "Commands in flight: 0")
+  terminal.add(" r".bytes)
+  wait_for(terminal, edit screen, "retreat arrives in 2:00")
+  terminal.add(" +".bytes)
+  wait_for(terminal, edit screen, "retreated. The attempt is over.")
+  terminal.add("\r".bytes)
+  wait_for(terminal, edit screen, "What was really happening")
+  terminal.add("\r".bytes)
+  wait_for(terminal, edit screen, "Mission log")
   terminal.add("q".bytes)
 
   // Read to the end, since it can't end while the terminal's buffer is full.
