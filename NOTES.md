@@ -12,3 +12,14 @@
 4. The prediction doesn't lie: the real probe is inside it, and it only widens as it looks further past the last report.
 5. The probe keeps the safety limits that it announced, whatever I send, and gives up for no other reason.
 6. The replay shows what I really knew at each moment, beside what really happened.
+
+## Other rules
+- The probe reports every 15 seconds, and its readings are exact.
+- An attempt opens when the report of the probe's release arrives, so the probe has been falling for one delay by then.
+- An attempt ends when the report of its outcome arrives. Until then commands can still be sent, and a probe that has left ignores them.
+- Every key press is a command, even a repeat, and even while paused. Of those sent in one second, a retreat is final, and otherwise the last decides.
+- The clock runs at 10, 30 or 100 times real time. A flight starts at 30, and a replay at 100.
+- A touch at up to 8 cm/s collects a site's full sample, which shrinks steadily to a tenth at 30 cm/s.
+- A hovering probe drifts by up to half a centimeter a second, and drifting onto the ground counts as a touch.
+- Leaving burns 1 kg, whatever the reason. The mission ends early if an attempt leaves 2 kg or less.
+- Each attempt meets a different pull, even at the same site.
