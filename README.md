@@ -36,4 +36,4 @@ After each attempt, a replay puts what you knew beside what was really happening
 The live panels and the prediction are given only the reports received, the commands sent and the site's published figures. The compiler keeps the real flight and the real pull from them.
 
 ## What's only tested
-The screens and keys, including how a prediction is worded and drawn; the "If you send now" panel, whose two cases are examples and not bounds; that the replay matches what you saw at the time; the figures of the physics; the scoring, the order of the sites and the game's balance. Overflow and indexes are checked at run time, and the proofs cover the calls that pass those checks.
+The screens and keys, including how a prediction is worded and drawn; that the prediction is narrow enough to be useful; the "If you send now" panel, whose two cases are examples and not bounds; that the replay matches what you saw at the time; the figures of the physics; the scoring, the order of the sites and the game's balance. Overflow and indexes are checked at run time, and the proofs cover the calls that pass those checks.

@@ -51,10 +51,19 @@ pub fn Attempt.new(site: Site, fuel: Milligrams, seed: u64) -> Attempt {
   Attempt { control: Control.new(site, track[0]), seed, track }
 }
 
-pub fn Attempt.send(edit self, command: Command) { @control.send(command) }
+pub fn Attempt.send(edit self, command: Command) {
+  claim @control.now == old @control.now
+  claim every time in 0..@control.now { @control.sent[time] == (old @control.sent)[time] }
+  claim @control.sent[@control.now] == (old @control.sent)[@control.now] + [command]
+
+  @control.send(command)
+}
 
 // Lets one second pass, at both ends of the link.
 pub fn Attempt.tick(edit self) {
+  claim @control.now == old @control.now + 1
+  claim every time in 0..@control.now { @control.sent[time] == (old @control.sent)[time] }
+
   (site, now) = (@control.site, @control.now)
   pull = asteroid.pull_at(site, @seed, now)
   @track.push(@track[now].after_second(site, @control.arriving(now), pull))
