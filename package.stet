@@ -4,3 +4,14 @@ stet 55 sha384:26ddffcae810c9e652173bd82c143449b901fbec22662ef3d37be99e9c436ea6b
 limits src/main.stet
   may run nothing
   only src/attempt may use src/asteroid.pull_at
+  // No screen may run the clock ahead on a copy, or fly an attempt of its own from the same seed.
+  only src/main may use src/app.App.new
+  only src/game_loop may use src/app.App.apply, src/view.show
+  only src/app may use src/mission.Mission.next_attempt, src/replay.Replay.new
+  only src/app may use src/attempt.Attempt.send, src/replay.Replay.move_by
+  only src/mission may use src/attempt.Attempt.new
+  only src/app, src/replay may use src/attempt.Attempt.tick
+  only src/replay may use src/attempt.Attempt.recording
+  // Nor may one make up a report or a command.
+  only src/attempt may use src/control.Control.new, src/control.Control.tick
+  only src/attempt may use src/control.Control.receive, src/control.Control.send

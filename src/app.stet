@@ -1,5 +1,6 @@
 // The state of the game. This module knows nothing about the terminal.
 import ./attempt { Attempt }
+import ./control { Control }
 import ./mission { Mission }
 import ./probe { Command }
 import ./replay { Replay }
@@ -14,19 +15,59 @@ pub table Pace | seconds_per_beat: Int {
 }
 
 // Between attempts, the player sees the next briefing, or the summary if the mission is over.
-pub type Stage = between_attempts | flying(Attempt) | replaying(Replay)
+type Stage = between_attempts | flying(Attempt) | replaying(Replay)
 
 pub type App {
-  pub readonly mission: Mission,
-  pub readonly stage: Stage = :between_attempts,
-  pub readonly pace: Pace = :normal,
-  pub readonly is_paused: Bool = false,
+  mission: Mission,
+  stage: Stage = :between_attempts,
+  pace: Pace = :normal,
+  is_paused: Bool = false,
 }
+
+// What the player may see of a stage. For a flight, that's only what mission control knows.
+pub type Subject = between_attempts(read Mission) | flying(read Control) | replaying(read Replay)
+
+pub data Scene { subject: Subject, pace: Pace, is_paused: Bool }
+
+// What a key or the timer asks for.
+pub type Action =
+  | advance
+  | beat
+  | send(Command)
+  | move_replay(Seconds)
+  | step_replay(Seconds)
+  | toggle_pause
+  | change_pace(Int)
 
 pub fn App.new(seed: u64) -> App { App { mission: Mission.new(seed) } }
 
+pub fn App.scene(self) -> Scene {
+  subject: Subject = match @stage {
+    :between_attempts => :between_attempts(@mission)
+    :flying(flight) => :flying(flight.control)
+    :replaying(tape) => :replaying(tape)
+  }
+
+  Scene { subject, pace: @pace, is_paused: @is_paused }
+}
+
+pub fn App.apply(edit self, action: Action) {
+  match action {
+    :advance => @advance()
+    :beat => @beat()
+    :send(command) => if edit @stage is :flying(flight) { flight.send(command) }
+    :move_replay(seconds) => @move_replay(seconds)
+    :step_replay(seconds) => {
+      @move_replay(seconds)
+      @is_paused = true
+    }
+    :toggle_pause => @is_paused = not @is_paused
+    :change_pace(steps) => @pace = Pace.all.get(Int(@pace) + steps) else @pace
+  }
+}
+
 // Goes on to the next stage, if this one is over.
-pub fn App.advance(edit self) {
+fn App.advance(edit self) {
   match @stage {
     :between_attempts => @stage = :flying(@mission.next_attempt() else return)
     :flying(flight) => {
@@ -42,7 +83,7 @@ pub fn App.advance(edit self) {
 }
 
 // A flight's clock stops when the news of its outcome arrives.
-pub fn App.beat(edit self) {
+fn App.beat(edit self) {
   if @is_paused { return }
   @move_replay(@pace.seconds_per_beat)
   for _ in 0..@pace.seconds_per_beat {
@@ -50,21 +91,6 @@ pub fn App.beat(edit self) {
   }
 }
 
-pub fn App.send(edit self, command: Command) {
-  if edit @stage is :flying(flight) { flight.send(command) }
-}
-
-pub fn App.move_replay(edit self, seconds: Seconds) {
+fn App.move_replay(edit self, seconds: Seconds) {
   if edit @stage is :replaying(tape) { tape.move_by(seconds) }
-}
-
-pub fn App.step_replay(edit self, seconds: Seconds) {
-  @move_replay(seconds)
-  @is_paused = true
-}
-
-pub fn App.toggle_pause(edit self) { @is_paused = not @is_paused }
-
-pub fn App.change_pace(edit self, steps: Int) {
-  @pace = Pace.all.get(Int(@pace) + steps) else @pace
 }

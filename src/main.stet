@@ -8,7 +8,7 @@ import screen_io { ScreenIo }
 import terminal
 import extra/term_ui as ui
 import ./app { App }
-import ./view
+import ./game_loop
 
 // Land a probe on an asteroid that's minutes away by radio.
 data Options {
@@ -26,7 +26,7 @@ fn run_on_screen(edit app: App) -> ui.Ending {
     ui.run(
       edit app,
       ui.Options { uses_mouse: false },
-      (edit draft, edit provider) => with ui.View = edit provider { view.show(edit draft) },
+      (edit draft, edit provider) => with ui.View = edit provider { game_loop.pass(edit draft) },
     )
   })
 

@@ -1,9 +1,11 @@
-// Which screen is shown, and what each key does.
+// Which screen is shown, and what each key does. This is given a Scene and never the App, so it has
+// no way to reach the real flight or to run the clock ahead.
 import extra/term_ui as ui
 import extra/tui { Style }
-import ./app { App, beats_per_second }
+import ./app { Action, Scene, beats_per_second }
 import ./control { Control }
 import ./flight_screen
+import ./mission { Mission }
 import ./mission_screen
 import ./probe { Command }
 import ./replay { Replay }
@@ -13,48 +15,51 @@ import ./wording
 
 const replay_step: Seconds = 15
 
-pub fn show(edit app: App) {
-  match app.stage {
-    :between_attempts => between_attempts(edit app)
-    :flying(flight) => flying(edit app, flight.control)
-    :replaying(tape) => replaying(edit app, tape)
+// Draws the scene, and returns what the player or the timer asked for.
+pub fn show(scene: Scene) -> List<Action> {
+  var actions = List<Action>()
+  match scene.subject {
+    :between_attempts(game) => between_attempts(game, edit actions)
+    :flying(known) => flying(scene, known, edit actions)
+    :replaying(tape) => replaying(scene, tape, edit actions)
   }
 
   if ui.is_pressed(:char('q'), help: "quit") { ui.quit() }
   ui.key_help()
+  actions
 }
 
-fn between_attempts(edit app: App) {
-  if app.mission.next_site() is some(site) {
+fn between_attempts(game: Mission, edit actions: List<Action>) {
+  if game.next_site() is some(site) {
     title_bar("Briefing", "")
-    mission_screen.briefing(app.mission, site)
-    if ui.is_pressed(:enter, help: "begin") { app.advance() }
+    mission_screen.briefing(game, site)
+    if ui.is_pressed(:enter, help: "begin") { actions.push(:advance) }
   } else {
     title_bar("Homeward bound", "")
-    mission_screen.summary(app.mission)
+    mission_screen.summary(game)
   }
 }
 
-fn flying(edit app: App, known: Control) {
-  title_bar("{known.site.title}, {clock(known.site.delay)} each way", clock_text(app, known.now))
+fn flying(scene: Scene, known: Control, edit actions: List<Action>) {
+  title_bar("{known.site.title}, {clock(known.site.delay)} each way", clock_text(scene, known.now))
   flight_screen.show(known)
   if known.outcome() is none {
-    command_keys(edit app)
-    clock_keys(edit app)
+    command_keys(edit actions)
+    clock_keys(edit actions)
   } else if ui.is_pressed(:enter, help: "replay") {
-    app.advance()
+    actions.push(:advance)
   }
 }
 
-fn replaying(edit app: App, tape: Replay) {
-  title_bar("Replay of {tape.at_end.site.title}", clock_text(app, tape.time))
+fn replaying(scene: Scene, tape: Replay, edit actions: List<Action>) {
+  title_bar("Replay of {tape.at_end.site.title}", clock_text(scene, tape.time))
   replay_screen.show(tape)
-  if ui.is_pressed(:enter, help: "continue") { app.advance() }
-  clock_keys(edit app)
-  if ui.is_pressed(:left) { app.step_replay(-replay_step) }
-  if ui.is_pressed(:right) { app.step_replay(replay_step) }
-  if ui.is_pressed(:home) { app.move_replay(-tape.time) }
-  if ui.is_pressed(:end) { app.move_replay(tape.at_end.now) }
+  if ui.is_pressed(:enter, help: "continue") { actions.push(:advance) }
+  clock_keys(edit actions)
+  if ui.is_pressed(:left) { actions.push(:step_replay(-replay_step)) }
+  if ui.is_pressed(:right) { actions.push(:step_replay(replay_step)) }
+  if ui.is_pressed(:home) { actions.push(:move_replay(-tape.time)) }
+  if ui.is_pressed(:end) { actions.push(:move_replay(tape.at_end.now)) }
 }
 
 fn title_bar(subject: Str, detail: Str) {
@@ -66,20 +71,30 @@ fn title_bar(subject: Str, detail: Str) {
   })
 }
 
-fn clock_text(app: App, now: Seconds) -> Text {
-  pace = if app.is_paused { "paused" } else { "×{app.pace.seconds_per_beat * beats_per_second}" }
+fn clock_text(scene: Scene, now: Seconds) -> Text {
+  pace = if scene.is_paused {
+    "paused"
+  } else {
+    "×{scene.pace.seconds_per_beat * beats_per_second}"
+  }
+
   "T+{clock(now)}  {pace}"
 }
 
-fn command_keys(edit app: App) {
+fn command_keys(edit actions: List<Action>) {
   for command in Command.all {
-    if ui.is_pressed(:char(wording.command_key(command)), help: command.name) { app.send(command) }
+    if ui.is_pressed(:char(wording.command_key(command)), help: command.name) {
+      actions.push(:send(command))
+    }
   }
 }
 
-fn clock_keys(edit app: App) {
-  if ui.every("beat", 1s / beats_per_second) { app.beat() }
-  if ui.is_pressed(:char(' '), help: "pause") { app.toggle_pause() }
-  if ui.is_pressed(:char('+'), help: "faster") or ui.is_pressed(:char('=')) { app.change_pace(1) }
-  if ui.is_pressed(:char('-'), help: "slower") { app.change_pace(-1) }
+fn clock_keys(edit actions: List<Action>) {
+  if ui.every("beat", 1s / beats_per_second) { actions.push(:beat) }
+  if ui.is_pressed(:char(' '), help: "pause") { actions.push(:toggle_pause) }
+  if ui.is_pressed(:char('+'), help: "faster") or ui.is_pressed(:char('=')) {
+    actions.push(:change_pace(1))
+  }
+
+  if ui.is_pressed(:char('-'), help: "slower") { actions.push(:change_pace(-1)) }
 }

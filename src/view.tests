@@ -1,3 +1,6 @@
+import ./app { App }
+import ./game_loop
+
 // A game on a screen with no terminal.
 type Player { app: App, session: ui.Session }
 
@@ -8,7 +11,9 @@ fn Player.new(seed: u64 = 1, size: (Int, Int) = (80, 24)) -> Player {
 }
 
 fn Player.screen(edit self) -> Text {
-  @session.render((edit provider) => with ui.View = edit provider { show(edit @app) }).text()
+  @session
+    .render((edit provider) => with ui.View = edit provider { game_loop.pass(edit @app) })
+    .text()
 }
 
 fn Player.press(edit self, keys: Str) {
@@ -18,7 +23,7 @@ fn Player.press(edit self, keys: Str) {
 
 // Lets mission time pass at the normal pace, without drawing every frame.
 fn Player.wait(edit self, seconds: Seconds) {
-  for _ in 0..seconds / 3 { @app.beat() }
+  for _ in 0..seconds / 3 { @app.apply(:beat) }
 }
 
 fn Player.in_flight(seed: u64 = 1) -> Player {
