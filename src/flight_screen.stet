@@ -39,7 +39,7 @@ fn gauges(known: Control) {
   report = known.last_report()
   estimate = Forecast.new(known, known.now).at(known.now)
   ui.column(
-    width: :fixed(29),
+    width: :fixed(30),
     () => for gauge in Gauge.all {
       ui.panel(gauge.title, height: :fill, () => {
         ui.label(

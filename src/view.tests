@@ -1,36 +1,4 @@
-import ./app { App }
-import ./game_loop
-
-// A game on a screen with no terminal.
-type Player { app: App, session: ui.Session }
-
-fn Player.new(seed: u64 = 1, size: (Int, Int) = (80, 24)) -> Player {
-  var player = Player { app: App.new(seed), session: ui.Session.new(size) }
-  _ = player.screen()
-  player
-}
-
-fn Player.screen(edit self) -> Text {
-  @session
-    .render((edit provider) => with ui.View = edit provider { game_loop.pass(edit @app) })
-    .text()
-}
-
-fn Player.press(edit self, keys: Str) {
-  @session.send_keys(keys)
-  _ = @screen()
-}
-
-// Lets mission time pass at the normal pace, without drawing every frame.
-fn Player.wait(edit self, seconds: Seconds) {
-  for _ in 0..seconds / 3 { @app.apply(:beat) }
-}
-
-fn Player.in_flight(seed: u64 = 1) -> Player {
-  var player = Player.new(seed)
-  player.press("\r")
-  player
-}
+import ./player { Player }
 
 test "the briefing announces the delay and the safety limits, and fits the screen" {
   var player = Player.new()

@@ -1,0 +1,124 @@
+// Shared by the tests of the screens: whole attempts, flown by keys in the real game and in a plain
+// model beside it. The model shares only the physics and the asteroid with the game.
+import random
+import extra/tui { Frame }
+import ./asteroid
+import ./player { Player }
+import ./probe { Command, Probe }
+import ./site { Site }
+import ./units { Pull, Seconds }
+
+pub data Sent { time: Seconds, key: Char, command: Command }
+
+// `track` has the real probe at each second until now.
+pub data Model { site: Site, seed: u64, track: List<Probe>, sent: List<Sent> = [] }
+
+pub fn Model.now(self) -> Seconds { @track.size - 1 }
+
+pub fn Model.real(self) -> Probe { @track[@now()] }
+
+pub fn Model.report_time(self) -> Seconds { (@now() - @site.delay) / 15 * 15 }
+
+pub fn Model.reported(self) -> Probe { @track[@report_time()] }
+
+fn Model.arriving(self, time: Seconds) -> List<Command> {
+  @sent.filter(order => order.time + @site.delay == time).map(order => order.command)
+}
+
+pub fn Model.tick(edit self) {
+  pull = asteroid.pull_at(@site, @seed, @now())
+  @track.push(@real().after_second(@site, @arriving(@now()), pull))
+}
+
+pub fn Model.press(edit self, key: Char) {
+  command: Command = match key {
+    'p' => :proceed
+    'h' => :hover
+    else => :retreat
+  }
+
+  @sent.push(Sent { time: @now(), key, command })
+}
+
+// The track from the release to `until`, had the pull been steady since the last report.
+pub fn Model.supposing(self, pull: Pull, until: Seconds) -> List<Probe> {
+  var track = copy @track[..@report_time() + 1]
+  for time in @report_time()..until {
+    track.push(track[time].after_second(@site, @arriving(time), pull))
+  }
+
+  track
+}
+
+// Each order is a wait in seconds, and then the keys to press.
+pub data Plan { site: Site, seed: u64 = 1, orders: List<(Seconds, Text)> }
+
+// Between them, these reach every site and every outcome, and one lasts until the tank is empty.
+pub fn plans() -> List<Plan> {
+  [
+    Plan { site: :flats, orders: [(270, "h"), (150, "p")] },
+    Plan { site: :flats, orders: [(340, "h"), (420, "p"), (150, "h"), (400, "p")] },
+    Plan { site: :crater, orders: [(0, "hp"), (31, "ph"), (7, "hh"), (200, "p"), (90, "rp")] },
+    Plan { site: :chimney, orders: [(300, "h")] },
+  ]
+}
+
+pub type Keys = proceed | hover | hover_and_proceed | retreat
+pub type Wait = Int where 0 <= it <= 400
+pub type Orders = List<(Wait, Keys)> where it.size <= 6
+
+// Ends with a retreat, so that a generated flight never hovers for hours.
+pub fn Plan.generated(site: Site, seed: u64, orders: Orders) -> Plan {
+  typed = orders.map(((wait, keys)) => (Int(wait), Text(["p", "h", "hp", "r"][Int(keys)])))
+  Plan { site, seed, orders: typed + [(600, "r")] }
+}
+
+pub data Flight { player: Player, model: Model }
+
+// Lets the probe abort at the sites before this one, and then sets the clock to a second a beat.
+pub fn Flight.new(site: Site, seed: u64, size: (Int, Int) = (80, 24)) -> Flight {
+  var player = Player.new(seed, size)
+  for _ in 0..Int(site) {
+    player.press("\r")
+    player.wait(1500)
+    player.press("\r\r")
+  }
+
+  :between_attempts(game) = player.app.scene().subject else panic("it should be at a briefing")
+  var seeds = random.stream(seed, game.log.size)
+  var model = Model { site, seed: seeds.next(), track: [Probe.released(site, game.fuel())] }
+  for _ in 0..site.delay { model.tick() }
+  player.press("\r-")
+  Flight { player, model }
+}
+
+fn Flight.is_over(self) -> Bool { @model.reported().has_left() }
+
+// Flies until the outcome is heard. Calls `look` at the start, at the end, and after each order and
+// each `interval`.
+pub fn Plan.fly(
+  self,
+  interval: Seconds,
+  look: fn(Frame, Model),
+  size: (Int, Int) = (80, 24),
+) -> Flight {
+  var flight = Flight.new(@site, @seed, size)
+  for (wait, keys) in @orders + [(Int.max_value(), "")] {
+    look(flight.player.frame(), flight.model)
+    for _ in 0..wait {
+      flight.player.app.apply(:beat)
+      flight.model.tick()
+      if flight.is_over() {
+        look(flight.player.frame(), flight.model)
+        return flight
+      }
+
+      if flight.model.now() % interval == 0 { look(flight.player.frame(), flight.model) }
+    }
+
+    flight.player.press(keys)
+    for key in keys.chars { flight.model.press(key) }
+  }
+
+  panic("every flight ends")
+}

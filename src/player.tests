@@ -1,0 +1,36 @@
+// Shared by the tests of the screens: a game on a screen with no terminal.
+import extra/term_ui as ui
+import extra/tui { Frame }
+import ./app { App }
+import ./game_loop
+import ./units { Seconds }
+
+pub data Player { app: App, session: ui.Session }
+
+pub fn Player.new(seed: u64 = 1, size: (Int, Int) = (80, 24)) -> Player {
+  var player = Player { app: App.new(seed), session: ui.Session.new(size) }
+  _ = player.screen()
+  player
+}
+
+pub fn Player.frame(edit self) -> Frame {
+  @session.render((edit provider) => with ui.View = edit provider { game_loop.pass(edit @app) })
+}
+
+pub fn Player.screen(edit self) -> Text { @frame().text() }
+
+pub fn Player.press(edit self, keys: Str) {
+  @session.send_keys(keys)
+  _ = @screen()
+}
+
+// Lets mission time pass at the normal pace, without drawing every frame.
+pub fn Player.wait(edit self, seconds: Seconds) {
+  for _ in 0..seconds / 3 { @app.apply(:beat) }
+}
+
+pub fn Player.in_flight(seed: u64 = 1) -> Player {
+  var player = Player.new(seed)
+  player.press("\r")
+  player
+}
