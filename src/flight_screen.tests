@@ -1,3 +1,4 @@
+import ./charts
 import ./flights { Model, Orders, Plan }
 import ./forecast { Estimate }
 import ./panels { Panel }
@@ -45,6 +46,7 @@ fn admits(range: Str, number: Str) -> Bool {
 fn check_panels(frame: Frame, model: Model) {
   check_reports(frame, model)
   check_ranges(frame, model)
+  charts.check_known(Panel(frame, "Descent"), model)
 }
 
 test "the planned flights reach every outcome, and one lasts over an hour" {
@@ -69,4 +71,8 @@ test "the panels show what a model knows, whatever is sent" (
 
 test "a speed of three digits fits its gauge" {
   _ = Plan { site: :chimney, seed: 250, orders: [] }.fly(29, check_panels)
+}
+
+test "the panels are just as true on a larger screen" {
+  _ = flights.plans()[1].fly(149, check_panels, size: each((101, 31), (200, 60)))
 }

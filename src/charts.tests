@@ -1,0 +1,124 @@
+// Shared by the tests of the screens: reads a chart's dots back, and checks them against the model.
+import extra/tui { Style }
+import ./flights { Model }
+import ./panels { Cell, Panel }
+import ./units { Micrometers, Seconds, meter }
+
+// Counts across from the left, and up from the ground.
+type Dot = (Int, Int)
+
+// Unicode's order for the eight dots of a braille cell, counting across and down.
+const braille_dots = [(0, 0), (0, 1), (0, 2), (1, 0), (1, 1), (1, 2), (0, 3), (1, 3)]
+
+// It spans two delays before now and three after. `top` is read from its scale.
+type Chart {
+  from: Seconds,
+  to: Seconds,
+  top: Micrometers,
+  sky: List<List<Cell>>,
+  ground: List<Cell>,
+  labels: List<Cell>,
+}
+
+fn Chart.new(panel: Panel, model: Model) -> Chart {
+  lines = panel.lines()
+  ground = lines.find_where(line => line.starts_with("0 m ")) else panic("it has no ground")
+  top = lines[0].cut(' ').0.to_int() else panic("it has no scale")
+  rows = panel.rows.map(row => copy row[6..])
+  Chart {
+    from: model.now() - 2 * model.site.delay,
+    to: model.now() + 3 * model.site.delay,
+    top: top * meter,
+    sky: copy rows[..ground],
+    ground: rows[ground],
+    labels: rows[ground + 1],
+  }
+}
+
+fn Chart.dots(self) -> Map<Dot, Style> {
+  var dots = Map<Dot, Style>()
+  for row, cells in @sky {
+    for column, cell in cells {
+      if cell.glyph is not '⠁'..='⣿' { continue }
+      for bit, (across, down) in braille_dots {
+        if (Int(cell.glyph) >> bit) % 2 == 0 { continue }
+        dots[(2 * column + across, 4 * (@sky.size - row) - 1 - down)] = cell.style
+      }
+    }
+  }
+
+  dots
+}
+
+fn Chart.across(self, time: Seconds) -> Int { (time - @from) * 2 * @ground.size / (@to - @from) }
+
+fn Chart.up(self, height: Micrometers) -> Int { height * (4 * @sky.size - 1) / @top }
+
+// The dots for these heights at this second, of those that are on the chart.
+fn Chart.span(self, time: Seconds, low: Micrometers, high: Micrometers) -> List<Dot> {
+  if time < @from or time >= @to { return [] }
+  var dots = List<Dot>()
+  for up in @up(low)..min(@up(high) + 1, 4 * @sky.size) { dots.push((@across(time), up)) }
+  dots
+}
+
+fn Chart.check_line(self, time: Seconds, label: Str) {
+  column = @across(time) / 2
+  expect @sky.all(row => row[column].glyph is '┊' | '⠁'..='⣿')
+  expect @labels[column - label.size / 2..][..label.size].map(cell => cell.glyph)
+    == label.char_list()
+}
+
+// Checks a chart of what mission control knows.
+pub fn check_known(panel: Panel, model: Model) {
+  chart = Chart(panel, model)
+  (now, delay) = (model.now(), model.site.delay)
+  chart.check_line(now - delay, "seen")
+  chart.check_line(now, "now")
+  chart.check_line(now + delay, "arrival")
+  expect model.reported().has_left() or model.reported().height <= chart.top
+
+  var ground = List.filled(chart.ground.size, '▀')
+  for order in model.sent {
+    if order.time + delay >= chart.from { ground[chart.across(order.time + delay) / 2] = order.key }
+  }
+
+  expect chart.ground.map(cell => cell.glyph) == ground
+  expect chart.dots().keys().sorted() == known_dots(chart, model).keys().sorted()
+  check_real_probe_is_in_band(chart, model)
+}
+
+// Straight lines between the reports, and then all that's between the two steady pulls.
+fn known_dots(chart: Chart, model: Model) -> Set<Dot> {
+  var dots = Set<Dot>()
+  for start in 0..model.report_time() by 15 {
+    (first, next) = (model.track[start].height, model.track[start + 15].height)
+    for second in 0..=15 {
+      height = first + (next - first) * second / 15
+      dots.extend(chart.span(start + second, height, height))
+    }
+  }
+
+  weak = model.supposing(model.site.weakest_pull(), chart.to)
+  strong = model.supposing(model.site.strongest_pull(), chart.to)
+  for time in model.report_time()..chart.to {
+    if weak[time].has_left() { break }
+    low = if strong[time].has_left() { 0 } else { strong[time].height }
+    dots.extend(chart.span(time, low, weak[time].height))
+  }
+
+  dots
+}
+
+// Whatever the rule, the real probe has to stay on the band if nothing more is sent.
+fn check_real_probe_is_in_band(chart: Chart, model: Model) {
+  var later = copy model
+  while later.now() < chart.to { later.tick() }
+
+  dots = chart.dots()
+  for time in model.report_time()..chart.to {
+    real = later.track[time]
+    if real.has_left() { break }
+    expect chart.span(time, real.height, real.height).all(dot => dots.has(dot))
+  }
+}
