@@ -1,9 +1,10 @@
 import ./charts
-import ./flights { Model, Orders, Plan }
+import ./flights { Flight, Model, Orders, Plan }
 import ./forecast { Estimate }
 import ./panels { Panel }
+import ./probe { Outcome }
 import ./site { Site }
-import ./units { centimeters, kilograms, meters }
+import ./units { Pull, centimeters, kilograms, meters }
 
 fn check_reports(frame: Frame, model: Model) {
   (age, report) = (clock(model.now() - model.report_time()), model.reported())
@@ -43,9 +44,68 @@ fn admits(range: Str, number: Str) -> Bool {
   (range.contains("≤") or low <= value) and (range.contains("≥") or value <= high)
 }
 
+fn check_uplink(frame: Frame, model: Model) {
+  (now, delay) = (model.now(), model.site.delay)
+  panel = Panel(frame, "Commands in flight: {model.sent.count(order => order.time + delay > now)} ")
+  lane = panel.lines()[0].trim_prefix("Earth ").trim_suffix(" Probe").char_list()
+  var expected_lane = List.filled(lane.size, '·'), newest_first = ""
+  for order in model.sent {
+    (name, arrival) = (order.command.name, order.time + delay)
+    if arrival > now {
+      expected_lane[(now - order.time) * lane.size / delay] = order.key
+      newest_first = "{name} arrives in {clock(arrival - now)} {newest_first}"
+    } else if arrival >= model.report_time() {
+      newest_first = "{name} not yet confirmed {newest_first}"
+    }
+  }
+
+  expect lane == expected_lane
+  listed = panel.lines()[1]
+  if newest_first.is_empty() {
+    expect listed == "A command sent now arrives in {clock(delay)}, and can't be recalled."
+  } else if listed.strip_suffix("…") is some(part_that_fits) {
+    expect newest_first.starts_with(part_that_fits)
+  } else {
+    expect listed == newest_first.trim()
+  }
+}
+
+fn check_choices(frame: Frame, model: Model) {
+  lines = Panel(frame, "If you send now (weakest pull / strongest)").lines()
+  for row, (key, name) in [('p', "proceed"), ('h', "hover"), ('r', "retreat")] {
+    weak = what_comes_of(key, model, model.site.weakest_pull())
+    strong = what_comes_of(key, model, model.site.strongest_pull())
+    expect lines[row] == "{key} {name} {weak} / {strong}"
+  }
+}
+
+// Presses the key in the model, and watches what a probe under this steady pull does.
+fn what_comes_of(key: Char, model: Model, pull: Pull) -> Text {
+  var pressed = copy model
+  pressed.press(key)
+  arrival = model.now() + model.site.delay
+  track = pressed.supposing(pull, arrival + 1200)
+  is_retreating = model.sent.any(order => order.time == model.now() and order.key == 'r')
+  if track[arrival].has_left() or is_retreating { return "too late" }
+
+  end = track[arrival + 1..].first_where(state => state.has_left() or state.is_holding())
+    else panic("no fall takes 20 minutes")
+  match end.mode {
+    :falling | :hovering => "stop at {meters(end.height)} m"
+    :leaving(:touched(speed)) => {
+      "{Outcome.touched(speed).sample(model.site)} g at {centimeters(speed)} cm/s"
+    }
+    :leaving(:retreated) => "save the site"
+    :leaving(:too_fast) => "ABORT, too fast"
+    :leaving(:low_fuel) => "ABORT, low fuel"
+  }
+}
+
 fn check_panels(frame: Frame, model: Model) {
   check_reports(frame, model)
   check_ranges(frame, model)
+  check_uplink(frame, model)
+  check_choices(frame, model)
   charts.check_known(Panel(frame, "Descent"), model)
 }
 
@@ -75,4 +135,12 @@ test "a speed of three digits fits its gauge" {
 
 test "the panels are just as true on a larger screen" {
   _ = flights.plans()[1].fly(149, check_panels, size: each((101, 31), (200, 60)))
+}
+
+test "keys pressed while paused are sent, in order" {
+  var flight = Flight(:flats, 1)
+  flight.player.press(" hrp")
+  for key in ['h', 'r', 'p'] { flight.model.press(key) }
+  flight.player.wait(30)
+  check_panels(flight.player.frame(), flight.model)
 }
