@@ -3,6 +3,7 @@ import extra/tui { Style }
 import ./flights { Model }
 import ./panels { Cell, Panel }
 import ./units { Micrometers, Seconds, meter }
+import ./wording { actual, muted }
 
 // Counts across from the left, and up from the ground.
 type Dot = (Int, Int)
@@ -120,5 +121,24 @@ fn check_real_probe_is_in_band(chart: Chart, model: Model) {
     real = later.track[time]
     if real.has_left() { break }
     expect chart.span(time, real.height, real.height).all(dot => dots.has(dot))
+  }
+}
+
+// Checks the replay's chart of the real track, which has to line up with the one in `beside`.
+pub fn check_real(panel: Panel, beside: Panel, then: Model, at_end: Model) {
+  chart = Chart(panel, then)
+  expect chart.top == Chart(beside, then).top
+  chart.check_line(then.now(), "now")
+
+  var expected = Set<Dot>()
+  for time, real in at_end.track { expected.extend(chart.span(time, real.height, real.height)) }
+  expect chart.dots().keys().sorted() == expected.keys().sorted()
+
+  // What's still to come is dimmed.
+  now = chart.across(then.now()) / 2
+  for (across, _), style in chart.dots() {
+    if across / 2 != now {
+      expect style == if across / 2 < now { actual } else { muted }
+    }
   }
 }

@@ -1,0 +1,115 @@
+import extra/tui { Frame }
+import ./charts
+import ./flights { Flight, Model, Orders, Plan }
+import ./forecast { Estimate }
+import ./panels { Panel }
+import ./site { Site }
+import ./units { centimeters, kilograms, meters }
+
+// The model as it was at the end of an earlier second.
+fn Model.rewound(self, time: Seconds) -> Model {
+  Model { ..self, track: copy @track[..time + 1], sent: @sent.filter(order => order.time <= time) }
+}
+
+fn check_knowledge(frame: Frame, then: Model) {
+  panel = Panel(frame, "What you knew")
+  (now, report) = (then.now(), then.reported())
+  estimate = Estimate {
+    weak: then.supposing(then.site.weakest_pull(), now)[now],
+    strong: then.supposing(then.site.strongest_pull(), now)[now],
+  }
+
+  expect panel.lines().last_items(5) == [
+    wording.activity(report, then.site),
+    "{clock(now - then.report_time())} ago now",
+    "Height {meters(report.height)} m {Gauge.height.range(estimate)}",
+    "Speed {centimeters(report.speed)} cm/s {Gauge.speed.range(estimate)}",
+    "Fuel {kilograms(report.fuel)} kg {Gauge.fuel.range(estimate)}",
+  ]
+
+  charts.check_known(panel, then)
+}
+
+fn check_reality(frame: Frame, then: Model, at_end: Model) {
+  panel = Panel(frame, "What was really happening")
+  real = then.real()
+  expect panel.lines().last_items(5) == [
+    wording.activity(real, then.site),
+    "now",
+    "Height {meters(real.height)} m",
+    "Speed {centimeters(real.speed)} cm/s",
+    "Fuel {kilograms(real.fuel)} kg",
+  ]
+
+  charts.check_real(panel, Panel(frame, "What you knew"), then, at_end)
+}
+
+fn check_timeline(frame: Frame, time: Seconds, at_end: Model) {
+  lanes = Panel(frame, "Timeline").rows.map(row => row[9..row.size - 1].map(cell => cell.glyph))
+  (last, end) = (lanes[0].size - 1, at_end.now())
+  var yours = List.filled(last + 1, '·'), probes = List.filled(last + 1, '·')
+  for order in at_end.sent {
+    yours[order.time * last / end] = order.key
+    arrival = order.time + at_end.site.delay
+    if arrival <= end { probes[arrival * last / end] = order.key }
+  }
+
+  left_at = at_end.track.count(state => not state.has_left())
+  yours[last] = '◆'
+  probes[left_at * last / end] = '◆'
+  expect lanes[0] == yours
+  expect lanes[1] == probes
+  expect lanes[2].find('▲') == time * last / end
+
+  outcome = wording.activity(at_end.real(), at_end.site)
+  expect frame.text().lines()[1]
+    == " At T+{clock(left_at)} it {outcome}. You heard at T+{clock(end)}."
+}
+
+fn check_moment(frame: Frame, time: Seconds, at_end: Model) {
+  expect frame.text().lines()[0].contains("T+{clock(time)} ")
+  check_knowledge(frame, at_end.rewound(time))
+  check_reality(frame, at_end.rewound(time), at_end)
+  check_timeline(frame, time, at_end)
+}
+
+// Flies the plan, and then looks at its replay after each `interval` and at its end.
+fn check_replay(plan: Plan, interval: Seconds, size: (Int, Int) = (80, 24)) {
+  var flight = plan.fly(9999, (_, _) => {}, size)
+  flight.player.press("\r")
+  for time in plan.site.delay..flight.model.now() by interval {
+    check_moment(flight.player.frame(), time, flight.model)
+    flight.player.app.apply(:move_replay(interval))
+  }
+
+  check_moment(flight.player.frame(), flight.model.now(), flight.model)
+}
+
+test "the replay shows what the model knew beside what it really did" {
+  check_replay(flights.plans()[each(0..flights.plans().size)], 59)
+}
+
+test "the replay is just as true on a larger screen" {
+  check_replay(flights.plans()[1], 149, each((101, 31), (200, 60)))
+}
+
+test "the replay is true whatever was sent" (place: Site, seed: u64, orders: Orders) {
+  check_replay(Plan.generated(place, seed, orders), 149)
+}
+
+// This plan sends a proceed at second 418.
+test "a command is in the replay from the second that it was sent" {
+  var flight = flights.plans()[2].fly(9999, (_, _) => {})
+  flight.player.press("\r")
+  time = each(417, 418, 419)
+  flight.player.app.apply(:move_replay(time - 180))
+  check_moment(flight.player.frame(), time, flight.model)
+}
+
+test "the arrows step by 15 seconds, and Home and End jump" {
+  var flight = flights.plans()[2].fly(9999, (_, _) => {})
+  (keys, time) =
+    each(("\x1b[C", 195), ("\x1b[F", 870), ("\x1b[F\x1b[D", 855), ("\x1b[C\x1b[H", 180))
+  flight.player.press("\r{keys}")
+  check_moment(flight.player.frame(), time, flight.model)
+}
