@@ -33,6 +33,25 @@ pub type Attempt {
         asteroid.pull_at(site, @seed, time),
       )
   }
+  // The past is never rewritten.
+  claim every method { @continues(old self) }
+
+// Whether this is the same attempt as `earlier`, at the same moment or a later one.
+pub spec fn Attempt.continues(self, earlier: Attempt) -> Bool {
+  then = earlier.control.now
+  @control.site == earlier.control.site
+    and @control.now >= then
+    and (every time in 0..=then { @track[time] == earlier.track[time] })
+    and (every time in 0..then { @control.sent[time] == earlier.control.sent[time] })
+    and control.begins_with(@control.sent[then], earlier.control.sent[then])
+}
+
+// So it holds across any number of calls, including none.
+pub proof fn continues_through(first: Attempt, second: Attempt, third: Attempt) {
+  require second.continues(first), third.continues(second)
+
+  claim first.continues(first) and third.continues(first)
+}
 
 spec fn becomes(before: Probe, after: Probe, site: Site, commands: [Command], pull: Pull) -> Bool {
   before.after_second(site, commands, pull) returns _
@@ -81,16 +100,44 @@ pub fn Attempt.recording(self) -> List<Probe> {
   copy @track[..@control.now - @control.site.delay + 1]
 }
 
-// The prediction doesn't lie, at any second from the last report until now.
-pub proof fn forecast_contains_real_probe(attempt: Attempt, until: Size, time: Size) {
-  require attempt.control.last_report().time <= time <= attempt.control.now, time <= until
-
-  claim Forecast.new(attempt.control, until).at(time).contains(attempt.track[time])
-
-  if time > attempt.control.last_report().time {
-    forecast_contains_real_probe(attempt, until, time - 1)
-    estimate = Forecast.new(attempt.control, until).at(time - 1)
-    pull = asteroid.pull_at(attempt.control.site, attempt.seed, time - 1)
-    forecast.still_contains(estimate, attempt.track[time - 1], attempt.control, time - 1, pull)
+// Whether any command that was sent after `earlier` has acted on the probe by `time`.
+spec fn Attempt.has_new_orders(self, earlier: Attempt, time: Int) -> Bool {
+  then = earlier.control.now
+  any sent_at in then..time - @control.site.delay {
+    @control.sent[sent_at].size > if sent_at == then { earlier.control.sent[then].size } else { 0 }
   }
+}
+
+// The prediction doesn't lie. One that's made at any moment holds the real probe from the last
+// report on, through now and into the future, until a command that's sent later acts on it.
+pub proof fn forecast_comes_true(earlier: Attempt, later: Attempt, until: Size, time: Size) {
+  require later.continues(earlier)
+  require earlier.control.last_report().time <= time <= later.control.now, time <= until
+  require not later.has_new_orders(earlier, time)
+
+  claim Forecast.new(earlier.control, until).at(time).contains(later.track[time])
+
+  if time > earlier.control.last_report().time {
+    forecast_comes_true(earlier, later, until, time - 1)
+    estimate = Forecast.new(earlier.control, until).at(time - 1)
+    pull = asteroid.pull_at(later.control.site, later.seed, time - 1)
+    forecast.still_contains(estimate, later.track[time - 1], earlier.control, time - 1, pull)
+  }
+}
+
+// No new command can act within one delay, so up to the chart's "arrival" line it holds whatever is
+// sent.
+pub proof fn forecast_contains_real_probe(
+  earlier: Attempt,
+  later: Attempt,
+  until: Size,
+  time: Size,
+) {
+  require later.continues(earlier)
+  require earlier.control.last_report().time <= time <= later.control.now, time <= until
+  require time <= earlier.control.now + earlier.control.site.delay
+
+  claim Forecast.new(earlier.control, until).at(time).contains(later.track[time])
+
+  forecast_comes_true(earlier, later, until, time)
 }

@@ -28,7 +28,7 @@ pub type Control {
       and begins_with(@sent[old @now], (old @sent)[old @now])
   }
 
-spec fn begins_with(commands: [Command], first: [Command]) -> Bool {
+pub spec fn begins_with(commands: [Command], first: [Command]) -> Bool {
   first.size <= commands.size and commands[..first.size] == first
 }
 
