@@ -17,7 +17,8 @@ pub type Attempt {
 }
   claim @track.size == @control.now + 1
   claim every state in @track { state.is_safe() }
-  // Reports are true, and the newest one that could have arrived has.
+  // Reports are true, and every one that could have arrived has, once and in order.
+  claim every index, report in @control.reports { report.time == 15 * index }
   claim @control.last_report().time == (@control.now - @control.site.delay) / 15 * 15
   claim every report in @control.reports { report.probe == @track[report.time] }
   // In each second, the probe obeys just the commands that were sent one delay before.
@@ -35,6 +36,9 @@ pub type Attempt {
   }
   // The past is never rewritten.
   claim every method { @continues(old self) }
+
+// Only claims can call this, so it gives nothing away.
+pub spec fn Attempt.real_at(self, time: Int) -> Probe? { @track.get(time) }
 
 // Whether this is the same attempt as `earlier`, at the same moment or a later one.
 pub spec fn Attempt.continues(self, earlier: Attempt) -> Bool {
@@ -62,6 +66,10 @@ spec fn becomes(before: Probe, after: Probe, site: Site, commands: [Command], pu
 pub fn Attempt.new(site: Site, fuel: Milligrams, seed: u64) -> Attempt {
   require fuel > fuel_reserve
 
+  claim result.control.site == site and result.real_at(0) == Probe.released(site, fuel)
+  claim result.control.now == site.delay
+  claim every commands in result.control.sent { commands.is_empty() }
+
   var track: List<Probe> = [Probe.released(site, fuel)]
   for time in 0..site.delay {
     track.push(track[time].after_second(site, [], asteroid.pull_at(site, seed, time)))
@@ -80,7 +88,7 @@ pub fn Attempt.send(edit self, command: Command) {
 
 // Lets one second pass, at both ends of the link.
 pub fn Attempt.tick(edit self) {
-  claim @control.now == old @control.now + 1
+  claim @control.now == old @control.now + 1 and @control.sent[@control.now].is_empty()
   claim every time in 0..@control.now { @control.sent[time] == (old @control.sent)[time] }
 
   (site, now) = (@control.site, @control.now)
@@ -95,9 +103,37 @@ pub fn Attempt.tick(edit self) {
 // The real probe at each second, as far as a signal could have brought it.
 pub fn Attempt.recording(self) -> List<Probe> {
   claim result.size - 1 + @control.site.delay == @control.now
-  claim every time, state in result { state == @track[time] }
+  claim every time, state in result { state == @real_at(time) }
 
   copy @track[..@control.now - @control.site.delay + 1]
+}
+
+// Nothing shows early. If two probes flew alike until one delay ago, under the same commands, then
+// mission control holds just the same for both, however they've differed since.
+pub proof fn recent_flight_is_hidden(one: Attempt, other: Attempt) {
+  require one.control.site == other.control.site, one.control.sent == other.control.sent
+  require every time in 0..=one.control.now - one.control.site.delay {
+    one.real_at(time) == other.real_at(time)
+  }
+
+  claim one.control == other.control
+}
+
+// Looking back gives just what mission control held at the end of that second.
+pub proof fn hindsight_is_exact(earlier: Attempt, later: Attempt) {
+  spec then = earlier.control.now
+
+  require later.continues(earlier), later.control.sent[then] == earlier.control.sent[then]
+
+  claim later.control.as_of(then) == earlier.control
+
+  (reports, delay) = (later.control.reports, later.control.site.delay)
+  (had, since) = (reports[..earlier.control.reports.size], reports[earlier.control.reports.size..])
+  prove had == earlier.control.reports
+  prove reports == had + since
+  prove had.filter(report => report.time + delay <= then) == had
+  prove since.filter(report => report.time + delay <= then).size == 0
+  prove (had + since).filter(report => report.time + delay <= then) == had
 }
 
 // Whether any command that was sent after `earlier` has acted on the probe by `time`.

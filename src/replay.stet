@@ -11,10 +11,16 @@ pub type Replay {
   pub readonly track: List<Probe>,
   pub readonly time: Size,
 }
+  claim @track.size == @at_end.now + 1
+  claim @at_end.site.delay <= @time <= @at_end.now
+  claim every method { @at_end == old @at_end and @track == old @track }
 
 // The recording has to cross the same distance as the reports, so this lets one more delay pass.
 pub fn Replay.new(take flight: Attempt) -> Replay {
   require flight.control.outcome() is not none
+
+  claim result.at_end == (old flight).control
+  claim every time, state in result.track { state == (old flight).real_at(time) }
 
   at_end = flight.control
   for _ in 0..at_end.site.delay { flight.tick() }
