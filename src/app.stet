@@ -42,6 +42,12 @@ pub type Action =
 pub fn App.new(seed: u64) -> App { App { mission: Mission.new(seed) } }
 
 pub fn App.scene(self) -> Scene {
+  claim if @stage is :flying(flight) {
+    result.subject is :flying(known) and known == flight.control
+  }
+
+  claim if @stage is :replaying(tape) { result.subject is :replaying(shown) and shown == tape }
+
   subject: Subject = match @stage {
     :between_attempts => :between_attempts(@mission)
     :flying(flight) => :flying(flight.control)
@@ -52,6 +58,16 @@ pub fn App.scene(self) -> Scene {
 }
 
 pub fn App.apply(edit self, action: Action) {
+  // No action undoes or restarts a flight, and its replay opens only once the outcome is heard.
+  claim if old @stage is :flying(before) {
+    match @stage {
+      :flying(after) =>
+        after.continues(before) and follows_from(action, before.control, after.control)
+      :replaying(tape) => before.control.outcome() is not none and tape.at_end == before.control
+      :between_attempts => false
+    }
+  }
+
   match action {
     :advance => @advance()
     :beat => @beat()
@@ -64,6 +80,23 @@ pub fn App.apply(edit self, action: Action) {
     :toggle_pause => @is_paused = not @is_paused
     :change_pace(steps) => @pace = Pace.all.get(Int(@pace) + steps) else @pace
   }
+}
+
+// Only a beat moves the clock, and only a send sends anything.
+spec fn follows_from(action: Action, before: Control, after: Control) -> Bool {
+  match action {
+    :beat => only_time_passes(before, after)
+    :send(command) => {
+      after.now == before.now and after.sent[before.now] == before.sent[before.now] + [command]
+    }
+    else => after == before
+  }
+}
+
+spec fn only_time_passes(before: Control, after: Control) -> Bool {
+  after.now >= before.now
+    and after.sent[before.now] == before.sent[before.now]
+    and every time in before.now + 1..=after.now { after.sent[time].size == 0 }
 }
 
 // Goes on to the next stage, if this one is over.
@@ -82,12 +115,22 @@ fn App.advance(edit self) {
   @is_paused = false
 }
 
-// A flight's clock stops when the news of its outcome arrives.
 fn App.beat(edit self) {
   if @is_paused { return }
   @move_replay(@pace.seconds_per_beat)
-  for _ in 0..@pace.seconds_per_beat {
-    if edit @stage is :flying(flight) and flight.control.outcome() is none { flight.tick() }
+  if edit @stage is :flying(flight) { fly(edit flight, @pace.seconds_per_beat) }
+}
+
+// A flight's clock stops when the news of its outcome arrives.
+fn fly(edit flight: Attempt, seconds: Size) {
+  claim flight.continues(old flight) and only_time_passes((old flight).control, flight.control)
+  claim flight.control.now <= (old flight).control.now + seconds
+  claim flight.control.now == (old flight).control.now + seconds
+    or flight.control.outcome() is not none
+
+  for _ in 0..seconds {
+    if flight.control.outcome() is not none { return }
+    flight.tick()
   }
 }
 
