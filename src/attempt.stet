@@ -153,6 +153,11 @@ pub proof fn forecast_comes_true(earlier: Attempt, later: Attempt, until: Size, 
 
   claim Forecast.new(earlier.control, until).at(time).contains(later.track[time])
 
+  // No abort comes without a warning.
+  claim if later.track[time].has_aborted() {
+    Forecast.new(earlier.control, until).at(time).may_have_aborted()
+  }
+
   if time > earlier.control.last_report().time {
     forecast_comes_true(earlier, later, until, time - 1)
     estimate = Forecast.new(earlier.control, until).at(time - 1)

@@ -68,12 +68,11 @@ fn mark_forecast(edit chart: Plot, ahead: Forecast) {
   for offset, estimate in ahead.estimates {
     if estimate.weak.has_left() { return }
     low = if estimate.strong.has_left() { 0 } else { estimate.strong.height }
-    may_abort = estimate.strong.mode is :leaving(:too_fast | :low_fuel)
     chart.mark(
       ahead.start + offset,
       low,
       estimate.weak.height,
-      if may_abort { alarming } else { predicted },
+      if estimate.may_have_aborted() { alarming } else { predicted },
     )
   }
 }

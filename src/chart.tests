@@ -1,4 +1,5 @@
 import ./probe { Probe }
+import ./site { Site }
 import ./units { kilogram }
 
 fn drawn(known: Control) -> Frame {
@@ -25,4 +26,10 @@ test "reports are joined by a line" {
   for _ in 0..120 { known.tick() }
   known.receive(Report { time: 120, probe: start })
   expect drawn(known).text().starts_with("250 m ⠉⠉⠉⠉⠉⠉⠉⠉")
+}
+
+test "a drop from 15 m is never red, though the probe may have touched" {
+  place = each(Site.all)
+  known = Control.new(place, Probe { ..Probe.released(place, 9 * kilogram), height: 15 * meter })
+  expect not has_red(drawn(known))
 }

@@ -3,7 +3,7 @@ import extra/tui { Style }
 import ./flights { Model }
 import ./panels { Cell, Panel }
 import ./units { Micrometers, Seconds, meter }
-import ./wording { actual, muted }
+import ./wording { actual, alarming, muted, predicted }
 
 // Counts across from the left, and up from the ground.
 type Dot = (Int, Int)
@@ -86,7 +86,11 @@ pub fn check_known(panel: Panel, model: Model) {
 
   expect chart.ground.map(cell => cell.glyph) == ground
   expect chart.dots().keys().sorted() == known_dots(chart, model).keys().sorted()
-  check_real_probe_is_in_band(chart, model)
+
+  var later = copy model
+  while later.now() < chart.to { later.tick() }
+  check_real_probe_is_in_band(chart, model, later)
+  check_warning(chart, model, later)
 }
 
 // Straight lines between the reports, and then all that's between the two steady pulls.
@@ -112,15 +116,26 @@ fn known_dots(chart: Chart, model: Model) -> Set<Dot> {
 }
 
 // Whatever the rule, the real probe has to stay on the band if nothing more is sent.
-fn check_real_probe_is_in_band(chart: Chart, model: Model) {
-  var later = copy model
-  while later.now() < chart.to { later.tick() }
-
+fn check_real_probe_is_in_band(chart: Chart, model: Model, later: Model) {
   dots = chart.dots()
   for time in model.report_time()..chart.to {
     real = later.track[time]
     if real.has_left() { break }
     expect chart.span(time, real.height, real.height).all(dot => dots.has(dot))
+  }
+}
+
+// The band is never blue once the real probe has aborted, and never red while it's sure to be
+// there.
+fn check_warning(chart: Chart, model: Model, later: Model) {
+  strong = model.supposing(model.site.strongest_pull(), chart.to)
+  may_be_gone = chart.across(strong.count(state => not state.has_left())) / 2
+  aborted_at = later.track.find_where(state => state.mode is :leaving(:too_fast | :low_fuel))
+  for (across, _), style in chart.dots() {
+    if style == alarming { expect across / 2 >= may_be_gone }
+    if style == predicted and aborted_at is some(time) {
+      expect across / 2 <= chart.across(time) / 2
+    }
   }
 }
 

@@ -144,3 +144,10 @@ test "keys pressed while paused are sent, in order" {
   flight.player.wait(30)
   check_panels(flight.player.frame(), flight.model)
 }
+
+// The strongest pull would touch down while braking, but this probe stops short and then falls too
+// fast.
+test "the band warns of an abort even where the strongest pull would have touched" {
+  flight = Plan { site: :chimney, seed: 3, orders: [(370, "h"), (330, "p")] }.fly(149, check_panels)
+  expect flight.model.real().outcome() == :too_fast
+}

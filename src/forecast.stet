@@ -5,10 +5,27 @@ import ./probe { Command, Outcome, Probe }
 import ./site { Site }
 import ./units { Micrometers, Pull, Seconds }
 
-pub data Estimate { weak: Probe, strong: Probe }
+// The strong flight may touch down where a slower probe goes on to abort. So `headlong` flies on
+// under the strongest pull as if the ground didn't stop it, and is none once it has passed a limit.
+pub data Estimate { weak: Probe, strong: Probe, headlong: Probe? = none }
+
+fn Estimate.exactly(probe: Probe) -> Estimate {
+  Estimate { weak: probe, strong: probe, headlong: if probe.has_aborted() { none } else { probe } }
+}
+
+pub fn Estimate.may_have_aborted(self) -> Bool { @headlong is none }
 
 pub spec fn Estimate.contains(self, real: Probe) -> Bool {
-  @strong.is_ahead_of(real) and real.is_ahead_of(@weak)
+  @strong.is_ahead_of(real) and real.is_ahead_of(@weak) and @warns_of(real)
+}
+
+spec fn Estimate.warns_of(self, real: Probe) -> Bool {
+  headlong = @headlong else return true
+  match real.mode {
+    :leaving(:too_fast | :low_fuel) => false
+    :leaving(_) => true
+    :falling | :hovering => not headlong.has_left() and headlong.is_ahead_of(real)
+  }
 }
 
 spec fn Estimate.width(self) -> Int { @weak.height - @strong.height }
@@ -25,6 +42,7 @@ fn Estimate.after_second(self, known: Control, time: Seconds) -> Estimate {
   Estimate {
     weak: @weak.after_second(site, commands, site.weakest_pull()),
     strong: @strong.after_second(site, commands, site.strongest_pull()),
+    headlong: @headlong?.after_second_headlong(site, commands, site.strongest_pull()),
   }
 }
 
@@ -57,14 +75,13 @@ pub data Forecast { start: Size, estimates: List<Estimate> }
 pub fn Forecast.new(known: Control, until: Seconds) -> Forecast {
   claim result.start == known.last_report().time
   claim result.estimates.size == max(until - result.start, 0) + 1
-  claim result.estimates[0]
-    == Estimate { weak: known.last_report().probe, strong: known.last_report().probe }
+  claim result.estimates[0] == Estimate.exactly(known.last_report().probe)
   claim follows_commands(result.estimates, result.start, known)
 
   claim never_narrows(result.estimates)
 
   report = known.last_report()
-  var estimate = Estimate { weak: report.probe, strong: report.probe }
+  var estimate = Estimate.exactly(report.probe)
   var estimates: List<Estimate> = [estimate]
   for time in report.time..until {
     invariant estimate.strong.is_ahead_of(estimate.weak)

@@ -44,6 +44,8 @@ pub fn Probe.outcome(self) -> Outcome? {
 
 pub fn Probe.has_left(self) -> Bool { @mode is :leaving(_) }
 
+pub fn Probe.has_aborted(self) -> Bool { @mode is :leaving(:too_fast | :low_fuel) }
+
 // Whether it has finished braking, and now only drifts.
 pub fn Probe.is_holding(self) -> Bool { @mode is :hovering and @speed < cm_per_second }
 
@@ -78,6 +80,13 @@ pub fn Probe.after_second(self, site: Site, commands: [Command], pull: Pull) -> 
 
   next = @after_commands(commands).moved(site, pull)
   if next.reason_to_leave() is some(outcome) { next.leaving(outcome) } else { next }
+}
+
+// Like `after_second`, for a probe that the ground doesn't stop. Returns none if it's past a limit.
+pub fn Probe.after_second_headlong(self, site: Site, commands: [Command], pull: Pull) -> Probe? {
+  next = @after_commands(commands).moved(site, pull)
+  if next.has_left() { return next }
+  if next.reason_to_leave() == :too_fast or next.fuel <= fuel_reserve { none } else { next }
 }
 
 pub fn Probe.after_commands(self, commands: [Command]) -> Probe {
