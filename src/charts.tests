@@ -3,7 +3,7 @@ import extra/tui { Style }
 import ./flights { Model }
 import ./panels { Cell, Panel }
 import ./units { Micrometers, Seconds, meter }
-import ./wording { actual, alarming, muted, predicted }
+import ./wording { actual, alarming, muted, predicted, reported }
 
 // Counts across from the left, and up from the ground.
 type Dot = (Int, Int)
@@ -89,6 +89,7 @@ pub fn check_known(panel: Panel, model: Model) {
 
   var later = copy model
   while later.now() < chart.to { later.tick() }
+  check_guesses_look_like_guesses(chart, model)
   check_real_probe_is_in_band(chart, model, later)
   check_warning(chart, model, later)
 }
@@ -113,6 +114,14 @@ fn known_dots(chart: Chart, model: Model) -> Set<Dot> {
   }
 
   dots
+}
+
+fn check_guesses_look_like_guesses(chart: Chart, model: Model) {
+  last_report = chart.across(model.report_time()) / 2
+  for (across, _), style in chart.dots() {
+    if across / 2 < last_report { expect style == reported }
+    if across / 2 > last_report { expect style == predicted or style == alarming }
+  }
 }
 
 // Whatever the rule, the real probe has to stay on the band if nothing more is sent.

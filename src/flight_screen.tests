@@ -22,7 +22,9 @@ fn check_ranges(frame: Frame, model: Model) {
   weak = model.supposing(model.site.weakest_pull(), now)[now]
   strong = model.supposing(model.site.strongest_pull(), now)[now]
   for gauge in Gauge.all {
-    expect Panel(frame, gauge.title).lines()[1] == "now {gauge.range(Estimate { weak, strong })}"
+    panel = Panel(frame, gauge.title)
+    expect panel.lines()[1] == "now {gauge.range(Estimate { weak, strong })}"
+    expect panel.rows[..2].map(row => row[10].style) == [reported, predicted]
   }
 
   // Whatever the rule, what a gauge says has to be true of the real probe.
@@ -150,4 +152,10 @@ test "keys pressed while paused are sent, in order" {
 test "the band warns of an abort even where the strongest pull would have touched" {
   flight = Plan { site: :chimney, seed: 3, orders: [(370, "h"), (330, "p")] }.fly(149, check_panels)
   expect flight.model.real().outcome() == :too_fast
+}
+
+test "nothing is sent once the outcome has been heard" {
+  var flight = flights.plans()[0].fly(9999, (_, _) => {})
+  flight.player.press("hpr")
+  check_panels(flight.player.frame(), flight.model)
 }

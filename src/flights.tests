@@ -78,12 +78,7 @@ pub data Flight { player: Player, model: Model }
 // Lets the probe abort at the sites before this one, and then sets the clock to a second a beat.
 pub fn Flight.new(site: Site, seed: u64, size: (Int, Int) = (80, 24)) -> Flight {
   var player = Player.new(seed, size)
-  for _ in 0..Int(site) {
-    player.press("\r")
-    player.wait(1500)
-    player.press("\r\r")
-  }
-
+  for _ in 0..Int(site) { player.let_it_abort() }
   :between_attempts(game) = player.app.scene().subject else panic("it should be at a briefing")
   var seeds = random.stream(seed, game.log.size)
   var model = Model { site, seed: seeds.next(), track: [Probe.released(site, game.fuel())] }

@@ -34,3 +34,10 @@ pub fn Player.in_flight(seed: u64 = 1) -> Player {
   player.press("\r")
   player
 }
+
+// Goes from one briefing to the next without sending anything.
+pub fn Player.let_it_abort(edit self) {
+  @press("\r")
+  @wait(1500)
+  @press("\r\r")
+}

@@ -15,3 +15,12 @@ test "a frame with no room has no plot" {
   expect Plot.new(Frame.new(each((6, 9), (9, 2), (0, 0))), Window { from: 0, to: 1, top: 1 })
     is none
 }
+
+test "a second that's wider than a dot leaves no gap" {
+  var frame = Frame.new((8, 3))
+  var chart = Plot.new(frame, Window { from: 0, to: 2, top: meter }) else panic("it has room")
+  chart.mark(0, meter, meter, muted)
+  chart.mark(1, 0, 0, muted)
+  chart.draw_dots(edit frame)
+  expect frame.text().lines()[0] == "      ⠉⣀"
+}

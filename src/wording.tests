@@ -1,3 +1,5 @@
+import ./probe { Mode }
+
 const high = Probe { height: 30_000_000, speed: 120_000, fuel: 9_500_000, mode: :falling }
 const low = Probe { height: 4_200_000, speed: 250_000, fuel: 9_100_000, mode: :falling }
 const gone = Probe { ..low, mode: :leaving(:too_fast) }
@@ -11,4 +13,17 @@ test "a range gives only the bounds that still hold" {
   expect ranges(high, low) == "4.2 to 30 m; 12 to 25 cm/s; 9.1 to 9.5 kg"
   expect ranges(high, gone) == "≤30 m, or gone; ≥12 cm/s, or gone; ≤9.5 kg, or gone"
   expect ranges(gone, gone) == "gone by now; gone by now; gone by now"
+}
+
+test "each thing that the probe does has its own words" {
+  (mode, speed, words) = each(
+    (Mode.falling, 0, "falling"),
+    (Mode.hovering, 10_000, "braking"),
+    (Mode.hovering, 9999, "hovering"),
+    (Mode.leaving(:touched(190_000)), 0, "touched at 19 cm/s, got 55 g"),
+    (Mode.leaving(:retreated), 0, "retreated"),
+    (Mode.leaving(:too_fast), 0, "aborted, too fast"),
+    (Mode.leaving(:low_fuel), 0, "aborted, low on fuel"),
+  )
+  expect activity(Probe { ..low, mode, speed }, :flats) == words
 }
