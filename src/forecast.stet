@@ -84,6 +84,7 @@ pub fn Forecast.new(known: Control, until: Seconds) -> Forecast {
   var estimate = Estimate.exactly(report.probe)
   var estimates: List<Estimate> = [estimate]
   for time in report.time..until {
+    // The strong flight keeps its lead, which is why the range never narrows.
     invariant estimate.strong.is_ahead_of(estimate.weak)
     invariant estimates.size == time - report.time + 1 and estimates[time - report.time] == estimate
 
