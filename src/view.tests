@@ -132,3 +132,17 @@ test "any keys at any size leave a screen that can be drawn and quit" (
   player.press("q")
   expect player.session.has_quit()
 }
+
+// After two hours of hovering, a retreat would leave under 2 kg.
+test "a retreat that would end the mission isn't offered as saving the site" {
+  var player = Player.in_flight()
+  player.press("h")
+  player.wait(7110)
+  offer = player.screen()
+  player.press("r")
+  player.wait(300)
+  expect player.screen().contains("retreated. The attempt is over.")
+  player.press("\r\r")
+  expect player.screen().contains("Out of fuel")
+  expect not offer.contains("save the site")
+}
