@@ -1,5 +1,5 @@
 import ./charts
-import ./flights { Flight, Model, Orders, Plan }
+import ./flights { Flight, LowFuel, Model, Orders, Plan, Wait }
 import ./forecast { Estimate }
 import ./panels { Panel }
 import ./probe { Outcome }
@@ -158,4 +158,26 @@ test "nothing is sent once the outcome has been heard" {
   var flight = flights.plans()[0].fly(9999, (_, _) => {})
   flight.player.press("hpr")
   check_panels(flight.player.frame(), flight.model)
+}
+
+// Whatever the rule, what the panel says of a retreat has to be what then happens.
+test "the site gets another try just when the panel says that a retreat saves it" (
+  place: Site,
+  seed: u64,
+  max_fuel: LowFuel,
+  hover_after: Wait,
+  retreat_after: Wait,
+) {
+  orders: List<(Int, Text)> = [(hover_after, "h"), (retreat_after, ""), (0, "r")]
+  var offers = List<Text>()
+  var flight = Plan { site: place, seed, max_fuel, orders }.fly(9999, (frame, model) => {
+    if model.sent.all(order => order.key != 'r') {
+      offers = Panel(frame, "If you send now").lines()[2].split('/').map(side => Text(side))
+    }
+  })
+
+  flight.player.press("\r\r")
+  has_another_try = flight.player.screen().contains("of 3: {place.title}")
+  saves = offers.count(offer => offer.contains("save the site"))
+  expect if has_another_try { saves > 0 } else { saves < 2 }
 }

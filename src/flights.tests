@@ -3,10 +3,11 @@
 import random
 import extra/tui { Frame }
 import ./asteroid
+import ./mission { full_tank }
 import ./player { Player }
 import ./probe { Command, Probe }
 import ./site { Site }
-import ./units { Pull, Seconds }
+import ./units { Milligrams, Pull, Seconds }
 
 pub data Sent { time: Seconds, key: Char, command: Command }
 
@@ -51,7 +52,12 @@ pub fn Model.supposing(self, pull: Pull, until: Seconds) -> List<Probe> {
 }
 
 // Each order is a wait in seconds, and then the keys to press.
-pub data Plan { site: Site, seed: u64 = 1, orders: List<(Seconds, Text)> }
+pub data Plan {
+  site: Site,
+  seed: u64 = 1,
+  max_fuel: Milligrams = full_tank,
+  orders: List<(Seconds, Text)>,
+}
 
 // Between them, these reach every site and every outcome, and one lasts until the tank is empty.
 pub fn plans() -> List<Plan> {
@@ -73,13 +79,23 @@ pub fn Plan.generated(site: Site, seed: u64, orders: Orders) -> Plan {
   Plan { site, seed, orders: typed + [(600, "r")] }
 }
 
+// A retreat costs under 1.3 kg, so retreating until the tank is down to this leaves enough to fly.
+pub type LowFuel = Milligrams where 3_300_000 <= it <= 6_000_000
+
 pub data Flight { player: Player, model: Model }
 
-// Lets the probe abort at the sites before this one, and then sets the clock to a second a beat.
-pub fn Flight.new(site: Site, seed: u64, size: (Int, Int) = (80, 24)) -> Flight {
+// Lets the probe abort at the sites before this one, retreats until it has no more than `max_fuel`,
+// and then sets the clock to a second a beat.
+pub fn Flight.new(
+  site: Site,
+  seed: u64,
+  size: (Int, Int) = (80, 24),
+  max_fuel: Milligrams = full_tank,
+) -> Flight {
   var player = Player.new(seed, size)
   for _ in 0..Int(site) { player.let_it_abort() }
-  :between_attempts(game) = player.app.scene().subject else panic("it should be at a briefing")
+  while player.mission().fuel() > max_fuel { player.retreat_at_once() }
+  game = player.mission()
   var seeds = random.stream(seed, game.log.size)
   var model = Model { site, seed: seeds.next(), track: [Probe.released(site, game.fuel())] }
   for _ in 0..site.delay { model.tick() }
@@ -97,7 +113,7 @@ pub fn Plan.fly(
   look: fn(Frame, Model),
   size: (Int, Int) = (80, 24),
 ) -> Flight {
-  var flight = Flight.new(@site, @seed, size)
+  var flight = Flight.new(@site, @seed, size, @max_fuel)
   for (wait, keys) in @orders + [(Int.max_value(), "")] {
     look(flight.player.frame(), flight.model)
     for _ in 0..wait {

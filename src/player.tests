@@ -3,6 +3,7 @@ import extra/term_ui as ui
 import extra/tui { Frame }
 import ./app { App }
 import ./game_loop
+import ./mission { Mission }
 import ./units { Seconds }
 
 pub data Player { app: App, session: ui.Session }
@@ -40,4 +41,17 @@ pub fn Player.let_it_abort(edit self) {
   @press("\r")
   @wait(1500)
   @press("\r\r")
+}
+
+// Goes from one briefing to the next by a retreat, without drawing anything.
+pub fn Player.retreat_at_once(edit self) {
+  @app.apply(:advance)
+  @app.apply(:send(:retreat))
+  @wait(900)
+  for _ in 0..2 { @app.apply(:advance) }
+}
+
+pub fn Player.mission(self) -> Mission {
+  :between_attempts(game) = @app.scene().subject else panic("it should be between attempts")
+  game
 }
