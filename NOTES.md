@@ -23,5 +23,5 @@
 - The clock runs at 10, 30 or 100 times real time. A flight starts at 30, and a replay at 100.
 - A touch at up to 8 cm/s collects a site's full sample, which shrinks steadily to a tenth at 30 cm/s.
 - A hovering probe drifts by up to half a centimeter a second, and drifting onto the ground counts as a touch.
-- Leaving burns 1 kg, whatever the reason. The mission ends early if an attempt leaves 2 kg or less.
+- Leaving burns 1 kg, whatever the reason. The mission ends early if an attempt leaves 2 kg or less. "If you send now" says so of a retreat that would.
 - Each attempt meets a different pull, even at the same site.

@@ -15,7 +15,7 @@ Touch three sites as softly as you can, on one tank of fuel. A softer touch coll
 |-|-|
 | `p` | Proceed: the probe falls, faster and faster. |
 | `h` | Hover: it brakes slowly, and then holds its height on fuel. |
-| `r` | Retreat: the attempt ends, but you can try the site again. |
+| `r` | Retreat: the attempt ends, but you can try the site again if more than 2 kg is left. |
 | Space, `+`, `-` | Pause, hurry or slow the clock. |
 | Enter | Go on to the next screen. |
 | ←, →, Home, End | Move through a replay. |

@@ -97,7 +97,7 @@ fn what_comes_of(key: Char, model: Model, pull: Pull) -> Text {
     :leaving(:touched(speed)) => {
       "{Outcome.touched(speed).sample(model.site)} g at {centimeters(speed)} cm/s"
     }
-    :leaving(:retreated) => "save the site"
+    :leaving(:retreated) => if end.fuel > 2_000_000 { "save the site" } else { "end the mission" }
     :leaving(:too_fast) => "ABORT, too fast"
     :leaving(:low_fuel) => "ABORT, low fuel"
   }
@@ -129,6 +129,15 @@ test "the panels show what a model knows, whatever is sent" (
   orders: Orders,
 ) {
   _ = Plan.generated(place, seed, orders).fly(149, check_panels)
+}
+
+test "the panels are just as true when the fuel is low" (
+  place: Site,
+  seed: u64,
+  max_fuel: LowFuel,
+  orders: Orders,
+) {
+  _ = Plan { ..Plan.generated(place, seed, orders), max_fuel }.fly(149, check_panels)
 }
 
 test "a speed of three digits fits its gauge" {

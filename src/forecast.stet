@@ -1,7 +1,7 @@
 // The prediction. It flies the last report forward through the commands that were sent, once under
 // the site's weakest pull and once under its strongest. The real probe is between the two.
 import ./control { Control }
-import ./probe { Command, Outcome, Probe }
+import ./probe { Command, Outcome, Probe, is_enough_to_fly }
 import ./site { Site }
 import ./units { Micrometers, Pull, Seconds }
 
@@ -107,8 +107,12 @@ pub fn Forecast.new(known: Control, until: Seconds) -> Forecast {
 
 pub fn Forecast.at(self, time: Seconds) -> Estimate { @estimates[time - @start] }
 
-// What would come of a command. It's `too_late` if the probe leaves before the command arrives.
-pub type Prospect = holds(Micrometers) | leaves(Outcome) | too_late
+// What would come of a command.
+pub type Prospect =
+  | holds(Micrometers)
+  | leaves(Outcome)
+  | retreats_for_good  // It leaves too little fuel for another try.
+  | too_late           // The probe leaves before the command arrives.
 
 // What would come of sending this command now and nothing after it, under the weakest pull and
 // under the strongest.
@@ -128,6 +132,10 @@ fn prospect(site: Site, on_arrival: Probe, command: Command, pull: Pull) -> Pros
   // A fall ends at the ground, and braking ends in a hold.
   var flying = on_arrival.after_second(site, [command], pull)
   loop {
+    if flying.outcome() == :retreated and not is_enough_to_fly(flying.fuel) {
+      return :retreats_for_good
+    }
+
     if flying.outcome() is some(outcome) { return :leaves(outcome) }
     if flying.is_holding() { return :holds(flying.height) }
     flying = flying.after_second(site, [], pull)

@@ -2,7 +2,7 @@
 import random
 import ./attempt { Attempt }
 import ./control { Control }
-import ./probe { Outcome, fuel_reserve }
+import ./probe { Outcome, is_enough_to_fly }
 import ./site { Site }
 import ./units { Grams, Milligrams, kilogram }
 
@@ -23,7 +23,7 @@ pub fn Mission.sites_used(self) -> Size { @log.count(entry => entry.outcome is n
 
 // Returns none when the mission is over.
 pub fn Mission.next_site(self) -> Site? {
-  if @fuel() <= fuel_reserve { return none }
+  if not is_enough_to_fly(@fuel()) { return none }
   Site.all.get(@sites_used())
 }
 

@@ -19,7 +19,7 @@ const asteroid_picture = [
 table explanation(command: Command) -> Str {
   :proceed => "Fall, faster and faster. This burns almost nothing."
   :hover   => "Brake slowly on 1.2 kg a minute, then hold on about 0.3."
-  :retreat => "End the attempt, but keep the site for another try."
+  :retreat => "End the attempt, and try the site again if the fuel lasts."
 }
 
 table verdict(collected: Grams) -> Str {

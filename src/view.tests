@@ -145,4 +145,5 @@ test "a retreat that would end the mission isn't offered as saving the site" {
   player.press("\r\r")
   expect player.screen().contains("Out of fuel")
   expect not offer.contains("save the site")
+  expect offer.contains("r retreat  end the mission  / end the mission")
 }

@@ -58,6 +58,7 @@ pub fn prospect(expected: Prospect, site: Site) -> (Text, Style) {
     :leaves(:retreated) => ("save the site", predicted)
     :leaves(:too_fast) => ("ABORT, too fast", alarming)
     :leaves(:low_fuel) => ("ABORT, low fuel", alarming)
+    :retreats_for_good => ("end the mission", alarming)
     :too_late => ("too late", muted)
   }
 }
