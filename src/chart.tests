@@ -1,4 +1,4 @@
-import ./probe { Probe }
+import ./probe { Command, Probe }
 import ./site { Site }
 import ./units { kilogram }
 
@@ -32,4 +32,13 @@ test "a drop from 15 m is never red, though the probe may have touched" {
   place = each(Site.all)
   known = Control.new(place, Probe { ..Probe.released(place, 9 * kilogram), height: 15 * meter })
   expect not has_red(drawn(known))
+}
+
+// Falling and braking burn the same under any pull, so every pull runs low in the same second.
+test "the band ends in red where the fuel is sure to run low" {
+  (fuel, command) = each((2_100_000, Command.proceed), (2_500_000, Command.hover))
+  var known = Control.new(:flats, Probe.released(:flats, fuel))
+  known.send(command)
+  expect Forecast.new(known, 300).at(300).weak.outcome() == :low_fuel
+  expect has_red(drawn(known))
 }
