@@ -92,6 +92,7 @@ pub fn check_known(panel: Panel, model: Model) {
   check_guesses_look_like_guesses(chart, model)
   check_real_probe_is_in_band(chart, model, later)
   check_warning(chart, model, later)
+  check_abort_is_marked(chart, model, later)
 }
 
 // Straight lines between the reports, and then all that's between the two steady pulls.
@@ -146,6 +147,17 @@ fn check_warning(chart: Chart, model: Model, later: Model) {
       expect across / 2 <= chart.across(time) / 2
     }
   }
+}
+
+// An abort that hasn't been heard of yet has red at its second. A cell has only one color, though,
+// and the one that holds the last report is green.
+fn check_abort_is_marked(chart: Chart, model: Model, later: Model) {
+  time = later.track.find_where(state => state.has_aborted()) else return
+  if time <= model.report_time() or time >= chart.to { return }
+
+  (abort, report) = (chart.across(time), chart.across(model.report_time()))
+  shares_cell = abort / 2 == report / 2 and chart.up(model.reported().height) < 4
+  expect chart.dots().get((abort, 0)) == if shares_cell { reported } else { alarming }
 }
 
 // Checks the replay's chart of the real track, which has to line up with the one in `beside`.
