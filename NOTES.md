@@ -16,7 +16,7 @@
 ## Other rules
 - The probe reports every 15 seconds, and its readings are exact.
 - Past the chart's "arrival" line, the prediction supposes that nothing more is sent.
-- The band is red from the first second at which the probe may have aborted. That errs toward a warning, so the end of a fast drop can be red even though every pull would touch down.
+- The band is red from the first second at which the probe may have aborted. That errs toward a warning, so the end of a fast drop can be red even though every pull would touch down. The cell that holds the last report stays green.
 - An attempt opens when the report of the probe's release arrives, so the probe has been falling for one delay by then.
 - An attempt ends when the report of its outcome arrives. Until then commands can still be sent, and a probe that has left ignores them.
 - Every key press is a command, even a repeat, and even while paused. Of those sent in one second, a retreat is final, and otherwise the last decides.

@@ -23,7 +23,7 @@ fn window_for(known: Control) -> Window {
 pub fn draw_known(edit frame: Frame, known: Control) {
   window = window_for(known)
   var chart = Plot.new(frame, window) else return
-  mark_forecast(edit chart, Forecast.new(known, window.to))
+  if known.outcome() is none { mark_forecast(edit chart, Forecast.new(known, window.to)) }
   mark_reports(edit chart, known.reports)
 
   chart.draw_axes(edit frame)
@@ -63,10 +63,12 @@ fn mark_reports(edit chart: Plot, reports: [Report]) {
 }
 
 // Once the probe may have left, all that's known is that it's no higher than the weakest pull would
-// leave it. The band turns red if it may have aborted.
+// leave it. The band turns red if it may have aborted. It includes the second in which the weakest
+// pull touches or aborts, since that may be the first in which any pull aborts.
 fn mark_forecast(edit chart: Plot, ahead: Forecast) {
   for offset, estimate in ahead.estimates {
-    if estimate.weak.has_left() { return }
+    if estimate.weak.outcome() == :retreated { return }
+
     low = if estimate.strong.has_left() { 0 } else { estimate.strong.height }
     chart.mark(
       ahead.start + offset,
@@ -74,5 +76,7 @@ fn mark_forecast(edit chart: Plot, ahead: Forecast) {
       estimate.weak.height,
       if estimate.may_have_aborted() { alarming } else { predicted },
     )
+
+    if estimate.weak.has_left() { return }
   }
 }

@@ -109,9 +109,10 @@ fn known_dots(chart: Chart, model: Model) -> Set<Dot> {
   weak = model.supposing(model.site.weakest_pull(), chart.to)
   strong = model.supposing(model.site.strongest_pull(), chart.to)
   for time in model.report_time()..chart.to {
-    if weak[time].has_left() { break }
+    if model.reported().has_left() or weak[time].outcome() == :retreated { break }
     low = if strong[time].has_left() { 0 } else { strong[time].height }
     dots.extend(chart.span(time, low, weak[time].height))
+    if weak[time].has_left() { break }
   }
 
   dots
