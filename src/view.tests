@@ -147,3 +147,12 @@ test "a retreat that would end the mission isn't offered as saving the site" {
   expect not offer.contains("save the site")
   expect offer.contains("r retreat  end the mission  / end the mission")
 }
+
+test "a retreat still shows after the player tries to take it back" {
+  var player = Player.in_flight()
+  player.press("rhhhh")
+  expect player.screen().contains("Earth r·") and player.screen().contains("▀r▀")
+  player.wait(300)
+  player.press("\r")
+  expect player.screen().lines().any(line => line.starts_with("│ You ") and line.contains("·r·"))
+}
