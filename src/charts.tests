@@ -79,10 +79,9 @@ pub fn check_known(panel: Panel, model: Model) {
   chart.check_line(now + delay, "arrival")
   expect model.reported().has_left() or model.reported().height <= chart.top
 
-  var ground = List.filled(chart.ground.size, '▀')
-  for order in model.sent {
-    if order.time + delay >= chart.from { ground[chart.across(order.time + delay) / 2] = order.key }
-  }
+  ground = model.letters(chart.ground.size, '▀', order => {
+    if order.time + delay >= chart.from { chart.across(order.time + delay) / 2 } else { none }
+  })
 
   expect chart.ground.map(cell => cell.glyph) == ground
   expect chart.dots().keys().sorted() == known_dots(chart, model).keys().sorted()

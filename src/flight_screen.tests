@@ -50,18 +50,20 @@ fn check_uplink(frame: Frame, model: Model) {
   (now, delay) = (model.now(), model.site.delay)
   panel = Panel(frame, "Commands in flight: {model.sent.count(order => order.time + delay > now)} ")
   lane = panel.lines()[0].trim_prefix("Earth ").trim_suffix(" Probe").char_list()
-  var expected_lane = List.filled(lane.size, '·'), newest_first = ""
+  expect lane == model.letters(lane.size, '·', order => {
+    if order.time + delay > now { (now - order.time) * lane.size / delay } else { none }
+  })
+
+  var newest_first = ""
   for order in model.sent {
     (name, arrival) = (order.command.name, order.time + delay)
     if arrival > now {
-      expected_lane[(now - order.time) * lane.size / delay] = order.key
       newest_first = "{name} arrives in {clock(arrival - now)} {newest_first}"
     } else if arrival >= model.report_time() {
       newest_first = "{name} not yet confirmed {newest_first}"
     }
   }
 
-  expect lane == expected_lane
   listed = panel.lines()[1]
   if newest_first.is_empty() {
     expect listed == "A command sent now arrives in {clock(delay)}, and can't be recalled."

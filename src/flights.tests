@@ -51,6 +51,24 @@ pub fn Model.supposing(self, pull: Pull, until: Seconds) -> List<Probe> {
   track
 }
 
+// A row of `size` cells, with each command in the one that `cell_of` gives it, if any. Where
+// several share a cell, its letter has to say what a probe would do once it had obeyed them all.
+pub fn Model.letters(self, size: Size, blank: Char, cell_of: fn(Sent) -> Int?) -> List<Char> {
+  var cells = List.filled(size, List<Command>())
+  for order in @sent {
+    if cell_of(order) is some(cell) { cells[cell].push(order.command) }
+  }
+
+  cells.map(commands => {
+    if commands.is_empty() { return blank }
+    match @track[0].after_commands(commands).mode {
+      :falling => 'p'
+      :hovering => 'h'
+      :leaving(_) => 'r'
+    }
+  })
+}
+
 // Each order is a wait in seconds, and then the keys to press.
 pub data Plan {
   site: Site,
@@ -69,13 +87,13 @@ pub fn plans() -> List<Plan> {
   ]
 }
 
-pub type Keys = proceed | hover | hover_and_proceed | retreat
+pub type Keys = proceed | hover | hover_and_proceed | retreat | retreat_and_hover
 pub type Wait = Int where 0 <= it <= 400
 pub type Orders = List<(Wait, Keys)> where it.size <= 6
 
 // Ends with a retreat, so that a generated flight never hovers for hours.
 pub fn Plan.generated(site: Site, seed: u64, orders: Orders) -> Plan {
-  typed = orders.map(((wait, keys)) => (Int(wait), Text(["p", "h", "hp", "r"][Int(keys)])))
+  typed = orders.map(((wait, keys)) => (Int(wait), Text(["p", "h", "hp", "r", "rh"][Int(keys)])))
   Plan { site, seed, orders: typed + [(600, "r")] }
 }
 

@@ -47,12 +47,11 @@ fn check_reality(frame: Frame, then: Model, at_end: Model) {
 fn check_timeline(frame: Frame, time: Seconds, at_end: Model) {
   lanes = Panel(frame, "Timeline").rows.map(row => row[9..row.size - 1].map(cell => cell.glyph))
   (last, end) = (lanes[0].size - 1, at_end.now())
-  var yours = List.filled(last + 1, '·'), probes = List.filled(last + 1, '·')
-  for order in at_end.sent {
-    yours[order.time * last / end] = order.key
+  var yours = at_end.letters(last + 1, '·', order => order.time * last / end)
+  var probes = at_end.letters(last + 1, '·', order => {
     arrival = order.time + at_end.site.delay
-    if arrival <= end { probes[arrival * last / end] = order.key }
-  }
+    if arrival <= end { arrival * last / end } else { none }
+  })
 
   left_at = at_end.track.count(state => not state.has_left())
   yours[last] = '◆'
