@@ -20,6 +20,7 @@
 - An attempt opens when the report of the probe's release arrives, so the probe has been falling for one delay by then.
 - An attempt ends when the report of its outcome arrives. Until then commands can still be sent, and a probe that has left ignores them.
 - Every key press is a command, even a repeat, and even while paused. Of those sent in one second, a retreat is final, and otherwise the last decides.
+- Where commands share a cell of the lane, the chart or the timeline, its letter is a retreat if there is one, and otherwise the newest. The list under the lane has as many of the newest as fit.
 - The clock runs at 10, 30 or 100 times real time. A flight starts at 30, and a replay at 100.
 - A touch at up to 8 cm/s collects a site's full sample, which shrinks steadily to a tenth at 30 cm/s.
 - A hovering probe drifts by up to half a centimeter a second, and drifting onto the ground counts as a touch.

@@ -31,10 +31,9 @@ pub fn draw_known(edit frame: Frame, known: Control) {
   chart.draw_line(edit frame, known.now, "now", predicted)
   chart.draw_line(edit frame, known.now + known.site.delay, "arrival", commanded)
   chart.draw_dots(edit frame)
-  for time in window.from..window.to {
-    for command in known.arriving(time) {
-      chart.draw_on_ground(edit frame, time, wording.command_key(command), wording.command_badge)
-    }
+  for signal in wording.in_drawing_order(known.arriving_from(window.from)) {
+    letter = wording.command_key(signal.command)
+    chart.draw_on_ground(edit frame, signal.arrives_at, letter, wording.command_badge)
   }
 }
 

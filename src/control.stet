@@ -71,16 +71,19 @@ pub fn Control.arriving(self, time: Seconds) -> List<Command> {
   if @site.delay <= time <= @now + @site.delay { @sent[time - @site.delay] } else { [] }
 }
 
-// The commands whose effect no report has shown yet, oldest first. Those that arrive after `now`
-// are still in flight.
-pub fn Control.unconfirmed(self) -> List<Transmission> {
-  var pending = List<Transmission>()
-  for arrives_at in @last_report().time..=@now + @site.delay {
-    for command in @arriving(arrives_at) { pending.push(Transmission { command, arrives_at }) }
+// The commands, of those sent so far, that reach the probe at `time` or later, oldest first.
+pub fn Control.arriving_from(self, time: Seconds) -> List<Transmission> {
+  var signals = List<Transmission>()
+  for arrives_at in time..=@now + @site.delay {
+    for command in @arriving(arrives_at) { signals.push(Transmission { command, arrives_at }) }
   }
 
-  pending
+  signals
 }
+
+// The commands whose effect no report has shown yet. Those that arrive after `now` are still in
+// flight.
+pub fn Control.unconfirmed(self) -> List<Transmission> { @arriving_from(@last_report().time) }
 
 // What mission control knew at the end of an earlier second.
 pub fn Control.as_of(self, time: Size) -> Control {

@@ -75,7 +75,7 @@ fn draw_lane(edit frame: Frame, known: Control, in_flight: [Transmission]) {
   if length <= 0 { return }
 
   frame.put(0, 0, "{near}{"·".repeat(length)}{far}", muted)
-  for signal in in_flight {
+  for signal in wording.in_drawing_order(in_flight) {
     traveled = known.site.delay - (signal.arrives_at - known.now)
     column = near.size + traveled * length / known.site.delay
     frame.put(column, 0, "{wording.command_key(signal.command)}", Style {

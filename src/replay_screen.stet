@@ -77,14 +77,12 @@ fn draw_timeline(edit frame: Frame, tape: Replay) {
 
   frame.put(0, 0, "You".pad_end(name_columns) + "·".repeat(length), muted)
   frame.put(0, 1, "Probe".pad_end(name_columns) + "·".repeat(length), muted)
-  for time, sent in known.sent {
-    column = timeline_column(time, known.now, length)
-    for command in sent {
-      frame.put(column, 0, "{wording.command_key(command)}", command_badge)
-    }
-
-    for command in known.arriving(time) {
-      frame.put(column, 1, "{wording.command_key(command)}", command_badge)
+  for signal in wording.in_drawing_order(known.arriving_from(0)) {
+    letter = "{wording.command_key(signal.command)}"
+    sent_at = signal.arrives_at - known.site.delay
+    frame.put(timeline_column(sent_at, known.now, length), 0, letter, command_badge)
+    if signal.arrives_at <= known.now {
+      frame.put(timeline_column(signal.arrives_at, known.now, length), 1, letter, command_badge)
     }
   }
 

@@ -1,5 +1,6 @@
 // How the screens word what the probe does, and the colors that tell old news from guesses.
 import extra/tui { Style }
+import ./control { Transmission }
 import ./forecast { Estimate, Prospect }
 import ./probe { Command, Outcome, Probe, fuel_reserve, slow_zone, speed_limit }
 import ./site { Site }
@@ -17,6 +18,12 @@ pub table command_key(command: Command) -> Char {
   :proceed => 'p'
   :hover   => 'h'
   :retreat => 'r'
+}
+
+// Where letters share a cell, the one that's drawn last has to be the one that decides. That's the
+// newest, except that a retreat is final.
+pub fn in_drawing_order(oldest_first: [Transmission]) -> List<Transmission> {
+  oldest_first.sorted_by(signal => signal.command is :retreat)
 }
 
 pub fn safety_limits() -> List<Text> {
