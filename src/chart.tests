@@ -42,3 +42,16 @@ test "the band ends in red where the fuel is sure to run low" {
   expect Forecast.new(known, 300).at(300).weak.outcome() == :low_fuel
   expect has_red(drawn(known))
 }
+
+test "it zooms in only once the report is a tenth below the new top" {
+  (height, scale) = each(
+    (8_999_999, " 10 m"),
+    (9_000_000, " 25 m"),
+    (89_999_999, "100 m"),
+    (90_000_000, "150 m"),
+    (359_999_999, "400 m"),
+    (360_000_000, "600 m"),
+  )
+  known = Control.new(:chimney, Probe { ..Probe.released(:chimney, 9 * kilogram), height })
+  expect drawn(known).text().starts_with(scale)
+}
