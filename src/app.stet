@@ -68,6 +68,16 @@ pub fn App.apply(edit self, action: Action) {
     }
   }
 
+  // A flight opens with nothing sent.
+  claim if old @stage is not :flying(_) and @stage is :flying(opened) {
+    every commands in opened.control.sent { commands.is_empty() }
+  }
+
+  // Until the player goes on, a replay keeps the same flight.
+  claim if old @stage is :replaying(before) and action is not :advance {
+    @stage is :replaying(after) and after.at_end == before.at_end and after.track == before.track
+  }
+
   match action {
     :advance => @advance()
     :beat => @beat()

@@ -29,6 +29,10 @@ pub fn Mission.next_site(self) -> Site? {
 
 // Each attempt meets a different pull, so a replay gives away nothing about the next.
 pub fn Mission.next_attempt(self) -> Attempt? {
+  claim if result is some(flight) {
+    every commands in flight.control.sent { commands.is_empty() }
+  }
+
   var seeds = random.stream(@seed, @log.size)
   Attempt.new(try @next_site(), @fuel(), seeds.next())
 }
