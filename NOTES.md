@@ -4,12 +4,18 @@
 - The spec doesn't say what the three commands do. Here, proceed lets the probe fall, hover brakes it and holds it, and retreat ends the attempt but saves the site for another try.
 - It doesn't say whether the probe can be lost. Here it can't: its safety limits always save it, and what the player can lose is a site, its sample and fuel.
 - Does "no panel reveals anything early" cover the replay? Here it does, so the mission clock skips ahead by one signal delay before the replay opens.
+- Should "If you send now" warn whenever an abort is possible? Here it gives two examples, and near the speed limit the probe can abort though both show a sample. With `--seed 30`, let two sites abort and hover at T+10:10. At T+19:20 proceed offers "72 g at 27 cm/s / 53 g at 29 cm/s", and loses the site. A sure warning would also mark many safe drops.
+- Should an attempt be offered when there's too little fuel to land? Here anything over 2 kg starts one, and counts as saving the site, though just over 2 kg the probe aborts before a command can reach it. The alternative is a higher minimum.
+- Must all of the prediction widen? Here only the range of heights does, and only while the probe is sure to be there. The range of speeds closes up as a hover takes hold, and the band closes on the ground.
+- Should the chart zoom out to hold the whole band? Here it zooms by the last report, so a low hover that may drift upward can run off the top.
+- Should the game adapt to a terminal that's under 80 by 24, or has no color? Here it doesn't. At 80 by 23 the predicted height gives way to an ellipsis, and with NO_COLOR a red band looks like a blue one.
+- Should a touch's speed be rounded up? Here it's rounded to the nearest, so 8.4 cm/s reads "touched at 8 cm/s" and gets slightly less than the full sample.
 
 ## Rules that must always hold
 1. I never see anything before its signal could have reached me.
 2. My commands arrive one signal delay after I send them, in the order that I sent them, and I can't take one back.
 3. The prediction uses only the reports that I've received and the commands that I've sent, along with the briefing's figures for the site.
-4. The prediction doesn't lie: the real probe is inside it, and it only widens as it looks further past the last report.
+4. The prediction doesn't lie: the real probe is inside it, and while the probe is sure to be there, its range of heights only widens as it looks further past the last report.
 5. The probe keeps the safety limits that it announced, whatever I send, and gives up for no other reason.
 6. The replay shows what I really knew at each moment, beside what really happened.
 
