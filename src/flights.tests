@@ -121,6 +121,25 @@ pub fn Flight.new(
   Flight { player, model }
 }
 
+// Lets the clock run on to this second, without drawing anything.
+pub fn Flight.wait_until(edit self, time: Seconds) {
+  while @model.now() < time { @tick() }
+}
+
+pub fn Flight.wait_for_outcome(edit self) {
+  while not @is_over() { @tick() }
+}
+
+fn Flight.tick(edit self) {
+  @player.app.apply(:beat)
+  @model.tick()
+}
+
+pub fn Flight.send(edit self, keys: Str) {
+  @player.press(keys)
+  for key in keys.chars { @model.press(key) }
+}
+
 fn Flight.is_over(self) -> Bool { @model.reported().has_left() }
 
 // Flies until the outcome is heard. Calls `look` at the start, at the end, and after each order and
@@ -135,8 +154,7 @@ pub fn Plan.fly(
   for (wait, keys) in @orders + [(Int.max_value(), "")] {
     look(flight.player.frame(), flight.model)
     for _ in 0..wait {
-      flight.player.app.apply(:beat)
-      flight.model.tick()
+      flight.tick()
       if flight.is_over() {
         look(flight.player.frame(), flight.model)
         return flight
@@ -145,8 +163,7 @@ pub fn Plan.fly(
       if flight.model.now() % interval == 0 { look(flight.player.frame(), flight.model) }
     }
 
-    flight.player.press(keys)
-    for key in keys.chars { flight.model.press(key) }
+    flight.send(keys)
   }
 
   panic("every flight ends")

@@ -1,3 +1,5 @@
+import ./flights { Flight }
+import ./panels { Panel }
 import ./player { Player }
 
 test "the briefing announces the delay and the safety limits, and fits the screen" {
@@ -155,4 +157,20 @@ test "a retreat still shows after the player tries to take it back" {
   player.wait(300)
   player.press("\r")
   expect player.screen().lines().any(line => line.starts_with("│ You ") and line.contains("·r·"))
+}
+
+test "the panel, the status line, the replay and the log all round a touch's speed up" {
+  var flight = Flight(:flats, 7)
+  flight.wait_until(8 * 60 + 40)
+  flight.send("h")
+  flight.wait_until(16 * 60)
+  expect Panel(flight.player.frame(), "If you send now").lines()[0]
+    == "p proceed 75 g at 15 cm/s / 69 g at 16 cm/s"
+  flight.send("p")
+  flight.wait_for_outcome()
+  for screen in ["The attempt is over", "Replay of Heron Flats", "Mission log"] {
+    expect flight.player.screen().contains(screen)
+    expect flight.player.screen().contains("touched at 15 cm/s, got 74 g")
+    flight.player.press("\r")
+  }
 }

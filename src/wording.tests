@@ -27,3 +27,16 @@ test "each thing that the probe does has its own words" {
   )
   expect activity(Probe { ..low, mode, speed }, :flats) == words
 }
+
+test "a touch's speed is rounded up" {
+  (speed, words) = each(
+    (80_000, "touched at 8 cm/s, got 350 g"),
+    (84_000, "touched at 9 cm/s, got 345 g"),
+    (300_000, "touched at 30 cm/s, got 35 g"),
+  )
+  expect outcome(:touched(speed), :chimney) == words
+}
+
+test "the Speed gauge rounds to the nearest" {
+  expect Gauge.speed.reading(Probe { ..low, speed: 84_000 }) == "8 cm/s"
+}
