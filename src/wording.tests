@@ -37,6 +37,28 @@ test "a touch's speed is rounded up" {
   expect outcome(:touched(speed), :chimney) == words
 }
 
+type TouchSpeed = Int where 1 <= it <= 300_000
+
+fn number_before(unit: Str, text: Str) -> Int {
+  text.cut_text(" {unit}").0.words().last()?.to_int() else panic("there's no {unit} in {text}")
+}
+
+test "a touch gets all that the speed shown would earn, and that speed is within 1 cm/s" (
+  place: Site,
+  speed: TouchSpeed,
+) {
+  touch = Outcome.touched(speed)
+  for text in [
+    outcome(touch, place),
+    activity(Probe { ..low, mode: :leaving(touch) }, place),
+    prospect(:leaves(touch), place).0,
+  ] {
+    shown = number_before("cm/s", text) * 10_000
+    expect touch.sample(place) >= Outcome.touched(shown).sample(place)
+    expect (shown - speed).abs() < 10_000
+  }
+}
+
 test "the Speed gauge rounds to the nearest" {
   expect Gauge.speed.reading(Probe { ..low, speed: 84_000 }) == "8 cm/s"
 }
