@@ -9,7 +9,6 @@
 - Must all of the prediction widen? Here only the range of heights does, and only while the probe is sure to be there. The range of speeds closes up as a hover takes hold, and the band closes on the ground.
 - Should the chart zoom out to hold the whole band? Here it zooms by the last report, so a low hover that may drift upward can run off the top.
 - Should the game adapt to a terminal that's under 80 by 24, or has no color? Here it doesn't. At 80 by 23 the predicted height gives way to an ellipsis, and with NO_COLOR a red band looks like a blue one.
-- Should a touch's speed be rounded up? Here it's rounded to the nearest, so 8.4 cm/s reads "touched at 8 cm/s" and gets slightly less than the full sample.
 
 ## Rules that must always hold
 1. I never see anything before its signal could have reached me.
@@ -29,6 +28,7 @@
 - Where commands share a cell of the lane, the chart or the timeline, its letter is a retreat if there is one, and otherwise the newest. The list under the lane has as many of the newest as fit.
 - The clock runs at 10, 30 or 100 times real time. A flight starts at 30, and a replay at 100.
 - A touch at up to 8 cm/s collects a site's full sample, which shrinks steadily to a tenth at 30 cm/s.
+- A touch's speed is rounded up to a whole cm/s wherever it's shown. Its grams go by the exact speed, and the Speed gauge rounds to the nearest.
 - A hovering probe drifts by up to half a centimeter a second, and drifting onto the ground counts as a touch.
 - Leaving burns 1 kg, whatever the reason. The mission ends early if an attempt leaves 2 kg or less. "If you send now" says so of a retreat that would.
 - Each attempt meets a different pull, even at the same site.

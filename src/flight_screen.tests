@@ -97,7 +97,7 @@ fn what_comes_of(key: Char, model: Model, pull: Pull) -> Text {
   match end.mode {
     :falling | :hovering => "stop at {meters(end.height)} m"
     :leaving(:touched(speed)) => {
-      "{Outcome.touched(speed).sample(model.site)} g at {centimeters(speed)} cm/s"
+      "{Outcome.touched(speed).sample(model.site)} g at {(speed + 9999) / 10_000} cm/s"
     }
     :leaving(:retreated) => if end.fuel > 2_000_000 { "save the site" } else { "end the mission" }
     :leaving(:too_fast) => "ABORT, too fast"

@@ -31,9 +31,13 @@ pub fn centimeters(speed: Speed) -> Text {
   "{(speed + cm_per_second / 2).floor_div(cm_per_second)}"
 }
 
+// For the speed of a touch, which must never read as softer than it was.
+pub fn centimeters_rounded_up(speed: Speed) -> Text { "{speed.ceil_div(cm_per_second)}" }
+
 pub fn kilograms(fuel: Milligrams) -> Text { (F64(fuel) / F64(kilogram)).to_fixed(1) }
 
 expect clock(0) == "0:00" and clock(3725) == "62:05"
 expect meters(212_400_000) == "212" and meters(3_260_000) == "3.3"
 expect centimeters(126_000) == "13" and centimeters(-3000) == "0" and centimeters(-500_000) == "-50"
+expect centimeters_rounded_up(80_000) == "8" and centimeters_rounded_up(80_001) == "9"
 expect kilograms(12_340_000) == "12.3"

@@ -4,7 +4,7 @@ import ./control { Transmission }
 import ./forecast { Estimate, Prospect }
 import ./probe { Command, Outcome, Probe, fuel_reserve, slow_zone, speed_limit }
 import ./site { Site }
-import ./units { centimeters, kilograms, meters }
+import ./units { centimeters, centimeters_rounded_up, kilograms, meters }
 
 pub const reported = Style { color: :green }
 pub const predicted = Style { color: :cyan }
@@ -43,7 +43,9 @@ pub fn activity(state: Probe, site: Site) -> Text {
 
 pub fn outcome(reason: Outcome, site: Site) -> Text {
   match reason {
-    :touched(speed) => "touched at {centimeters(speed)} cm/s, got {reason.sample(site)} g"
+    :touched(speed) => {
+      "touched at {centimeters_rounded_up(speed)} cm/s, got {reason.sample(site)} g"
+    }
     :retreated => "retreated"
     :too_fast => "aborted, too fast"
     :low_fuel => "aborted, low on fuel"
@@ -60,7 +62,7 @@ pub fn prospect(expected: Prospect, site: Site) -> (Text, Style) {
   match expected {
     :holds(height) => ("stop at {meters(height)} m", predicted)
     :leaves(:touched(speed)) => {
-      ("{Outcome.touched(speed).sample(site)} g at {centimeters(speed)} cm/s", predicted)
+      ("{Outcome.touched(speed).sample(site)} g at {centimeters_rounded_up(speed)} cm/s", predicted)
     }
     :leaves(:retreated) => ("save the site", predicted)
     :leaves(:too_fast) => ("ABORT, too fast", alarming)
