@@ -192,3 +192,32 @@ test "the site gets another try just when the panel says that a retreat saves it
   saves = offers.count(offer => offer.contains("save the site"))
   expect if has_another_try { saves > 0 } else { saves < 2 }
 }
+
+test "a drop that may abort is marked before it's sent, though both columns show a sample" {
+  var flight = Flight(:chimney, 30)
+  flight.wait_until(10 * 60 + 10)
+  flight.send("h")
+  flight.wait_until(19 * 60 + 20)
+  offer = flight.player.frame()
+  flight.send("p")
+  flight.wait_for_outcome()
+  expect flight.player.screen().contains("aborted, too fast")
+
+  panel = Panel(offer, "If you send now")
+  expect panel.lines() == [
+    "p proceed! 72 g at 28 cm/s / 53 g at 29 cm/s",
+    "h hover stop at 42 m / stop at 28 m",
+    "r retreat save the site / save the site",
+  ]
+  expect panel.rows[0].first_where(cell => cell.glyph == '!')?.style == wording.alarming
+  expect offer.text().contains("! may abort") and not offer.text().contains("…")
+}
+
+test "a drop that can't abort isn't marked" {
+  var flight = Flight(:flats, 7)
+  flight.wait_until(8 * 60 + 40)
+  flight.send("h")
+  flight.wait_until(16 * 60)
+  expect Panel(flight.player.frame(), "If you send now").lines().all(line => not line.has('!'))
+  expect not flight.player.screen().contains("may abort")
+}
