@@ -1,0 +1,121 @@
+// Holds "If you send now" to its word. A broken promise is rare in a whole flight, so these tests
+// search for the very edge of what a row offers, and try many pulls there.
+import extra/term_ui as ui
+import ./control { Control }
+import ./flight_screen
+import ./forecast { Forecast }
+import ./mission { full_tank }
+import ./panels { Panel }
+import ./probe { Command, Probe }
+import ./site { Site }
+import ./units { Pull, Seconds, cm_per_second, meter }
+
+// The command's row, when this is the only report and nothing has been sent.
+fn row(place: Site, reported: Probe, command: Command) -> Text {
+  known = Control.new(place, reported)
+  var session = ui.Session.new((80, 24))
+  frame =
+    session.render((edit provider) => with ui.View = edit provider { flight_screen.show(known) })
+
+  Panel(frame, "If you send now").lines()[Int(command)]
+}
+
+fn looks_safe(line: Str) -> Bool {
+  not ["ABORT", "too late", "!"].any(sign => line.contains(sign))
+}
+
+// Whether the probe aborts before the command has brought it to a touch, a stop or a retreat.
+fn aborts(place: Site, reported: Probe, command: Command, pull_at: fn(Seconds) -> Pull) -> Bool {
+  arrival = 2 * place.delay  // The report takes one delay, and the command another.
+  var real = reported, time = 0
+  while not real.has_left() and not (time > arrival and real.is_holding()) {
+    commands: List<Command> = if time == arrival { [command] } else { [] }
+    real = real.after_second(place, commands, pull_at(time))
+    time += 1
+  }
+
+  real.has_aborted()
+}
+
+fn check_row(place: Site, reported: Probe, command: Command) {
+  line = row(place, reported, command)
+  if line.has('!') { check_band_agrees(place, reported, command) }
+  if not looks_safe(line) { return }
+
+  (weakest, strongest) = (place.weakest_pull(), place.strongest_pull())
+  for change_at in 0..800 by 5 {
+    for (first, second) in [(weakest, strongest), (strongest, weakest)] {
+      expect not aborts(place, reported, command, time => {
+        if time < change_at { first } else { second }
+      })
+    }
+  }
+}
+
+// Once a marked command is sent, the band has to turn red before the probe is sure to have left or
+// stopped.
+fn check_band_agrees(place: Site, reported: Probe, command: Command) {
+  var known = Control.new(place, reported)
+  known.send(command)
+  band = Forecast.new(known, 2000).estimates
+  red_at = band.find_where(estimate => estimate.may_have_aborted()) else panic("it's never red")
+  for time, estimate in band[..red_at] {
+    expect not estimate.weak.has_left()
+    expect time <= known.now + place.delay or not estimate.strong.is_holding()
+  }
+}
+
+// Closes in on the value at which the row stops looking safe, and checks both sides of it.
+fn check_edge(place: Site, command: Command, safe: Int, risky: Int, reported: fn(Int) -> Probe) {
+  var inside = safe, outside = risky
+  while (inside - outside).abs() > 1 {
+    middle = (inside + outside) / 2
+    if looks_safe(row(place, reported(middle), command)) {
+      inside = middle
+    } else {
+      outside = middle
+    }
+  }
+
+  for value in [inside, outside] { check_row(place, reported(value), command) }
+}
+
+test "the highest drop that looks safe is never too fast" {
+  check_edge(each(Site.all), :proceed, 10 * meter, 100 * meter, height => {
+    Probe { height, speed: 0, fuel: full_tank, mode: :hovering }
+  })
+}
+
+type Decimeters = Int where 1 <= it <= 3000
+type CmPerSecond = Int where 0 <= it <= 30
+
+test "the least fuel on which a command looks safe is enough" (
+  place: Site,
+  command: Command,
+  height: Decimeters,
+  speed: CmPerSecond,
+  is_falling: Bool,
+) {
+  check_edge(place, command, full_tank, 2_000_001, fuel => Probe {
+    height: height * meter / 10,
+    speed: speed * cm_per_second,
+    fuel,
+    mode: if is_falling { :falling } else { :hovering },
+  })
+}
+
+// The strongest pull touches and the weakest stops, and one between them brakes for longer than
+// either.
+test "the least fuel on which a hover looks safe is enough, where it may touch while braking" {
+  reported = Probe { height: 34 * meter, speed: 0, fuel: full_tank, mode: :falling }
+  (weak, strong) = forecast.prospects(Control.new(:flats, reported), :hover)
+  expect weak is :holds(_) and strong is :leaves(:touched(_))
+  check_edge(:flats, :hover, full_tank, 2_000_001, fuel => Probe { ..reported, fuel })
+}
+
+// A hold burns most under the strongest pull, and a fall lasts longest under the weakest.
+test "the least fuel on which a drop from a hover looks safe is enough" {
+  check_edge(each(Site.all), :proceed, full_tank, 2_000_001, fuel => {
+    Probe { height: 10 * meter, speed: 0, fuel, mode: :hovering }
+  })
+}
