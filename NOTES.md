@@ -4,7 +4,6 @@
 - The spec doesn't say what the three commands do. Here, proceed lets the probe fall, hover brakes it and holds it, and retreat ends the attempt but saves the site for another try.
 - It doesn't say whether the probe can be lost. Here it can't: its safety limits always save it, and what the player can lose is a site, its sample and fuel.
 - Does "no panel reveals anything early" cover the replay? Here it does, so the mission clock skips ahead by one signal delay before the replay opens.
-- Should "If you send now" warn whenever an abort is possible? Here it gives two examples, and near the speed limit the probe can abort though both show a sample. With `--seed 30`, let two sites abort and hover at T+10:10. At T+19:20 proceed offers "72 g at 27 cm/s / 53 g at 29 cm/s", and loses the site. A sure warning would also mark many safe drops.
 - Should an attempt be offered when there's too little fuel to land? Here anything over 2 kg starts one, and counts as saving the site, though just over 2 kg the probe aborts before a command can reach it. The alternative is a higher minimum.
 - Must all of the prediction widen? Here only the range of heights does, and only while the probe is sure to be there. The range of speeds closes up as a hover takes hold, and the band closes on the ground.
 - Should the chart zoom out to hold the whole band? Here it zooms by the last report, so a low hover that may drift upward can run off the top.
@@ -17,11 +16,14 @@
 4. The prediction doesn't lie: the real probe is inside it, and while the probe is sure to be there, its range of heights only widens as it looks further past the last report.
 5. The probe keeps the safety limits that it announced, whatever I send, and gives up for no other reason.
 6. The replay shows what I really knew at each moment, beside what really happened.
+7. If a row of "If you send now" shows no ABORT, no "too late" and no `!`, and I send that command and nothing more, the probe doesn't abort before it has touched, stopped or retreated.
+8. The warnings use only what I've received and sent, and the briefing's figures.
 
 ## Other rules
 - The probe reports every 15 seconds, and its readings are exact.
 - Past the chart's "arrival" line, the prediction supposes that nothing more is sent.
 - The band is red from the first second at which the probe may have aborted. That errs toward a warning, so the end of a fast drop can be red even though every pull would touch down. The cell that holds the last report stays green.
+- A row of "If you send now" with no ABORT or "too late" gets a red `!` after the command's name if sending it, and nothing more, would turn the band red before the probe is sure to have touched, stopped or retreated. That may be past the chart's edge. The mark errs toward a warning just as the red does. While a row is marked, the panel's lower border says `! may abort`.
 - An attempt opens when the report of the probe's release arrives, so the probe has been falling for one delay by then.
 - An attempt ends when the report of its outcome arrives. Until then commands can still be sent, and a probe that has left ignores them.
 - Every key press is a command, even a repeat, and even while paused. Of those sent in one second, a retreat is final, and otherwise the last decides.

@@ -23,7 +23,7 @@ Touch three sites as softly as you can, on one tank of fuel. A softer touch coll
 
 The probe aborts by itself, and the site is lost, if it's over 30 cm/s under 20 m, or down to 2 kg of fuel.
 
-You know the asteroid's pull only roughly, so the prediction is a band between the weakest pull and the strongest. The panel at the bottom says what each key would do under those two. Send a hover that stops low, see where it really stopped, and drop again from there. There isn't enough fuel to be sure every time.
+You know the asteroid's pull only roughly, so the prediction is a band between the weakest pull and the strongest. The panel at the bottom says what each key would do under those two. A pull that changes can do worse than either, so a command has a `!` if the probe may abort all the same. Send a hover that stops low, see where it really stopped, and drop again from there. There isn't enough fuel to be sure every time.
 
 After each attempt, a replay puts what you knew beside what was really happening.
 
@@ -41,7 +41,7 @@ The compiler keeps the real flight and the real pull from the live panels and th
 ## What's only tested
 Tests fly whole attempts by their keys, with planned and generated orders, and read the screen back against a plain model. They cover the gauges, each dot of the charts, the commands in flight, the "If you send now" panel, and both sides and the timeline of the replay. They also check that the real probe stays on the band that's drawn, as far as the chart's top, that it hasn't aborted where that's blue, and that an abort still to be heard of is marked in red. Some of the flights start low on fuel, and check that "save the site" leads to another try. The model shares the game's physics and some of its wording, which have example tests of their own.
 
-Also only tested: that the prediction is narrow enough, and red seldom enough, to be useful; the briefings and the log; the scoring, the fuel that's carried to the next attempt, the order of the sites and the game's balance. The two cases in "If you send now" are examples and not bounds: near 30 cm/s, the probe can abort though both show a sample. Under 80 by 24, the tests check only that the game can be drawn and quit.
+Also only tested: that the prediction is narrow enough, and red seldom enough, to be useful; the briefings and the log; the scoring, the fuel that's carried to the next attempt, the order of the sites and the game's balance. The two cases in "If you send now" are examples and not bounds, so a touch can be softer or harder than both. Under 80 by 24, the tests check only that the game can be drawn and quit.
 
 ## What's checked at run time
 Overflow and indexes, and that an attempt starts with fuel to spare and is logged and replayed only once it's over. The proofs cover the calls that pass those checks.

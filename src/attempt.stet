@@ -162,7 +162,8 @@ pub proof fn forecast_comes_true(earlier: Attempt, later: Attempt, until: Size, 
     forecast_comes_true(earlier, later, until, time - 1)
     estimate = Forecast.new(earlier.control, until).at(time - 1)
     pull = asteroid.pull_at(later.control.site, later.seed, time - 1)
-    forecast.still_contains(estimate, later.track[time - 1], earlier.control, time - 1, pull)
+    commands = earlier.control.arriving(time - 1)
+    forecast.still_contains(estimate, later.track[time - 1], later.control.site, commands, pull)
   }
 }
 

@@ -3,10 +3,10 @@ import extra/term_ui as ui
 import extra/tui { Frame, Run, Style }
 import ./chart
 import ./control { Control, Transmission }
-import ./forecast { Forecast }
+import ./forecast { Choice, Forecast }
 import ./probe { Command }
 import ./units { clock }
-import ./wording { Gauge, commanded, muted, predicted, reported }
+import ./wording { Gauge, abort_mark, alarming, commanded, muted, predicted, reported }
 
 pub fn show(known: Control) {
   status_line(known)
@@ -95,20 +95,28 @@ fn progress(signal: Transmission, known: Control) -> Run {
 }
 
 fn choices(known: Control) {
+  rows = Command.all.map(command => Choice.new(known, command))
   ui.panel("If you send now (weakest pull / strongest)", width: :fill, padding: (1, 0), () => {
-    for command in Command.all {
-      (weak, strong) = forecast.prospects(known, command)
+    for choice in rows {
       ui.row(() => {
-        ui.label(
-          "{wording.command_key(command)} {command.name}",
-          style: commanded,
-          width: :fixed(11),
-        )
-        prospect_label(weak, known)
+        command_label(choice)
+        prospect_label(choice.weak, known)
         ui.label("/ ", style: muted)
-        prospect_label(strong, known)
+        prospect_label(choice.strong, known)
       })
     }
+
+    // There's no row to spare at 80 by 24, so this goes over the panel's border.
+    if rows.any(choice => choice.is_marked) {
+      ui.overlay(:below, () => ui.label(" {abort_mark} may abort ", style: alarming))
+    }
+  })
+}
+
+fn command_label(choice: Choice) {
+  ui.row(width: :fixed(11), () => {
+    ui.label("{wording.command_key(choice.command)} {choice.command.name}", style: commanded)
+    if choice.is_marked { ui.label("{abort_mark}", style: alarming) }
   })
 }
 

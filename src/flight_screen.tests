@@ -79,8 +79,28 @@ fn check_choices(frame: Frame, model: Model) {
   for row, (key, name) in [('p', "proceed"), ('h', "hover"), ('r', "retreat")] {
     weak = what_comes_of(key, model, model.site.weakest_pull())
     strong = what_comes_of(key, model, model.site.strongest_pull())
-    expect lines[row] == "{key} {name} {weak} / {strong}"
+    has_warning = [weak, strong].any(side => side.starts_with("ABORT") or side == "too late")
+    mark = if not has_warning and turns_band_red(key, model) { "!" } else { "" }
+    expect lines[row] == "{key} {name}{mark} {weak} / {strong}"
   }
+
+  expect frame.text().contains("! may abort") == lines.any(line => line.has('!'))
+}
+
+// Presses the key in the model, and flies the strongest pull on through the ground, until it stops
+// or the weakest has left.
+fn turns_band_red(key: Char, model: Model) -> Bool {
+  var pressed = copy model, headlong = model.reported()
+  pressed.press(key)
+  (place, arrival) = (model.site, model.now() + model.site.delay)
+  weak = pressed.supposing(place.weakest_pull(), arrival + 1200)
+  for time in model.report_time()..weak.count(state => not state.has_left()) {
+    if time > arrival and headlong.is_holding() { break }
+    headlong = headlong.after_second_headlong(place, pressed.arriving(time), place.strongest_pull())
+      else return true
+  }
+
+  false
 }
 
 // Presses the key in the model, and watches what a probe under this steady pull does.
@@ -199,6 +219,7 @@ test "a drop that may abort is marked before it's sent, though both columns show
   flight.send("h")
   flight.wait_until(19 * 60 + 20)
   offer = flight.player.frame()
+  check_panels(offer, flight.model)
   flight.send("p")
   flight.wait_for_outcome()
   expect flight.player.screen().contains("aborted, too fast")

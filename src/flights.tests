@@ -22,7 +22,7 @@ pub fn Model.report_time(self) -> Seconds { (@now() - @site.delay) / 15 * 15 }
 
 pub fn Model.reported(self) -> Probe { @track[@report_time()] }
 
-fn Model.arriving(self, time: Seconds) -> List<Command> {
+pub fn Model.arriving(self, time: Seconds) -> List<Command> {
   @sent.filter(order => order.time + @site.delay == time).map(order => order.command)
 }
 

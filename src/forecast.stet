@@ -37,8 +37,7 @@ spec fn never_narrows(estimates: [Estimate]) -> Bool {
   }
 }
 
-fn Estimate.after_second(self, known: Control, time: Seconds) -> Estimate {
-  (site, commands) = (known.site, known.arriving(time))
+fn Estimate.after_second(self, site: Site, commands: [Command]) -> Estimate {
   Estimate {
     weak: @weak.after_second(site, commands, site.weakest_pull()),
     strong: @strong.after_second(site, commands, site.strongest_pull()),
@@ -48,8 +47,9 @@ fn Estimate.after_second(self, known: Control, time: Seconds) -> Estimate {
 
 spec fn follows_commands(estimates: [Estimate], start: Int, known: Control) -> Bool {
   every i in 1..estimates.size {
-    estimates[i - 1].after_second(known, start + i - 1) returns _
-      and estimates[i] == estimates[i - 1].after_second(known, start + i - 1)
+    known.arriving(start + i - 1) returns _
+      and estimates[i - 1].after_second(known.site, known.arriving(start + i - 1)) returns _
+      and estimates[i] == estimates[i - 1].after_second(known.site, known.arriving(start + i - 1))
   }
 }
 
@@ -57,15 +57,13 @@ spec fn follows_commands(estimates: [Estimate], start: Int, known: Control) -> B
 pub proof fn still_contains(
   estimate: Estimate,
   real: Probe,
-  known: Control,
-  time: Size,
+  site: Site,
+  commands: [Command],
   pull: Pull,
 ) {
-  require estimate.contains(real), known.site.allows(pull)
+  require estimate.contains(real), site.allows(pull)
 
-  spec site = known.site
-  spec commands = known.arriving(time)
-  claim estimate.after_second(known, time).contains(real.after_second(site, commands, pull))
+  claim estimate.after_second(site, commands).contains(real.after_second(site, commands, pull))
 }
 
 // Has an estimate for each second from `start`, which is the time of the last report.
@@ -98,7 +96,7 @@ pub fn Forecast.new(known: Control, until: Seconds) -> Forecast {
       site.weakest_pull(),
     )
 
-    estimate = estimate.after_second(known, time)
+    estimate = estimate.after_second(known.site, known.arriving(time))
     estimates.push(estimate)
   }
 
@@ -139,5 +137,30 @@ fn prospect(site: Site, on_arrival: Probe, command: Command, pull: Pull) -> Pros
     if flying.outcome() is some(outcome) { return :leaves(outcome) }
     if flying.is_holding() { return :holds(flying.height) }
     flying = flying.after_second(site, [], pull)
+  }
+}
+
+// A row of "If you send now". Its two prospects are only examples, since a pull that changes can do
+// worse than any steady one. So it's marked if the probe may abort and neither of them warns.
+pub data Choice { command: Command, weak: Prospect, strong: Prospect, is_marked: Bool }
+
+pub fn Choice.new(known: Control, command: Command) -> Choice {
+  (weak, strong) = prospects(known, command)
+  is_marked = not weak.is_warning() and not strong.is_warning() and may_abort(known, command)
+  Choice { command, weak, strong, is_marked }
+}
+
+fn Prospect.is_warning(self) -> Bool { self is :leaves(:too_fast | :low_fuel) | :too_late }
+
+// Whether sending this command now, and nothing after it, would turn the band red before the probe
+// is sure to have touched, stopped or retreated.
+fn may_abort(known: Control, command: Command) -> Bool {
+  (site, arrival) = (known.site, known.now + known.site.delay)
+  on_arrival = Forecast.new(known, arrival).at(arrival)
+  var estimate = on_arrival.after_second(site, known.arriving(arrival) + [command])
+  loop {
+    headlong = estimate.headlong else return true
+    if headlong.is_holding() or estimate.weak.has_left() { return false }
+    estimate = estimate.after_second(site, [])
   }
 }

@@ -14,6 +14,8 @@ pub const command_badge = Style { ..commanded, reverse: true }
 pub const alarming = Style { color: :red }
 pub const muted = Style { dim: true }
 
+pub const abort_mark = '!'
+
 pub table command_key(command: Command) -> Char {
   :proceed => 'p'
   :hover   => 'h'
