@@ -1,6 +1,11 @@
+import ./app { Scene }
+import ./control { Control }
 import ./flights { Flight }
 import ./panels { Panel }
 import ./player { Player }
+import ./probe { Probe }
+import ./units { Milligrams }
+import ./view
 
 test "each briefing gives its site's figures, and the limits that the probe will keep" {
   (before, title, delay, spread, sample) = each(
@@ -32,4 +37,33 @@ test "the log keeps each attempt's own outcome and fuel" {
   lines = Panel(flight.player.frame(), "Mission log: {outcome.sample(:flats)} g aboard").lines()
   expect lines[0] == "Heron Flats {wording.outcome(outcome, :flats)} {kilograms(real.fuel)} kg left"
   expect lines[1].starts_with("Kettle Crater aborted, too fast")
+}
+
+// What follows the replay, once every site up to this one has been touched.
+fn screen_after_touch(place: Site, fuel: Milligrams) -> Text {
+  var game = Mission.new(1), session = ui.Session.new((80, 24))
+  for touched in Site.all[..Int(place) + 1] {
+    game.record(Control.new(touched, Probe {
+      height: 0,
+      speed: 0,
+      fuel,
+      mode: :leaving(:touched(1)),
+    }))
+  }
+
+  scene = Scene { subject: :between_attempts(game), pace: :normal, is_paused: false }
+  session.render((edit provider) => with ui.View = edit provider { _ = view.show(scene) }).text()
+}
+
+test "the mission goes on only with more fuel than the next site needs" {
+  (place, fuel, title, reason) = each(
+    (Site.flats, 5_000_000, "Out of fuel", "Kettle Crater needs more than 5.0 kg."),
+    (Site.flats, 5_000_001, "Site 2 of 3: Kettle Crater", ""),
+    (Site.crater, 6_000_000, "Out of fuel", "The Chimney needs more than 6.0 kg."),
+    (Site.crater, 6_100_000, "Site 3 of 3: The Chimney", ""),
+    (Site.chimney, 1_500_000, "Mission complete", ""),
+  )
+  screen = screen_after_touch(place, fuel)
+  expect screen.contains(title)
+  expect if reason.is_empty() { not screen.contains(" needs ") } else { screen.contains(reason) }
 }

@@ -150,6 +150,21 @@ test "a retreat that would end the mission isn't offered as saving the site" {
   expect offer.contains("r retreat  end the mission  / end the mission")
 }
 
+test "a retreat saves the site only if it leaves enough to land there" {
+  (minutes, offer, next_screen) = each(
+    (114, "end the mission", ["Out of fuel", "Heron Flats needs more than 4.0 kg.", "3.4 kg left"]),
+    (110, "save the site", ["Briefing", "Site 1 of 3: Heron Flats", "4.5 kg left"]),
+  )
+  var flight = Flight(:flats, 1)
+  flight.send("h")
+  flight.wait_until(minutes * 60)
+  expect Panel(flight.player.frame(), "If you send now").lines()[2] == "r retreat {offer} / {offer}"
+  flight.send("r")
+  flight.wait_for_outcome()
+  flight.player.press("\r\r")
+  for words in next_screen { expect flight.player.screen().contains(words) }
+}
+
 test "a retreat still shows after the player tries to take it back" {
   var player = Player.in_flight()
   player.press("rhhhh")
