@@ -1,4 +1,5 @@
 import ./forecast
+import ./probe { Command, Probe }
 import ./units { meter }
 
 // Flies the next attempt as a player could, from the prediction alone. It hovers `stops` times on
@@ -67,4 +68,45 @@ test "a retreat keeps the site, but costs fuel, so it can't go on forever" {
 
   expect game.log.size == 32 and game.log.all(entry => entry.site == :flats)
   expect game.fuel() == 1_160_000
+}
+
+// The fuel that it takes to land under the weakest pull, by the best hover and then the best
+// proceed, without going down to the probe's reserve.
+fn cheapest_landing(place: Site) -> Milligrams? {
+  var costs = List<Milligrams>(), falling = Probe.released(place, full_tank)
+  while not falling.has_left() {
+    var braking = falling
+    while not braking.has_left() and not braking.is_holding() {
+      braking = braking.after_weak_second(place, :hover)
+      if braking.height > probe.slow_zone { continue }
+
+      var dropping = braking
+      while not dropping.has_left() { dropping = dropping.after_weak_second(place, :proceed) }
+      if dropping.outcome() is some(:touched(_)) { costs.push(full_tank - dropping.fuel) }
+    }
+
+    falling = falling.after_weak_second(place, :proceed)
+  }
+
+  costs.min().map(cost => cost - probe.escape_burn + probe.fuel_reserve)
+}
+
+fn Probe.after_weak_second(self, place: Site, command: Command) -> Probe {
+  @after_second(place, [command], place.weakest_pull())
+}
+
+test "a site is offered on about the least fuel that can land there, and no less" {
+  place = each(Site.all)
+  enough = cheapest_landing(place) else panic("a full tank can land anywhere")
+  for fuel_left in [enough - 100_000, enough + 100_000] {
+    log = Site.all[..Int(place) + 1].map(tried => {
+      LogEntry {
+        site: tried,
+        outcome: if tried == place { :retreated } else { :too_fast },
+        fuel_left,
+      }
+    })
+
+    expect Mission { seed: 1, log }.next_site() == if fuel_left > enough { place } else { none }
+  }
 }
