@@ -4,7 +4,6 @@
 - The spec doesn't say what the three commands do. Here, proceed lets the probe fall, hover brakes it and holds it, and retreat ends the attempt but saves the site for another try.
 - It doesn't say whether the probe can be lost. Here it can't: its safety limits always save it, and what the player can lose is a site, its sample and fuel.
 - Does "no panel reveals anything early" cover the replay? Here it does, so the mission clock skips ahead by one signal delay before the replay opens.
-- Should an attempt be offered when there's too little fuel to land? Here anything over 2 kg starts one, and counts as saving the site, though just over 2 kg the probe aborts before a command can reach it. The alternative is a higher minimum.
 - Must all of the prediction widen? Here only the range of heights does, and only while the probe is sure to be there. The range of speeds closes up as a hover takes hold, and the band closes on the ground.
 - Should the chart zoom out to hold the whole band? Here it zooms by the last report, so a low hover that may drift upward can run off the top.
 - Should the game adapt to a terminal that's under 80 by 24, or has no color? Here it doesn't. At 80 by 23 the predicted height gives way to an ellipsis, and with NO_COLOR a red band looks like a blue one.
@@ -32,5 +31,8 @@
 - A touch at up to 8 cm/s collects a site's full sample, which shrinks steadily to a tenth at 30 cm/s.
 - A touch's speed is rounded up to a whole cm/s wherever it's shown. Its grams go by the exact speed, and the Speed gauge rounds to the nearest.
 - A hovering probe drifts by up to half a centimeter a second, and drifting onto the ground counts as a touch.
-- Leaving burns 1 kg, whatever the reason. The mission ends early if an attempt leaves 2 kg or less. "If you send now" says so of a retreat that would.
+- Leaving burns 1 kg, whatever the reason.
+- An attempt needs more than 4.0 kg at Heron Flats, 5.0 kg at Kettle Crater and 6.0 kg at The Chimney. Otherwise the mission ends "Out of fuel", and the summary gives that site's figure. A mission that has used all three sites is complete whatever is left.
+- That goes by the exact fuel, though the screens round it to the nearest 0.1 kg. So "4.0 kg left" may be just enough for Heron Flats, or just too little.
+- A retreat reads "save the site" or "end the mission" by this site's figure. Each briefing gives the figure for its site and for those still to come.
 - Each attempt meets a different pull, even at the same site.

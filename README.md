@@ -15,13 +15,13 @@ Touch three sites as softly as you can, on one tank of fuel. A softer touch coll
 |-|-|
 | `p` | Proceed: the probe falls, faster and faster. |
 | `h` | Hover: it brakes slowly, and then holds its height on fuel. |
-| `r` | Retreat: the attempt ends, but you can try the site again if more than 2 kg is left. |
+| `r` | Retreat: the attempt ends, but you can try the site again if enough fuel is left. |
 | Space, `+`, `-` | Pause, hurry or slow the clock. |
 | Enter | Go on to the next screen. |
 | ←, →, Home, End | Move through a replay. |
 | `q` | Quit. Nothing is saved. |
 
-The probe aborts by itself, and the site is lost, if it's over 30 cm/s under 20 m, or down to 2 kg of fuel.
+The probe aborts by itself, and the site is lost, if it's over 30 cm/s under 20 m, or down to 2 kg of fuel. An attempt needs more than 4.0 kg at Heron Flats, 5.0 kg at Kettle Crater and 6.0 kg at The Chimney, or the mission ends.
 
 You know the asteroid's pull only roughly, so the prediction is a band between the weakest pull and the strongest. The panel at the bottom says what each key would do under those two. A pull that changes can do worse than either, so a command has a `!` if the probe may abort all the same. Send a hover that stops low, see where it really stopped, and drop again from there. There isn't enough fuel to be sure every time.
 

@@ -1,5 +1,5 @@
 import ./charts
-import ./flights { Flight, LowFuel, Model, Orders, Plan, Wait }
+import ./flights { Flight, Model, Orders, Plan, SpareFuel, Wait }
 import ./forecast { Estimate }
 import ./panels { Panel }
 import ./probe { Outcome }
@@ -119,7 +119,10 @@ fn what_comes_of(key: Char, model: Model, pull: Pull) -> Text {
     :leaving(:touched(speed)) => {
       "{Outcome.touched(speed).sample(model.site)} g at {(speed + 9999) / 10_000} cm/s"
     }
-    :leaving(:retreated) => if end.fuel > 2_000_000 { "save the site" } else { "end the mission" }
+    :leaving(:retreated) => {
+      needed = [4_000_000, 5_000_000, 6_000_000][Int(model.site)]
+      if end.fuel > needed { "save the site" } else { "end the mission" }
+    }
     :leaving(:too_fast) => "ABORT, too fast"
     :leaving(:low_fuel) => "ABORT, low fuel"
   }
@@ -156,10 +159,22 @@ test "the panels show what a model knows, whatever is sent" (
 test "the panels are just as true when the fuel is low" (
   place: Site,
   seed: u64,
-  max_fuel: LowFuel,
+  spare: SpareFuel,
   orders: Orders,
 ) {
+  max_fuel = place.landing_fuel() + spare
   _ = Plan { ..Plan.generated(place, seed, orders), max_fuel }.fly(149, check_panels)
+}
+
+test "the panels are just as true when the fuel runs out in a hold, in braking or in a fall" {
+  (plan, activity) = each(
+    (Plan { site: :flats, orders: [(0, "h")] }, "hovering"),
+    (Plan { site: :flats, orders: [(0, "h"), (100, "p"), (250, "h")] }, "braking"),
+    (Plan { site: :flats, orders: [(0, "h"), (250, "p")] }, "falling"),
+  )
+  flight = Plan { ..plan, max_fuel: 5_000_000 }.fly(29, check_panels)
+  last = try flight.model.track.last_where(state => not state.has_left())
+  expect flight.model.real().outcome() == :low_fuel and wording.activity(last, :flats) == activity
 }
 
 test "a speed of three digits fits its gauge" {
@@ -195,11 +210,12 @@ test "nothing is sent once the outcome has been heard" {
 test "the site gets another try just when the panel says that a retreat saves it" (
   place: Site,
   seed: u64,
-  max_fuel: LowFuel,
+  spare: SpareFuel,
   hover_after: Wait,
   retreat_after: Wait,
 ) {
   orders: List<(Int, Text)> = [(hover_after, "h"), (retreat_after, ""), (0, "r")]
+  max_fuel = place.landing_fuel() + spare
   var offers = List<Text>()
   var flight = Plan { site: place, seed, max_fuel, orders }.fly(9999, (frame, model) => {
     if model.sent.all(order => order.key != 'r') {

@@ -97,8 +97,9 @@ pub fn Plan.generated(site: Site, seed: u64, orders: Orders) -> Plan {
   Plan { site, seed, orders: typed + [(600, "r")] }
 }
 
-// A retreat costs under 1.3 kg, so retreating until the tank is down to this leaves enough to fly.
-pub type LowFuel = Milligrams where 3_300_000 <= it <= 6_000_000
+// Fuel over what a site needs. A retreat costs under 1.3 kg, so retreating until only this is spare
+// leaves enough to fly.
+pub type SpareFuel = Milligrams where 1_300_000 <= it <= 4_000_000
 
 pub data Flight { player: Player, model: Model }
 

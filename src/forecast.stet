@@ -1,7 +1,7 @@
 // The prediction. It flies the last report forward through the commands that were sent, once under
 // the site's weakest pull and once under its strongest. The real probe is between the two.
 import ./control { Control }
-import ./probe { Command, Outcome, Probe, is_enough_to_fly }
+import ./probe { Command, Outcome, Probe }
 import ./site { Site }
 import ./units { Micrometers, Pull, Seconds }
 
@@ -130,7 +130,7 @@ fn prospect(site: Site, on_arrival: Probe, command: Command, pull: Pull) -> Pros
   // A fall ends at the ground, and braking ends in a hold.
   var flying = on_arrival.after_second(site, [command], pull)
   loop {
-    if flying.outcome() == :retreated and not is_enough_to_fly(flying.fuel) {
+    if flying.outcome() == :retreated and not site.can_be_tried_on(flying.fuel) {
       return :retreats_for_good
     }
 

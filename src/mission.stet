@@ -2,7 +2,7 @@
 import random
 import ./attempt { Attempt }
 import ./control { Control }
-import ./probe { Outcome, is_enough_to_fly }
+import ./probe { Outcome }
 import ./site { Site }
 import ./units { Grams, Milligrams, kilogram }
 
@@ -19,12 +19,14 @@ pub fn Mission.fuel(self) -> Milligrams { @log.last()?.fuel_left else full_tank 
 pub fn Mission.collected(self) -> Grams { @log.sum(entry => entry.outcome.sample(entry.site)) }
 
 // Only a retreat leaves a site fit for another try.
-pub fn Mission.sites_used(self) -> Size { @log.count(entry => entry.outcome is not :retreated) }
+pub fn Mission.first_unused_site(self) -> Site? {
+  Site.all.get(@log.count(entry => entry.outcome is not :retreated))
+}
 
 // Returns none when the mission is over.
 pub fn Mission.next_site(self) -> Site? {
-  if not is_enough_to_fly(@fuel()) { return none }
-  Site.all.get(@sites_used())
+  next = try @first_unused_site()
+  if next.can_be_tried_on(@fuel()) { next } else { none }
 }
 
 // Each attempt meets a different pull, so a replay gives away nothing about the next.

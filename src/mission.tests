@@ -66,8 +66,8 @@ test "a retreat keeps the site, but costs fuel, so it can't go on forever" {
     game.finish(flight)
   }
 
-  expect game.log.size == 32 and game.log.all(entry => entry.site == :flats)
-  expect game.fuel() == 1_160_000
+  expect game.log.size == 30 and game.log.all(entry => entry.site == :flats)
+  expect game.fuel() == 3_400_000
 }
 
 // The fuel that it takes to land under the weakest pull, by the best hover and then the best

@@ -46,12 +46,15 @@ fn site_facts(game: Mission, site: Site) {
   title = "Site {Int(site) + 1} of {Site.all.size}: {site.title}"
   sample = "{site.full_sample} g at up to {centimeters(gentle_touch)} cm/s, less if harder"
   fuel = "{kilograms(game.fuel())} kg left, and leaving takes {kilograms(escape_burn)} kg"
+  later_needs =
+    Site.all[Int(site) + 1..].map(later => "{later.title} {kilograms(later.landing_fuel())} kg")
   ui.panel(title, width: :fill, padding: (1, 0), () => {
     ui.label("Signals   {clock(site.delay)} each way")
     ui.label("Pull      known to within {(100 * site.spread).ceil_div(site.usual_pull)}%")
     ui.label("Sample    {sample}")
     ui.label("Fuel      {fuel}")
-    ui.label("")
+    ui.label("Needs     more than {kilograms(site.landing_fuel())} kg for each attempt here")
+    if not later_needs.is_empty() { ui.label("          {later_needs.join(", ")}") }
     ui.label("The probe aborts, and the site is lost, if it's")
     for limit in wording.safety_limits() { ui.label("• {limit}") }
   })
@@ -78,7 +81,6 @@ fn instructions(site: Site) {
       })
     }
 
-    ui.label("")
     ui.text(
       "Hover low, see where it really stopped, and drop again from there. Waiting to be sure "
         + "costs fuel, and one tank has to last for every site."
@@ -87,9 +89,14 @@ fn instructions(site: Site) {
 }
 
 pub fn summary(game: Mission) {
-  title = if game.sites_used() < Site.all.size { "Out of fuel" } else { "Mission complete" }
+  out_of_reach = game.first_unused_site()
+  title = if out_of_reach is none { "Mission complete" } else { "Out of fuel" }
   possible = Site.all.sum(site => site.full_sample)
   ui.panel(title, padding: (1, 1), () => {
+    if out_of_reach is some(site) {
+      ui.label("{site.title} needs more than {kilograms(site.landing_fuel())} kg.")
+    }
+
     ui.label("Magpie brings home {game.collected()} g of a possible {possible} g.", style: Style {
       bold: true,
     })

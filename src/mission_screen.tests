@@ -16,16 +16,28 @@ test "each briefing gives its site's figures, and the limits that the probe will
   var player = Player.new()
   for _ in 0..before { player.let_it_abort() }
   fuel = kilograms(Flight(Site.all[before], 1).model.track[0].fuel)
-  expect Panel(player.frame(), title).lines() == [
+  needs: List<Text> = match before {
+    0 => [
+      "Needs more than 4.0 kg for each attempt here",
+      "Kettle Crater 5.0 kg, The Chimney 6.0 kg",
+    ]
+    1 => ["Needs more than 5.0 kg for each attempt here", "The Chimney 6.0 kg"]
+    else => ["Needs more than 6.0 kg for each attempt here"]
+  }
+
+  facts: List<Text> = [
     "Signals {delay} each way",
     "Pull known to within {spread}%",
     "Sample {sample} g at up to 8 cm/s, less if harder",
     "Fuel {fuel} kg left, and leaving takes 1.0 kg",
-    "",
+  ]
+  limits: List<Text> = [
     "The probe aborts, and the site is lost, if it's",
     "• over 30 cm/s under 20 m",
     "• down to 2.0 kg of fuel",
   ]
+  expect Panel(player.frame(), title).lines() == facts + needs + limits
+  expect not player.screen().contains("…")
 }
 
 test "the log keeps each attempt's own outcome and fuel" {

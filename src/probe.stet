@@ -25,9 +25,6 @@ const falling_burn: Milligrams = 500
 const holding_burn_per_pull: Milligrams = 5
 const braking_burn: Milligrams = 20_000
 
-// Whether an attempt can start with this much fuel. If not, the mission is over.
-pub fn is_enough_to_fly(fuel: Milligrams) -> Bool { fuel > fuel_reserve }
-
 pub type Command = proceed | hover | retreat
 
 // Why the probe left.

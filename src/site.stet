@@ -1,5 +1,5 @@
 // The places to sample, and all that mission control knows about them in advance.
-import ./units { Grams, Micrometers, Pull, Seconds, meter }
+import ./units { Grams, Micrometers, Milligrams, Pull, Seconds, kilogram, meter }
 
 // `delay` is how long a signal takes each way. The real pull is never further than `spread` from
 // `usual_pull`.
@@ -18,6 +18,17 @@ pub fn Site.start_height(self) -> Micrometers {
     :chimney => 600 * meter
   }
 }
+
+// An attempt needs more fuel than this, which is about the cheapest landing under the weakest pull.
+pub fn Site.landing_fuel(self) -> Milligrams {
+  match self {
+    :flats => 4 * kilogram
+    :crater => 5 * kilogram
+    :chimney => 6 * kilogram
+  }
+}
+
+pub fn Site.can_be_tried_on(self, fuel: Milligrams) -> Bool { fuel > @landing_fuel() }
 
 pub fn Site.weakest_pull(self) -> Pull { @usual_pull - @spread }
 
