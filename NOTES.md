@@ -1,12 +1,7 @@
 # Notes
 
 ## Open questions
-- The spec doesn't say what the three commands do. Here, proceed lets the probe fall, hover brakes it and holds it, and retreat ends the attempt but saves the site for another try.
-- It doesn't say whether the probe can be lost. Here it can't: its safety limits always save it, and what the player can lose is a site, its sample and fuel.
-- Does "no panel reveals anything early" cover the replay? Here it does, so the mission clock skips ahead by one signal delay before the replay opens.
-- Must all of the prediction widen? Here only the range of heights does, and only while the probe is sure to be there. The range of speeds closes up as a hover takes hold, and the band closes on the ground.
-- Should the chart zoom out to hold the whole band? Here it zooms by the last report, so a low hover that may drift upward can run off the top.
-- Should the game adapt to a terminal that's under 80 by 24, or has no color? Here it doesn't. At 80 by 23 the predicted height gives way to an ellipsis, and with NO_COLOR a red band looks like a blue one.
+None.
 
 ## Rules that must always hold
 1. I never see anything before its signal could have reached me.
@@ -19,9 +14,15 @@
 8. The warnings use only what I've received and sent, and the briefing's figures.
 
 ## Other rules
+- Proceed lets the probe fall, hover brakes it and holds it, and retreat ends the attempt without using up the site.
+- The probe can't be lost. Its safety limits always save it, and what the player can lose is a site, its sample and fuel.
+- The replay waits for its signal too: the mission clock skips ahead by one delay before it opens.
+- Only the range of heights must widen. The range of speeds closes up as a hover takes hold, and the band closes on the ground.
+- The chart zooms by the last report, so a low hover that may drift upward can run off its top.
 - The probe reports every 15 seconds, and its readings are exact.
 - Past the chart's "arrival" line, the prediction supposes that nothing more is sent.
 - The band is red from the first second at which the probe may have aborted. That errs toward a warning, so the end of a fast drop can be red even though every pull would touch down. The cell that holds the last report stays green.
+- With or without color, the ground line has a `!` under each column in which the band has red, live and in the replay's "What you knew". A command's letter keeps its cell.
 - A row of "If you send now" with no ABORT or "too late" gets a red `!` after the command's name if sending it, and nothing more, would turn the band red before the probe is sure to have touched, stopped or retreated. That may be past the chart's edge. The mark errs toward a warning just as the red does. While a row is marked, the panel's lower border says `! may abort`.
 - An attempt opens when the report of the probe's release arrives, so the probe has been falling for one delay by then.
 - An attempt ends when the report of its outcome arrives. Until then commands can still be sent, and a probe that has left ignores them.
@@ -36,3 +37,4 @@
 - That goes by the exact fuel, though the screens round it to the nearest 0.1 kg. So "4.0 kg left" may be just enough for Heron Flats, or just too little.
 - A retreat reads "save the site" or "end the mission" by this site's figure. Each briefing gives the figure for its site and for those still to come.
 - Each attempt meets a different pull, even at the same site.
+- With fewer than 80 columns or 24 rows, every title bar says `ENLARGE TO 80 BY 24` in place of the game's name, as far as it fits. The rest of the bar gives way to it, and the keys and the clock work as ever.
