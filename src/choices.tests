@@ -6,7 +6,7 @@ import ./flight_screen
 import ./forecast { Forecast }
 import ./mission { full_tank }
 import ./panels { Panel }
-import ./probe { Command, Probe }
+import ./probe { Command, Mode, Probe }
 import ./site { Site }
 import ./units { Pull, Seconds, cm_per_second, meter }
 
@@ -91,17 +91,16 @@ type CmPerSecond = Int where 0 <= it <= 30
 
 test "the least fuel on which a command looks safe is enough" (
   place: Site,
-  command: Command,
   height: Decimeters,
   speed: CmPerSecond,
-  is_falling: Bool,
 ) {
-  check_edge(place, command, full_tank, 2_000_001, fuel => Probe {
-    height: height * meter / 10,
-    speed: speed * cm_per_second,
-    fuel,
-    mode: if is_falling { :falling } else { :hovering },
-  })
+  for mode in [Mode.falling, Mode.hovering] {
+    for command in Command.all {
+      check_edge(place, command, full_tank, 2_000_001, fuel => {
+        Probe { height: height * meter / 10, speed: speed * cm_per_second, fuel, mode }
+      })
+    }
+  }
 }
 
 // The strongest pull touches and the weakest stops, and one between them brakes for longer than
