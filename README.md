@@ -23,7 +23,7 @@ Touch three sites as softly as you can, on one tank of fuel. A softer touch coll
 
 The probe aborts by itself, and the site is lost, if it's over 30 cm/s under 20 m, or down to 2 kg of fuel. An attempt needs more than 4.0 kg at Heron Flats, 5.0 kg at Kettle Crater and 6.0 kg at The Chimney, or the mission ends.
 
-You know the asteroid's pull only roughly, so the prediction is a band between the weakest pull and the strongest. The panel at the bottom says what each key would do under those two. A pull that changes can do worse than either, so a command has a `!` if the probe may abort all the same. Send a hover that stops low, see where it really stopped, and drop again from there. There isn't enough fuel to be sure every time.
+You know the asteroid's pull only roughly, so the prediction is a band between the weakest pull and the strongest. Where the probe may abort, the band is red and the ground line under it has a `!`. The panel at the bottom says what each key would do under those two. A pull that changes can do worse than either, so a command has a `!` if the probe may abort all the same. Send a hover that stops low, see where it really stopped, and drop again from there. There isn't enough fuel to be sure every time.
 
 After each attempt, a replay puts what you knew beside what was really happening.
 

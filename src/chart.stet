@@ -31,6 +31,7 @@ pub fn draw_known(edit frame: Frame, known: Control) {
   chart.draw_line(edit frame, known.now, "now", predicted)
   chart.draw_line(edit frame, known.now + known.site.delay, "arrival", commanded)
   chart.draw_dots(edit frame)
+  chart.draw_under(edit frame, alarming, wording.abort_mark)
   for signal in wording.in_drawing_order(known.arriving_from(window.from)) {
     letter = wording.command_key(signal.command)
     chart.draw_on_ground(edit frame, signal.arrives_at, letter, wording.command_badge)

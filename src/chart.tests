@@ -43,6 +43,14 @@ test "the band ends in red where the fuel is sure to run low" {
   expect has_red(drawn(known))
 }
 
+test "a command's letter keeps its cell among the marks" {
+  var known =
+    Control.new(:flats, Probe { ..Probe.released(:flats, 9 * kilogram), height: 80 * meter })
+  while known.now < 230 { known.tick() }
+  known.send(:proceed)
+  expect drawn(known).text().contains("!p!")
+}
+
 test "it zooms in only once the report is a tenth below the new top" {
   (height, scale) = each(
     (8_999_999, " 10 m"),

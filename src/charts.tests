@@ -79,9 +79,15 @@ pub fn check_known(panel: Panel, model: Model) {
   chart.check_line(now + delay, "arrival")
   expect model.reported().has_left() or model.reported().height <= chart.top
 
-  ground = model.letters(chart.ground.size, '▀', order => {
+  var ground = model.letters(chart.ground.size, '▀', order => {
     if order.time + delay >= chart.from { chart.across(order.time + delay) / 2 } else { none }
   })
+
+  // No warning is given by color alone.
+  for column in 0..ground.size {
+    is_red = chart.sky.any(row => row[column].style == alarming)
+    if is_red and ground[column] == '▀' { ground[column] = '!' }
+  }
 
   expect chart.ground.map(cell => cell.glyph) == ground
   expect chart.dots().keys().sorted() == known_dots(chart, model).keys().sorted()

@@ -2,6 +2,7 @@
 import sockets { FakeSignals }
 import system { FakeEnv, FakeLog, FakeStdin, FakeStdout }
 import unix { FakeTerminal }
+import extra/tui
 
 with Env = FakeEnv.new(),
   Log = FakeLog.new(),
@@ -34,4 +35,25 @@ test "the terminal is put back after SIGTERM" {
 test "it says so if there's no terminal" {
   Terminal.attached = false
   expect main() == 1 and Log.lines.any(line => line.contains("can't use the terminal"))
+}
+
+// What a terminal shows just before the program gives it back.
+fn last_screen() -> tui.Frame {
+  var pane = tui.Pane.new(80, 24, 0)
+  _ = pane.push(Stdout.out.cut_bytes("\x1b[?1049l").0)
+  pane.frame(0)
+}
+
+test "the band's warning shows without color" {
+  run_as_written()
+  Env.arguments = ["--seed", "7"]
+  Env.trusts_arguments = true
+  Env.vars["NO_COLOR"] = "1"
+  Stdin.after(1s, "\r")
+  Stdin.after(11050ms, "q")
+  expect main() == 0
+  screen = last_screen()
+  expect screen.runs().all(row => row.all(run => run.style.color is :usual))
+  expect screen.text().contains("T+7:00") and screen.text().contains("▀!!!!")
+  expect screen.text().count("!") == 4
 }

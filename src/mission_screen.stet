@@ -5,7 +5,7 @@ import ./mission { Mission }
 import ./probe { Command, escape_burn, gentle_touch }
 import ./site { Site }
 import ./units { Grams, centimeters, clock, kilograms, meters }
-import ./wording { commanded, muted, predicted, reported }
+import ./wording { abort_mark, commanded, muted, predicted, reported }
 
 const probe_picture = ["", "      ▦▦▦─▟█▙─▦▦▦", "          ▞╿▚", ""]
 
@@ -64,9 +64,13 @@ fn instructions(site: Site) {
   height = meters(site.start_height())
   ui.panel("How to fly", height: :fill, padding: (1, 0), () => {
     ui.label("Magpie is falling from {height} m above the asteroid Tarry. Touch down softly.")
-    ui.label("Green is what it reported, minutes ago.", style: reported)
+    ui.row(gap: 1, () => {
+      ui.label("Green is what it reported, minutes ago.", style: reported)
+      ui.label("Blue is where it could be since.", style: predicted)
+    })
+
     ui.label(
-      "Blue is where it could be since then. That turns red where it may abort.",
+      "Where it may abort, that band turns red, with {abort_mark} on the ground line below.",
       style: predicted,
     )
     ui.label("")

@@ -61,6 +61,15 @@ pub fn Plot.draw_on_ground(self, edit frame: Frame, time: Seconds, letter: Char,
   frame.put(scale_columns + (@dot_column(time) else return) / 2, @rows, "{letter}", style)
 }
 
+// Draws the letter on the ground, under each column that has dots in this style.
+pub fn Plot.draw_under(self, edit frame: Frame, style: Style, letter: Char) {
+  for index, cell in @cells {
+    if cell.dots != 0 and cell.style == style {
+      frame.put(scale_columns + index % @columns, @rows, "{letter}", style)
+    }
+  }
+}
+
 pub fn Plot.draw_dots(self, edit frame: Frame) {
   for index, cell in @cells {
     if cell.dots == 0 { continue }

@@ -1,5 +1,5 @@
 import ./flights { Flight }
-import ./panels { Panel }
+import ./panels { Cell, Panel }
 import ./player { Player }
 
 test "the briefing announces the delay and the safety limits, and fits the screen" {
@@ -9,6 +9,13 @@ test "the briefing announces the delay and the safety limits, and fits the scree
     each("Heron Flats", "2:00 each way", "over 30 cm/s under 20 m", "down to 2.0 kg")
   )
   expect not screen.contains("…")
+}
+
+test "the instructions explain the mark on the ground line" {
+  var player = Player.new()
+  expect Panel(player.frame(), "How to fly")
+    .lines()
+    .has("Where it may abort, that band turns red, with ! on the ground line below.")
 }
 
 test "the panels show the last report, the prediction and the safety limits" {
@@ -187,5 +194,28 @@ test "the panel, the status line, the replay and the log all round a touch's spe
     expect flight.player.screen().contains(screen)
     expect flight.player.screen().contains("touched at 15 cm/s, got 74 g")
     flight.player.press("\r")
+  }
+}
+
+fn columns_with(panel: Panel, matches: fn(Cell) -> Bool) -> List<Int> {
+  columns = List.filled_by(panel.rows[0].size, column => Int(column))
+  columns.filter(column => panel.rows.any(row => matches(row[column])))
+}
+
+fn is_dots(cell: Cell) -> Bool { cell.glyph is '⠁'..='⣿' }
+
+test "the ground line has a mark under just the band's red, live and in the replay" {
+  var flight = Flight(:flats, 7)
+  expect not flight.player.screen().has('!')
+  flight.wait_until(7 * 60)
+  live = Panel(flight.player.frame(), "Descent")
+  expect columns_with(live, cell => cell.glyph == '!') == columns_with(live, is_dots).last_items(4)
+
+  flight.wait_for_outcome()
+  flight.player.press("\r")
+  flight.player.app.apply(:move_replay(5 * 60))
+  for panel in [live, Panel(flight.player.frame(), "What you knew")] {
+    red = columns_with(panel, cell => is_dots(cell) and cell.style == wording.alarming)
+    expect not red.is_empty() and columns_with(panel, cell => cell.glyph == '!') == red
   }
 }
