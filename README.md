@@ -6,7 +6,7 @@ A mission control game for the terminal. The probe Magpie is falling toward the 
     tmp/main              # a new asteroid
     tmp/main --seed 7     # the same asteroid every time
 
-It's laid out for 80 by 24 or more, in a font that has braille dots.
+It's laid out for 80 by 24 or more, in a font that has braille dots. In a smaller terminal, the title bar asks you to enlarge it.
 
 ## How to play
 Touch three sites as softly as you can, on one tank of fuel. A softer touch collects more.

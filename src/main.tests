@@ -57,3 +57,12 @@ test "the band's warning shows without color" {
   expect screen.text().contains("T+7:00") and screen.text().contains("▀!!!!")
   expect screen.text().count("!") == 4
 }
+
+test "a terminal that shrinks is asked to grow, without a key being pressed" {
+  run_as_written()
+  Terminal.after(1s, 80, 23)
+  Signals.after(1s, :winch)
+  Stdin.after(2s, "q")
+  expect main() == 0
+  expect last_screen().text().starts_with(" ENLARGE TO 80 BY 24    Briefing")
+}

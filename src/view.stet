@@ -13,19 +13,29 @@ import ./replay_screen
 import ./units { Seconds, clock }
 import ./wording
 
+const game_name = "MINUTES OLD TELEMETRY"
+const name_style = Style { reverse: true, bold: true }
 const replay_step: Seconds = 15
+
+// A smaller terminal loses readings.
+const min_columns = 80
+const min_rows = 24
 
 // Draws the scene, and returns what the player or the timer asked for.
 pub fn show(scene: Scene) -> List<Action> {
   var actions = List<Action>()
-  match scene.subject {
-    :between_attempts(game) => between_attempts(game, edit actions)
-    :flying(known) => flying(scene, known, edit actions)
-    :replaying(tape) => replaying(scene, tape, edit actions)
-  }
+  ui.with_size((columns, rows) => {
+    match scene.subject {
+      :between_attempts(game) => between_attempts(game, edit actions)
+      :flying(known) => flying(scene, known, edit actions)
+      :replaying(tape) => replaying(scene, tape, edit actions)
+    }
 
-  if ui.is_pressed(:char('q'), help: "quit") { ui.quit() }
-  ui.key_help()
+    if ui.is_pressed(:char('q'), help: "quit") { ui.quit() }
+    ui.key_help()
+    if columns < min_columns or rows < min_rows { size_notice(columns) }
+  })
+
   actions
 }
 
@@ -65,10 +75,16 @@ fn replaying(scene: Scene, tape: Replay, edit actions: List<Action>) {
 fn title_bar(subject: Str, detail: Str) {
   style = Style { reverse: true }
   ui.row(gap: 2, padding: (1, 0), style: style, () => {
-    ui.label("MINUTES OLD TELEMETRY", style: Style { ..style, bold: true })
+    ui.label(game_name, style: name_style, width: :fixed(game_name.size))
     ui.label(subject, style: style, width: :fill)
     ui.label(detail, style: style)
   })
+}
+
+// Covers the game's name. In the title bar's own row, it would lose its end to that row's ellipsis.
+fn size_notice(columns: Size) {
+  notice = " ENLARGE TO {min_columns} BY {min_rows}".pad_end(1 + game_name.size)
+  ui.overlay(:top_left, () => ui.label(notice.first_bytes(columns), style: name_style))
 }
 
 fn clock_text(scene: Scene, now: Seconds) -> Text {

@@ -219,3 +219,47 @@ test "the ground line has a mark under just the band's red, live and in the repl
     expect not red.is_empty() and columns_with(panel, cell => cell.glyph == '!') == red
   }
 }
+
+test "a flight in a small terminal asks for a larger one, and goes on" {
+  var player = Player.in_flight()
+  for step, (size, headline) in [
+    ((80, 23), "ENLARGE TO 80 BY 24"),
+    ((79, 24), "ENLARGE TO 80 BY 24"),
+    ((80, 24), "MINUTES OLD TELEMETRY"),
+  ] {
+    player.session.resize(size)
+    player.press("h")
+    player.session.advance(100ms)
+    screen = player.screen()
+    expect screen.starts_with(" {headline.pad_end(21)}  Heron Flats")
+    expect screen.contains("Commands in flight: {step + 1} ")
+    expect screen.contains("T+{clock(123 + 3 * step)} ")
+      and screen.contains("hover arrives in 1:57")
+  }
+}
+
+// Goes through every briefing, flight and replay, to the summary.
+fn check_title_bars(size: (Int, Int), start: Str) {
+  var player = Player.new(1, size)
+  for _ in 0..10 {
+    expect player.screen().lines()[0].starts_with(start)
+    player.wait(1500)
+    player.press("\r")
+  }
+
+  expect player.mission().next_site() is none
+}
+
+test "every screen asks for a larger terminal just when either side is too small" {
+  (columns, rows) = (each(21, 40, 79, 80, 81, 200), each(1, 2, 10, 23, 24, 25, 60))
+  is_enough = columns >= 80 and rows >= 24
+  check_title_bars(
+    (columns, rows),
+    if is_enough { " MINUTES OLD TELEMETRY" } else { " ENLARGE TO 80 BY 24" },
+  )
+}
+
+test "a narrow terminal shows as much of the notice as fits" {
+  columns = each(2..=20)
+  check_title_bars((columns, 24), " ENLARGE TO 80 BY 24".first_bytes(columns).trim_end())
+}
