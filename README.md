@@ -33,15 +33,19 @@ The proofs are about the game's state and the figures that it hands to the scree
 - **Nothing early.** Mission control never holds a report before its signal could have arrived. Each report is true, and every one that could have arrived has. If two probes flew alike until one delay ago, under the same commands, mission control holds just the same for both. During a flight, the screen is given that, as it is now, along with the clock's pace. The replay opens only once the outcome has been heard. The clock then skips one delay, so that the recording has had time to arrive.
 - **Commands.** In each second, the probe gets just the commands that were sent one delay before, in the order that they were sent. A flight opens with nothing sent, and only a request to send adds a command. Nothing changes or removes one, or takes a flight back to an earlier moment. That each key press makes just the right request is only tested.
 - **The prediction.** The real height, speed and fuel are inside it from the last report until one delay after now, whatever you send. Beyond that they stay inside it until a command that you send later reaches the probe. For as long as that holds, the probe never aborts before the prediction says that it may have. Its range of heights never narrows while the probe is sure to be there. Once the probe may have left, only the weakest pull's side is a bound, and only if the probe is still there.
+- **"If you send now".** If a row has no ABORT, no "too late" and no `!`, and you send that command and nothing more, the probe doesn't abort before it has touched, stopped or retreated. That says nothing of a hold that then runs low on fuel. That the `!` errs no further than the band's red is only tested.
+- **Fuel for an attempt.** The next site is offered just when the fuel in the log is more than that site needs. That a retreat's row foretells this is only tested.
 - **Safety.** Whatever you send, the probe never goes on past a safety limit, never takes a sample at over 30 cm/s, and never runs dry. It leaves only for a retreat, a touch or a limit.
 - **The replay.** It holds the real flight, and all that mission control had heard and sent, and moving through it changes neither. Looking back to any second gives just what mission control held at the end of that second. That each side of the screen shows the right second is only tested.
 
-The compiler keeps the real flight and the real pull from the live panels and the prediction. The limits in package.stet stop any screen from starting a flight, running one ahead or making up a report.
+The compiler keeps the real flight and the real pull from the live panels, the prediction and the warnings. The limits in package.stet stop any screen from starting a flight, running one ahead or making up a report.
 
 ## What's only tested
-Tests fly whole attempts by their keys, with planned and generated orders, and read the screen back against a plain model. They cover the gauges, each dot of the charts, the commands in flight, the "If you send now" panel, and both sides and the timeline of the replay. They also check that the real probe stays on the band that's drawn, as far as the chart's top, that it hasn't aborted where that's blue, and that an abort still to be heard of is marked in red. Some of the flights start low on fuel, and check that "save the site" leads to another try. The model shares the game's physics and some of its wording, which have example tests of their own.
+Tests fly whole attempts by their keys, with planned and generated orders, and read the screen back against a plain model. They cover the gauges, each dot of the charts, the `!` under each red column, the commands in flight, the "If you send now" panel, and both sides and the timeline of the replay. They also check that the real probe stays on the band that's drawn, as far as the chart's top, that it hasn't aborted where that's blue, and that an abort still to be heard of is marked in red. Some of the flights start low on fuel, and check that "save the site" leads to another try. The model shares the game's physics and some of its wording, which have example tests of their own.
 
-Also only tested: that the prediction is narrow enough, and red seldom enough, to be useful; the briefings and the log; the scoring, the fuel that's carried to the next attempt, the order of the sites and the game's balance. The two cases in "If you send now" are examples and not bounds, so a touch can be softer or harder than both. Under 80 by 24, the tests check only that the game can be drawn and quit.
+Other tests search for the greatest height and the least fuel at which a row looks safe, and fly it under pulls that change. They also check that each site's fuel figure is within 0.1 kg of its cheapest landing by one hover and one proceed under the weakest pull. A stronger pull takes more, so an attempt on little more than the figure may still be impossible to land.
+
+Also only tested: that the prediction is narrow enough, and red seldom enough, to be useful; the briefings and the log; that a touch's speed is rounded up; the scoring, the fuel that's carried to the next attempt, the order of the sites and the game's balance. The two cases in "If you send now" are examples and not bounds, so a touch can be softer or harder than both. Under 80 by 24, the tests check only that every screen asks for a larger terminal, that the keys and the clock work, and that the game can be drawn and quit.
 
 ## What's checked at run time
 Overflow and indexes, and that an attempt starts with fuel to spare and is logged and replayed only once it's over. The proofs cover the calls that pass those checks.

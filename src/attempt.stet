@@ -2,7 +2,7 @@
 // flight is private to this module, and leaves it only as signals that have had time to arrive.
 import ./asteroid
 import ./control { Control, Report }
-import ./forecast { Forecast }
+import ./forecast { Choice, Forecast }
 import ./probe { Command, Probe, fuel_reserve }
 import ./site { Site }
 import ./units { Milligrams, Pull }
@@ -182,4 +182,69 @@ pub proof fn forecast_contains_real_probe(
   claim Forecast.new(earlier.control, until).at(time).contains(later.track[time])
 
   forecast_comes_true(earlier, later, until, time)
+}
+
+// Whether this command was sent at the moment of `earlier`, and nothing since.
+spec fn Attempt.has_sent_only(self, command: Command, earlier: Attempt) -> Bool {
+  then = earlier.control.now
+  @continues(earlier)
+    and @control.sent[then] == earlier.control.sent[then] + [command]
+    and every time in then + 1..=@control.now { @control.sent[time].size == 0 }
+}
+
+// If a row of "If you send now" looks safe, and the player sends that command and nothing more, the
+// probe doesn't abort until the command has brought it to a stop. A touch or a retreat is final.
+pub proof fn safe_choice_never_aborts(earlier: Attempt, later: Attempt, command: Command) {
+  spec arrival = earlier.control.now + earlier.control.site.delay
+
+  require Choice.new(earlier.control, command).looks_safe(), later.has_sent_only(command, earlier)
+  require every time in arrival + 1..later.control.now { not later.track[time].is_holding() }
+
+  claim not later.track[later.control.now].has_aborted()
+
+  if later.control.now <= arrival {
+    forecast_comes_true(earlier, later, arrival, later.control.now)
+  } else {
+    forecast_if_sent_comes_true(earlier, later, command, later.control.now)
+  }
+}
+
+// It holds the real probe to its end, and by then a probe that hasn't stopped has left for good.
+proof fn forecast_if_sent_comes_true(
+  earlier: Attempt,
+  later: Attempt,
+  command: Command,
+  time: Size,
+) {
+  spec ahead = Forecast.if_sent(earlier.control, command)
+
+  require later.has_sent_only(command, earlier), not ahead.last().may_have_aborted()
+  require ahead.start <= time <= later.control.now
+  require every before in ahead.start..time { not later.track[before].is_holding() }
+
+  claim not later.track[time].has_aborted()
+  claim if time < ahead.start + ahead.estimates.size {
+    ahead.at(time).contains(later.track[time])
+  } else {
+    later.track[time].has_left()
+  }
+
+  (site, real) = (later.control.site, later.track[time - 1])
+  (commands, pull) =
+    (later.control.arriving(time - 1), asteroid.pull_at(site, later.seed, time - 1))
+  if time == ahead.start {
+    forecast_comes_true(earlier, later, time - 1, time - 1)
+    forecast.still_contains(
+      Forecast.new(earlier.control, time - 1).at(time - 1),
+      real,
+      site,
+      commands,
+      pull,
+    )
+  } else {
+    forecast_if_sent_comes_true(earlier, later, command, time - 1)
+    if time < ahead.start + ahead.estimates.size {
+      forecast.still_contains(ahead.at(time - 1), real, site, commands, pull)
+    }
+  }
 }

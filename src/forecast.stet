@@ -77,6 +77,7 @@ pub fn Forecast.new(known: Control, until: Seconds) -> Forecast {
   claim follows_commands(result.estimates, result.start, known)
 
   claim never_narrows(result.estimates)
+  claim result.keeps_its_warning()
 
   report = known.last_report()
   var estimate = Estimate.exactly(report.probe)
@@ -104,6 +105,14 @@ pub fn Forecast.new(known: Control, until: Seconds) -> Forecast {
 }
 
 pub fn Forecast.at(self, time: Seconds) -> Estimate { @estimates[time - @start] }
+
+pub fn Forecast.last(self) -> Estimate { @estimates[@estimates.size - 1] }
+
+spec fn Forecast.keeps_its_warning(self) -> Bool {
+  every estimate in @estimates {
+    if estimate.may_have_aborted() { @last().may_have_aborted() }
+  }
+}
 
 // What would come of a command.
 pub type Prospect =
@@ -145,22 +154,62 @@ fn prospect(site: Site, on_arrival: Probe, command: Command, pull: Pull) -> Pros
 pub data Choice { command: Command, weak: Prospect, strong: Prospect, is_marked: Bool }
 
 pub fn Choice.new(known: Control, command: Command) -> Choice {
+  claim if result.looks_safe() {
+    Forecast.if_sent(known, command) returns _
+      and not Forecast.if_sent(known, command).last().may_have_aborted()
+  }
+
   (weak, strong) = prospects(known, command)
-  is_marked = not weak.is_warning() and not strong.is_warning() and may_abort(known, command)
+  is_marked = not weak.is_warning()
+    and not strong.is_warning()
+    and Forecast.if_sent(known, command).last().may_have_aborted()
   Choice { command, weak, strong, is_marked }
 }
 
 fn Prospect.is_warning(self) -> Bool { self is :leaves(:too_fast | :low_fuel) | :too_late }
 
-// Whether sending this command now, and nothing after it, would turn the band red before the probe
-// is sure to have touched, stopped or retreated.
-fn may_abort(known: Control, command: Command) -> Bool {
-  (site, arrival) = (known.site, known.now + known.site.delay)
-  on_arrival = Forecast.new(known, arrival).at(arrival)
-  var estimate = on_arrival.after_second(site, known.arriving(arrival) + [command])
-  loop {
-    headlong = estimate.headlong else return true
-    if headlong.is_holding() or estimate.weak.has_left() { return false }
-    estimate = estimate.after_second(site, [])
+// The row shows no ABORT, no "too late" and no mark.
+pub spec fn Choice.looks_safe(self) -> Bool {
+  not @is_marked
+    and @weak is not :leaves(:too_fast | :low_fuel) | :too_late
+    and @strong is not :leaves(:too_fast | :low_fuel) | :too_late
+}
+
+// The prediction if this command is sent now and nothing after it. It starts once the command has
+// acted, and ends when the probe may have aborted, or is sure to have touched, stopped or
+// retreated.
+pub fn Forecast.if_sent(known: Control, command: Command) -> Forecast {
+  claim result.start == known.now + known.site.delay + 1 and result.estimates.size > 0
+  claim after_arrival(known, command) returns _
+  claim result.estimates[0] == after_arrival(known, command)
+  claim follows_commands(result.estimates, result.start, known)
+  claim result.last().is_settled() and result.keeps_its_warning()
+
+  start = known.now + known.site.delay + 1
+  var estimate = after_arrival(known, command)
+  var estimates: List<Estimate> = [estimate]
+  while not estimate.is_settled() {
+    invariant estimates.size > 0 and estimates[estimates.size - 1] == estimate
+    invariant follows_commands(estimates, start, known)
+    invariant every past in estimates {
+      if past.may_have_aborted() { estimate.may_have_aborted() }
+    }
+
+    estimate = estimate.after_second(known.site, [])
+    estimates.push(estimate)
   }
+
+  Forecast { start, estimates }
+}
+
+fn after_arrival(known: Control, command: Command) -> Estimate {
+  arrival = known.now + known.site.delay
+  on_arrival = Forecast.new(known, arrival).at(arrival)
+  on_arrival.after_second(known.site, known.arriving(arrival) + [command])
+}
+
+// No probe is faster than the headlong one, or leaves later than the weak one.
+fn Estimate.is_settled(self) -> Bool {
+  headlong = @headlong else return true
+  headlong.is_holding() or @weak.has_left()
 }
