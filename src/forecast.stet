@@ -191,9 +191,6 @@ pub fn Forecast.if_sent(known: Control, command: Command) -> Forecast {
   while not estimate.is_settled() {
     invariant estimates.size > 0 and estimates[estimates.size - 1] == estimate
     invariant follows_commands(estimates, start, known)
-    invariant every past in estimates {
-      if past.may_have_aborted() { estimate.may_have_aborted() }
-    }
 
     estimate = estimate.after_second(known.site, [])
     estimates.push(estimate)
