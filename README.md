@@ -33,7 +33,7 @@ The proofs are about the game's state and the figures that it hands to the scree
 - **Nothing early.** Mission control never holds a report before its signal could have arrived. Each report is true, and every one that could have arrived has. If two probes flew alike until one delay ago, under the same commands, mission control holds just the same for both. During a flight, the screen is given that, as it is now, along with the clock's pace. The replay opens only once the outcome has been heard. The clock then skips one delay, so that the recording has had time to arrive.
 - **Commands.** In each second, the probe gets just the commands that were sent one delay before, in the order that they were sent. A flight opens with nothing sent, and only a request to send adds a command. Nothing changes or removes one, or takes a flight back to an earlier moment. That each key press makes just the right request is only tested.
 - **The prediction.** The real height, speed and fuel are inside it from the last report until one delay after now, whatever you send. Beyond that they stay inside it until a command that you send later reaches the probe. For as long as that holds, the probe never aborts before the prediction says that it may have. Its range of heights never narrows while the probe is sure to be there. Once the probe may have left, only the weakest pull's side is a bound, and only if the probe is still there.
-- **"If you send now".** If a row has no ABORT, no "too late" and no `!`, and you send that command and nothing more, the probe doesn't abort before it has touched, stopped or retreated. That says nothing of a hold that then runs low on fuel. That the `!` errs no further than the band's red is only tested.
+- **"If you send now".** If a row has no ABORT, no "too late" and no `!`, and you send that command and nothing more, the probe doesn't abort before it has touched, stopped or retreated. A stop is a hover that has slowed to under 1 cm/s, a figure that's only tested, and a probe that stays there can still run low on fuel. That the `!` errs no further than the band's red is only tested.
 - **Fuel for an attempt.** The next site is offered just when the fuel in the log is more than that site needs. That a retreat's row foretells this is only tested.
 - **Safety.** Whatever you send, the probe never goes on past a safety limit, never takes a sample at over 30 cm/s, and never runs dry. It leaves only for a retreat, a touch or a limit.
 - **The replay.** It holds the real flight, and all that mission control had heard and sent, and moving through it changes neither. Looking back to any second gives just what mission control held at the end of that second. That each side of the screen shows the right second is only tested.
