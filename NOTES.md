@@ -12,10 +12,20 @@ None.
 6. The replay shows what I really knew at each moment, beside what really happened.
 7. If a row of "If you send now" shows no ABORT, no "too late" and no `!`, and I send that command and nothing more, the probe doesn't abort before it has touched, stopped or retreated.
 8. The warnings use only what I've received and sent, and the briefing's figures.
+9. Until the report of the ground arrives, every screen is the same whether it's smooth or rough.
+10. The probe never goes on at over 15 cm/s under 5 m above rough ground, and never aborts for ground that's smooth.
+11. On either ground, the real probe is inside the prediction, no abort comes without red on the band, and a row that looks safe is safe.
 
 ## Other rules
 - Proceed lets the probe fall, hover brakes it and holds it, and retreat ends the attempt without using up the site.
 - The probe can't be lost. Its safety limits always save it, and what the player can lose is a site, its sample and fuel.
+- About one attempt in three is over rough ground, by the seed and apart from the pull and earlier ground. `--ground` fixes it and leaves the pulls alone. Only the summary shows the option, which it does even if no ground was ever seen.
+- The camera sees the ground in the first second that ends under 20 m, even if the probe aborts in that second. The Descent panel's title says `ground unseen`, `ground smooth` or `ground ROUGH`, by the last report.
+- If several things happen in one second, the 30 cm/s limit comes first, then the rough ground's limit, then a touch, then fuel.
+- Until a report shows the ground, the band, the gauges' ranges and each `!` allow for both kinds. The two columns of "If you send now" suppose smooth ground until a report says rough, even for "too late".
+- A retreat that reaches the probe after it has seen rough ground is a hop, whether or not the player has heard. The next attempt starts in a hover at rest at 10 m, over smooth ground, even under `--ground rough`. Any other retreat, even from that hover, starts again from the top over new ground.
+- A hop that leaves too little fuel still reads "hopped to smooth ground", and the mission ends.
+- The replay shows the ground on each side, and says throughout when the camera saw it and when the player heard, if it ever did. After a hop, it saw smooth ground at T+0:00.
 - The replay waits for its signal too: the mission clock skips ahead by one delay before it opens.
 - Only the range of heights must widen. The range of speeds closes up as a hover takes hold, and the band closes on the ground.
 - The chart zooms by the last report, so a low hover that may drift upward can run off its top.
@@ -24,17 +34,17 @@ None.
 - The band is red from the first second at which the probe may have aborted. That errs toward a warning, so the end of a fast drop can be red even though every pull would touch down. The cell that holds the last report stays green.
 - With or without color, the ground line has a `!` under each column in which the band has red, live and in the replay's "What you knew". A command's letter keeps its cell.
 - A row of "If you send now" with no ABORT or "too late" gets a red `!` after the command's name if sending it, and nothing more, would turn the band red before the probe is sure to have touched, stopped or retreated. That may be past the chart's edge. The mark errs toward a warning just as the red does. While a row is marked, the panel's lower border says `! may abort`.
-- An attempt opens when the report of the probe's release arrives, so the probe has been falling for one delay by then.
+- An attempt opens when the report of the probe's release arrives, so the probe has been falling, or after a hop hovering, for one delay by then.
 - An attempt ends when the report of its outcome arrives. Until then commands can still be sent, and a probe that has left ignores them.
 - Every key press is a command, even a repeat, and even while paused. Of those sent in one second, a retreat is final, and otherwise the last decides.
 - Where commands share a cell of the lane, the chart or the timeline, its letter is a retreat if there is one, and otherwise the newest. The list under the lane has as many of the newest as fit.
 - The clock runs at 10, 30 or 100 times real time. A flight starts at 30, and a replay at 100.
-- A touch at up to 8 cm/s collects a site's full sample, which shrinks steadily to a tenth at 30 cm/s.
+- A touch at up to 8 cm/s collects a site's full sample, which shrinks steadily to a tenth at 30 cm/s. On rough ground it collects half of those grams, rounded down, and only the log adds "on rough ground".
 - A touch's speed is rounded up to a whole cm/s wherever it's shown. Its grams go by the exact speed, and the Speed gauge rounds to the nearest.
 - A hovering probe drifts by up to half a centimeter a second, and drifting onto the ground counts as a touch.
-- Leaving burns 1 kg, whatever the reason.
+- The tank holds 45 kg. Leaving burns 1 kg, whatever the reason.
 - An attempt needs more than 4.0 kg at Heron Flats, 5.0 kg at Kettle Crater and 6.0 kg at The Chimney. Otherwise the mission ends "Out of fuel", and the summary gives that site's figure. A mission that has used all three sites is complete whatever is left.
 - That goes by the exact fuel, though the screens round it to the nearest 0.1 kg. So "4.0 kg left" may be just enough for Heron Flats, or just too little.
-- A retreat reads "save the site" or "end the mission" by this site's figure. Each briefing gives the figure for its site and for those still to come.
+- A retreat reads "save the site" or "end the mission" by this site's figure, with "hop to smooth" in place of "save the site" once a report says rough. Each briefing gives the figure for its site and for those still to come.
 - Each attempt meets a different pull, even at the same site.
 - With fewer than 80 columns or 24 rows, every title bar says `ENLARGE TO 80 BY 24` in place of the game's name, as far as it fits. The rest of the bar gives way to it, and the keys and the clock work as ever.
