@@ -170,7 +170,7 @@ test "the panels are just as true when the fuel runs out in a hold, in braking o
   (plan, activity) = each(
     (Plan { site: :flats, orders: [(0, "h")] }, "hovering"),
     (Plan { site: :flats, orders: [(0, "h"), (100, "p"), (250, "h")] }, "braking"),
-    (Plan { site: :flats, orders: [(0, "h"), (250, "p")] }, "falling"),
+    (Plan { site: :flats, orders: [(0, "h"), (280, "p")] }, "falling"),
   )
   flight = Plan { ..plan, max_fuel: 5_000_000 }.fly(29, check_panels)
   last = try flight.model.track.last_where(state => not state.has_left())

@@ -6,7 +6,7 @@ import ./probe { Outcome }
 import ./site { Site }
 import ./units { Grams, Milligrams, kilogram }
 
-pub const full_tank = 37 * kilogram
+pub const full_tank = 45 * kilogram
 
 pub data LogEntry { site: Site, outcome: Outcome, fuel_left: Milligrams }
 

@@ -44,10 +44,10 @@ fn collected_in_ten_missions(stops: Int) -> Grams {
 }
 
 // This is the game's balance: haste trips the speed limit, and waiting runs out of fuel.
-test "two stops at each site beat both one and three" {
-  balanced = collected_in_ten_missions(2)
+test "three stops at each site beat one, two and four" {
+  balanced = collected_in_ten_missions(3)
   expect balanced > 2000
-  expect balanced > collected_in_ten_missions(1) and balanced > collected_in_ten_missions(3)
+  for stops in [1, 2, 4] { expect balanced > collected_in_ten_missions(stops) }
 }
 
 test "an abort loses a site, and the mission ends after the last" {
@@ -66,8 +66,8 @@ test "a retreat keeps the site, but costs fuel, so it can't go on forever" {
     game.finish(flight)
   }
 
-  expect game.log.size == 30 and game.log.all(entry => entry.site == :flats)
-  expect game.fuel() == 3_400_000
+  expect game.log.size == 37 and game.log.all(entry => entry.site == :flats)
+  expect game.fuel() == 3_560_000
 }
 
 // The fuel that it takes to land under the weakest pull, by the best hover and then the best

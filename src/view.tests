@@ -27,7 +27,7 @@ test "the panels show the last report, the prediction and the safety limits" {
       "now  242 to 244 m",
       "2:00 ago  0 cm/s",
       "now  10 to 14 cm/s",
-      "2:00 ago  37.0 kg",
+      "2:00 ago  45.0 kg",
       "over 30 cm/s under 20 m",
       "down to 2.0 kg of fuel",
     )
@@ -142,11 +142,11 @@ test "any keys at any size leave a screen that can be drawn and quit" (
   expect player.session.has_quit()
 }
 
-// After two hours of hovering, a retreat would leave under 2 kg.
+// After nearly two and a half hours of hovering, a retreat would leave under 2 kg.
 test "a retreat that would end the mission isn't offered as saving the site" {
   var player = Player.in_flight()
   player.press("h")
-  player.wait(7110)
+  player.wait(8790)
   offer = player.screen()
   player.press("r")
   player.wait(300)
@@ -159,8 +159,8 @@ test "a retreat that would end the mission isn't offered as saving the site" {
 
 test "a retreat saves the site only if it leaves enough to land there" {
   (minutes, offer, next_screen) = each(
-    (114, "end the mission", ["Out of fuel", "Heron Flats needs more than 4.0 kg.", "3.4 kg left"]),
-    (110, "save the site", ["Briefing", "Site 1 of 3: Heron Flats", "4.5 kg left"]),
+    (142, "end the mission", ["Out of fuel", "Heron Flats needs more than 4.0 kg.", "3.5 kg left"]),
+    (138, "save the site", ["Briefing", "Site 1 of 3: Heron Flats", "4.6 kg left"]),
   )
   var flight = Flight(:flats, 1)
   flight.send("h")
