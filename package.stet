@@ -4,6 +4,7 @@ stet 55 sha384:26ddffcae810c9e652173bd82c143449b901fbec22662ef3d37be99e9c436ea6b
 limits src/main.stet
   may run nothing
   only src/attempt may use src/asteroid.pull_at
+  only src/mission may use src/asteroid.ground_for
   // No screen may run the clock ahead on a copy, or fly an attempt of its own from the same seed.
   only src/main may use src/app.App.new
   only src/game_loop may use src/app.App.apply, src/view.show

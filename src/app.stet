@@ -1,4 +1,5 @@
 // The state of the game. This module knows nothing about the terminal.
+import ./asteroid { Ground }
 import ./attempt { Attempt }
 import ./control { Control }
 import ./mission { Mission }
@@ -39,7 +40,9 @@ pub type Action =
   | toggle_pause
   | change_pace(Int)
 
-pub fn App.new(seed: u64) -> App { App { mission: Mission.new(seed) } }
+pub fn App.new(seed: u64, fixed_ground: Ground?) -> App {
+  App { mission: Mission.new(seed, fixed_ground) }
+}
 
 pub fn App.scene(self) -> Scene {
   claim if @stage is :flying(flight) {

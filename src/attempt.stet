@@ -1,6 +1,6 @@
 // One sampling attempt: the real probe, mission control, and the slow link between them. The real
 // flight is private to this module, and leaves it only as signals that have had time to arrive.
-import ./asteroid
+import ./asteroid { Ground }
 import ./control { Control, Report }
 import ./forecast { Choice, Forecast }
 import ./probe { Command, Probe, fuel_reserve }
@@ -12,11 +12,14 @@ const seconds_between_reports = 15
 pub type Attempt {
   pub readonly control: Control,
   seed: u64,
+  ground: Ground,
   // The real probe at each second so far.
   track: List<Probe>,
 }
   claim @track.size == @control.now + 1
   claim every state in @track { state.is_safe() }
+  // The camera is never wrong.
+  claim every state in @track { state.ground is none or state.ground == @ground }
   // Reports are true, and every one that could have arrived has, once and in order.
   claim every index, report in @control.reports { report.time == 15 * index }
   claim @control.last_report().time == (@control.now - @control.site.delay) / 15 * 15
@@ -32,6 +35,7 @@ pub type Attempt {
         site,
         commands,
         asteroid.pull_at(site, @seed, time),
+        @ground,
       )
   }
   // The past is never rewritten.
@@ -57,13 +61,20 @@ pub proof fn continues_through(first: Attempt, second: Attempt, third: Attempt) 
   claim first.continues(first) and third.continues(first)
 }
 
-spec fn becomes(before: Probe, after: Probe, site: Site, commands: [Command], pull: Pull) -> Bool {
-  before.after_second(site, commands, pull) returns _
-    and after == before.after_second(site, commands, pull)
+spec fn becomes(
+  before: Probe,
+  after: Probe,
+  site: Site,
+  commands: [Command],
+  pull: Pull,
+  ground: Ground,
+) -> Bool {
+  before.after_second(site, commands, pull, ground) returns _
+    and after == before.after_second(site, commands, pull, ground)
 }
 
 // The probe has already been falling for one delay when its first report arrives.
-pub fn Attempt.new(site: Site, fuel: Milligrams, seed: u64) -> Attempt {
+pub fn Attempt.new(site: Site, fuel: Milligrams, seed: u64, ground: Ground) -> Attempt {
   require fuel > fuel_reserve
 
   claim result.control.site == site and result.real_at(0) == Probe.released(site, fuel)
@@ -72,10 +83,10 @@ pub fn Attempt.new(site: Site, fuel: Milligrams, seed: u64) -> Attempt {
 
   var track: List<Probe> = [Probe.released(site, fuel)]
   for time in 0..site.delay {
-    track.push(track[time].after_second(site, [], asteroid.pull_at(site, seed, time)))
+    track.push(track[time].after_second(site, [], asteroid.pull_at(site, seed, time), ground))
   }
 
-  Attempt { control: Control.new(site, track[0]), seed, track }
+  Attempt { control: Control.new(site, track[0]), seed, ground, track }
 }
 
 pub fn Attempt.send(edit self, command: Command) {
@@ -93,7 +104,7 @@ pub fn Attempt.tick(edit self) {
 
   (site, now) = (@control.site, @control.now)
   pull = asteroid.pull_at(site, @seed, now)
-  @track.push(@track[now].after_second(site, @control.arriving(now), pull))
+  @track.push(@track[now].after_second(site, @control.arriving(now), pull, @ground))
   @control.tick()
 
   time = @control.now - site.delay
@@ -163,7 +174,14 @@ pub proof fn forecast_comes_true(earlier: Attempt, later: Attempt, until: Size, 
     estimate = Forecast.new(earlier.control, until).at(time - 1)
     pull = asteroid.pull_at(later.control.site, later.seed, time - 1)
     commands = earlier.control.arriving(time - 1)
-    forecast.still_contains(estimate, later.track[time - 1], later.control.site, commands, pull)
+    forecast.still_contains(
+      estimate,
+      later.track[time - 1],
+      later.control.site,
+      commands,
+      pull,
+      later.ground,
+    )
   }
 }
 
@@ -240,11 +258,12 @@ proof fn forecast_if_sent_comes_true(
       site,
       commands,
       pull,
+      later.ground,
     )
   } else {
     forecast_if_sent_comes_true(earlier, later, command, time - 1)
     if time < ahead.start + ahead.estimates.size {
-      forecast.still_contains(ahead.at(time - 1), real, site, commands, pull)
+      forecast.still_contains(ahead.at(time - 1), real, site, commands, pull, later.ground)
     }
   }
 }

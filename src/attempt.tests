@@ -9,7 +9,7 @@ fn Attempt.wait(edit self, seconds: Int) {
 fn Attempt.real_probe(self) -> Probe { @track[@control.now] }
 
 test "the first reading is already minutes old" {
-  attempt = Attempt.new(:flats, 10 * kilogram, 1)
+  attempt = Attempt.new(:flats, 10 * kilogram, 1, :smooth)
   expect attempt.control.now == 120
   expect attempt.control.reports
     == [Report { time: 0, probe: Probe.released(:flats, 10 * kilogram) }]
@@ -17,7 +17,7 @@ test "the first reading is already minutes old" {
 }
 
 test "a command takes one delay to act, and another to be seen" {
-  var attempt = Attempt.new(:flats, 10 * kilogram, 1)
+  var attempt = Attempt.new(:flats, 10 * kilogram, 1, :smooth)
   attempt.wait(14)
   attempt.send(:hover)
   attempt.wait(120)
@@ -33,15 +33,19 @@ test "a command takes one delay to act, and another to be seen" {
 }
 
 test "a retreat can't be recalled, even in the same second" {
-  var attempt = Attempt.new(:crater, 10 * kilogram, 1)
+  var attempt = Attempt.new(:crater, 10 * kilogram, 1, :smooth)
   attempt.send(:retreat)
   attempt.send(:proceed)
   attempt.wait(375)
   expect attempt.control.outcome() == :retreated
 }
 
-test "left alone, the probe aborts, and the news takes a whole delay" (place: Site, seed: u64) {
-  var attempt = Attempt.new(place, 10 * kilogram, seed)
+test "left alone, the probe aborts, and the news takes a whole delay" (
+  place: Site,
+  seed: u64,
+  ground: Ground,
+) {
+  var attempt = Attempt.new(place, 10 * kilogram, seed, ground)
   while not attempt.real_probe().has_left() { attempt.tick() }
   attempt.wait(place.delay - 1)
   expect attempt.control.outcome() is none
@@ -50,15 +54,20 @@ test "left alone, the probe aborts, and the news takes a whole delay" (place: Si
 }
 
 // The model carries signals on two conveyor belts, each with a slot for every second of the delay.
-test "the link matches a model with two belts" (place: Site, seed: u64, steps: List<Step>) {
-  var attempt = Attempt.new(place, 10 * kilogram, seed)
+test "the link matches a model with two belts" (
+  place: Site,
+  seed: u64,
+  ground: Ground,
+  steps: List<Step>,
+) {
+  var attempt = Attempt.new(place, 10 * kilogram, seed, ground)
   var model = Belts {
     probe: Probe.released(place, 10 * kilogram),
     up: List.filled(place.delay + 1, List<Command>()),
     down: [Probe.released(place, 10 * kilogram)],
   }
 
-  model.wait(place, seed, place.delay)
+  model.wait(place, seed, ground, place.delay)
   for step in steps {
     match step {
       :send(command) => {
@@ -67,7 +76,7 @@ test "the link matches a model with two belts" (place: Site, seed: u64, steps: L
       }
       :wait(seconds) => {
         attempt.wait(seconds)
-        model.wait(place, seed, seconds)
+        model.wait(place, seed, ground, seconds)
       }
     }
 
@@ -84,9 +93,9 @@ type Belts {
   now: Size = 0,
 }
 
-fn Belts.wait(edit self, place: Site, seed: u64, seconds: Int) {
+fn Belts.wait(edit self, place: Site, seed: u64, ground: Ground, seconds: Int) {
   for _ in 0..seconds {
-    @probe = @probe.after_second(place, @up.remove(0), asteroid.pull_at(place, seed, @now))
+    @probe = @probe.after_second(place, @up.remove(0), asteroid.pull_at(place, seed, @now), ground)
     @now += 1
     @up.push([])
     @down.push(@probe)
@@ -100,9 +109,10 @@ fn Belts.wait(edit self, place: Site, seed: u64, seconds: Int) {
 test "the real probe stays inside a widening prediction" (
   place: Site,
   seed: u64,
+  ground: Ground,
   steps: List<Step>,
 ) {
-  var attempt = Attempt.new(place, 6 * kilogram, seed)
+  var attempt = Attempt.new(place, 6 * kilogram, seed, ground)
   for step in steps {
     match step {
       :send(command) => attempt.send(command)

@@ -30,7 +30,7 @@ fn aborts(place: Site, reported: Probe, command: Command, pull_at: fn(Seconds) -
   var real = reported, time = 0
   while not real.has_left() and not (time > arrival and real.is_holding()) {
     commands: List<Command> = if time == arrival { [command] } else { [] }
-    real = real.after_second(place, commands, pull_at(time))
+    real = real.after_second(place, commands, pull_at(time), :smooth)
     time += 1
   }
 

@@ -1,5 +1,6 @@
 // All that mission control knows: the reports that have reached it, and the commands that it has
 // sent. The prediction and the live panels are given this and nothing else.
+import ./asteroid { Ground }
 import ./probe { Command, Outcome, Probe }
 import ./site { Site }
 import ./units { Seconds }
@@ -65,6 +66,9 @@ pub fn Control.last_report(self) -> Report { @reports[@reports.size - 1] }
 
 // How the attempt ended, once that news has arrived.
 pub fn Control.outcome(self) -> Outcome? { @last_report().probe.outcome() }
+
+// What the camera saw, once that news has arrived.
+pub fn Control.ground(self) -> Ground? { @last_report().probe.ground }
 
 // The commands, of those sent so far, that reach the probe at `time`.
 pub fn Control.arriving(self, time: Seconds) -> List<Command> {

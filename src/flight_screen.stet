@@ -12,7 +12,9 @@ pub fn show(known: Control) {
   status_line(known)
   ui.row(height: :fill, () => {
     gauges(known)
-    ui.panel("Descent", () => ui.canvas((edit frame) => chart.draw_known(edit frame, known)))
+    ui.panel("Descent: {wording.camera(known.ground())}", () => {
+      ui.canvas((edit frame) => chart.draw_known(edit frame, known))
+    })
   })
 
   uplink(known)

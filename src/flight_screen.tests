@@ -1,3 +1,4 @@
+import ./asteroid { Ground }
 import ./charts
 import ./flights { Flight, Model, Orders, Plan, SpareFuel, Wait }
 import ./forecast { Estimate }
@@ -12,6 +13,7 @@ fn check_reports(frame: Frame, model: Model) {
   expect title.contains("T+{clock(model.now())} ")
   expect status.contains("Last report, {age} old: {wording.activity(report, model.site)}")
   expect status.contains("The attempt is over") == report.has_left()
+  expect frame.text().contains("╭ Descent: {flights.ground_words(report)} ─")
   expect Panel(frame, "Height").lines()[0] == "{age} ago {meters(report.height)} m"
   expect Panel(frame, "Speed").lines()[0] == "{age} ago {centimeters(report.speed)} cm/s"
   expect Panel(frame, "Fuel").lines()[0] == "{age} ago {kilograms(report.fuel)} kg"
@@ -96,8 +98,12 @@ fn turns_band_red(key: Char, model: Model) -> Bool {
   weak = pressed.supposing(place.weakest_pull(), arrival + 1200)
   for time in model.report_time()..weak.count(state => not state.has_left()) {
     if time > arrival and headlong.is_holding() { break }
-    headlong = headlong.after_second_headlong(place, pressed.arriving(time), place.strongest_pull())
-      else return true
+    headlong = headlong.after_second_headlong(
+      place,
+      pressed.arriving(time),
+      place.strongest_pull(),
+      :smooth,
+    ) else return true
   }
 
   false
@@ -151,19 +157,21 @@ test "the panels show what a model knows, from the release to the outcome" {
 test "the panels show what a model knows, whatever is sent" (
   place: Site,
   seed: u64,
+  ground: Ground,
   orders: Orders,
 ) {
-  _ = Plan.generated(place, seed, orders).fly(149, check_panels)
+  _ = Plan.generated(place, seed, ground, orders).fly(149, check_panels)
 }
 
 test "the panels are just as true when the fuel is low" (
   place: Site,
   seed: u64,
+  ground: Ground,
   spare: SpareFuel,
   orders: Orders,
 ) {
   max_fuel = place.landing_fuel() + spare
-  _ = Plan { ..Plan.generated(place, seed, orders), max_fuel }.fly(149, check_panels)
+  _ = Plan { ..Plan.generated(place, seed, ground, orders), max_fuel }.fly(149, check_panels)
 }
 
 test "the panels are just as true when the fuel runs out in a hold, in braking or in a fall" {
@@ -210,6 +218,7 @@ test "nothing is sent once the outcome has been heard" {
 test "the site gets another try just when the panel says that a retreat saves it" (
   place: Site,
   seed: u64,
+  ground: Ground,
   spare: SpareFuel,
   hover_after: Wait,
   retreat_after: Wait,
@@ -217,7 +226,7 @@ test "the site gets another try just when the panel says that a retreat saves it
   orders: List<(Int, Text)> = [(hover_after, "h"), (retreat_after, ""), (0, "r")]
   max_fuel = place.landing_fuel() + spare
   var offers = List<Text>()
-  var flight = Plan { site: place, seed, max_fuel, orders }.fly(9999, (frame, model) => {
+  var flight = Plan { site: place, seed, ground, max_fuel, orders }.fly(9999, (frame, model) => {
     if model.sent.all(order => order.key != 'r') {
       offers = Panel(frame, "If you send now").lines()[2].split('/').map(side => Text(side))
     }

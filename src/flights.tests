@@ -2,7 +2,7 @@
 // model beside it. The model shares only the physics and the asteroid with the game.
 import random
 import extra/tui { Frame }
-import ./asteroid
+import ./asteroid { Ground }
 import ./mission { full_tank }
 import ./player { Player }
 import ./probe { Command, Probe }
@@ -12,7 +12,7 @@ import ./units { Milligrams, Pull, Seconds }
 pub data Sent { time: Seconds, key: Char, command: Command }
 
 // `track` has the real probe at each second until now.
-pub data Model { site: Site, seed: u64, track: List<Probe>, sent: List<Sent> = [] }
+pub data Model { site: Site, seed: u64, ground: Ground, track: List<Probe>, sent: List<Sent> = [] }
 
 pub fn Model.now(self) -> Seconds { @track.size - 1 }
 
@@ -28,7 +28,7 @@ pub fn Model.arriving(self, time: Seconds) -> List<Command> {
 
 pub fn Model.tick(edit self) {
   pull = asteroid.pull_at(@site, @seed, @now())
-  @track.push(@real().after_second(@site, @arriving(@now()), pull))
+  @track.push(@real().after_second(@site, @arriving(@now()), pull, @ground))
 }
 
 pub fn Model.press(edit self, key: Char) {
@@ -45,7 +45,7 @@ pub fn Model.press(edit self, key: Char) {
 pub fn Model.supposing(self, pull: Pull, until: Seconds) -> List<Probe> {
   var track = copy @track[..@report_time() + 1]
   for time in @report_time()..until {
-    track.push(track[time].after_second(@site, @arriving(time), pull))
+    track.push(track[time].after_second(@site, @arriving(time), pull, :smooth))
   }
 
   track
@@ -69,10 +69,16 @@ pub fn Model.letters(self, size: Size, blank: Char, cell_of: fn(Sent) -> Int?) -
   })
 }
 
+pub fn ground_words(state: Probe) -> Str {
+  seen = state.ground else return "ground unseen"
+  if seen is :rough { "ground ROUGH" } else { "ground smooth" }
+}
+
 // Each order is a wait in seconds, and then the keys to press.
 pub data Plan {
   site: Site,
   seed: u64 = 1,
+  ground: Ground = :smooth,
   max_fuel: Milligrams = full_tank,
   orders: List<(Seconds, Text)>,
 }
@@ -92,9 +98,9 @@ pub type Wait = Int where 0 <= it <= 400
 pub type Orders = List<(Wait, Keys)> where it.size <= 6
 
 // Ends with a retreat, so that a generated flight never hovers for hours.
-pub fn Plan.generated(site: Site, seed: u64, orders: Orders) -> Plan {
+pub fn Plan.generated(site: Site, seed: u64, ground: Ground, orders: Orders) -> Plan {
   typed = orders.map(((wait, keys)) => (Int(wait), Text(["p", "h", "hp", "r", "rh"][Int(keys)])))
-  Plan { site, seed, orders: typed + [(600, "r")] }
+  Plan { site, seed, ground, orders: typed + [(600, "r")] }
 }
 
 // Fuel over what a site needs. A retreat costs under 1.3 kg, so retreating until only this is spare
@@ -108,15 +114,16 @@ pub data Flight { player: Player, model: Model }
 pub fn Flight.new(
   site: Site,
   seed: u64,
+  ground: Ground = :smooth,
   size: (Int, Int) = (80, 24),
   max_fuel: Milligrams = full_tank,
 ) -> Flight {
-  var player = Player.new(seed, size)
+  var player = Player.new(seed, size, ground)
   for _ in 0..Int(site) { player.let_it_abort() }
   while player.mission().fuel() > max_fuel { player.retreat_at_once() }
   game = player.mission()
   var seeds = random.stream(seed, game.log.size)
-  var model = Model { site, seed: seeds.next(), track: [Probe.released(site, game.fuel())] }
+  var model = Model { site, seed: seeds.next(), ground, track: [Probe.released(site, game.fuel())] }
   for _ in 0..site.delay { model.tick() }
   player.press("\r-")
   Flight { player, model }
@@ -151,7 +158,7 @@ pub fn Plan.fly(
   look: fn(Frame, Model),
   size: (Int, Int) = (80, 24),
 ) -> Flight {
-  var flight = Flight.new(@site, @seed, size, @max_fuel)
+  var flight = Flight.new(@site, @seed, @ground, size, @max_fuel)
   for (wait, keys) in @orders + [(Int.max_value(), "")] {
     look(flight.player.frame(), flight.model)
     for _ in 0..wait {

@@ -1,5 +1,6 @@
 // The prediction. It flies the last report forward through the commands that were sent, once under
 // the site's weakest pull and once under its strongest. The real probe is between the two.
+import ./asteroid { Ground }
 import ./control { Control }
 import ./probe { Command, Outcome, Probe }
 import ./site { Site }
@@ -39,9 +40,9 @@ spec fn never_narrows(estimates: [Estimate]) -> Bool {
 
 fn Estimate.after_second(self, site: Site, commands: [Command]) -> Estimate {
   Estimate {
-    weak: @weak.after_second(site, commands, site.weakest_pull()),
-    strong: @strong.after_second(site, commands, site.strongest_pull()),
-    headlong: @headlong?.after_second_headlong(site, commands, site.strongest_pull()),
+    weak: @weak.after_second(site, commands, site.weakest_pull(), :smooth),
+    strong: @strong.after_second(site, commands, site.strongest_pull(), :smooth),
+    headlong: @headlong?.after_second_headlong(site, commands, site.strongest_pull(), :smooth),
   }
 }
 
@@ -60,10 +61,12 @@ pub proof fn still_contains(
   site: Site,
   commands: [Command],
   pull: Pull,
+  ground: Ground,
 ) {
   require estimate.contains(real), site.allows(pull)
 
-  claim estimate.after_second(site, commands).contains(real.after_second(site, commands, pull))
+  claim estimate.after_second(site, commands)
+    .contains(real.after_second(site, commands, pull, ground))
 }
 
 // Has an estimate for each second from `start`, which is the time of the last report.
@@ -95,6 +98,7 @@ pub fn Forecast.new(known: Control, until: Seconds) -> Forecast {
       site.strongest_pull(),
       estimate.weak,
       site.weakest_pull(),
+      :smooth,
     )
 
     estimate = estimate.after_second(known.site, known.arriving(time))
@@ -137,7 +141,7 @@ fn prospect(site: Site, on_arrival: Probe, command: Command, pull: Pull) -> Pros
   if on_arrival.has_left() { return :too_late }
 
   // A fall ends at the ground, and braking ends in a hold.
-  var flying = on_arrival.after_second(site, [command], pull)
+  var flying = on_arrival.after_second(site, [command], pull, :smooth)
   loop {
     if flying.outcome() == :retreated and not site.can_be_tried_on(flying.fuel) {
       return :retreats_for_good
@@ -145,7 +149,7 @@ fn prospect(site: Site, on_arrival: Probe, command: Command, pull: Pull) -> Pros
 
     if flying.outcome() is some(outcome) { return :leaves(outcome) }
     if flying.is_holding() { return :holds(flying.height) }
-    flying = flying.after_second(site, [], pull)
+    flying = flying.after_second(site, [], pull, :smooth)
   }
 }
 

@@ -8,14 +8,16 @@ import screen_io { ScreenIo }
 import terminal
 import extra/term_ui as ui
 import ./app { App }
+import ./asteroid { Ground }
 import ./game_loop
 
 // Land a probe on an asteroid that's minutes away by radio.
 data Options {
-  seed: u64?,  // fly the same asteroid as in an earlier game
+  seed: u64?,       // fly the same asteroid as in an earlier game
+  ground: Ground?,  // practice on one kind of ground
 }
 
-Options is cli.Cli
+Options is cli.Cli { ground as "--ground" }
 
 // How long the program has to finish after a signal such as SIGTERM.
 const time_to_stop = 5s
@@ -37,7 +39,7 @@ fn run_on_screen(edit app: App) -> ui.Ending {
 
 fn main() -> u8 {
   options = cli.read<Options>("minutes-old") catch e { return cli.report(e) }
-  var app = App.new(options.seed else u64(Random.below(1_000_000)))
+  var app = App.new(options.seed else u64(Random.below(1_000_000)), options.ground)
   ending = run_on_screen(edit app) catch e {
     return io.report(1, "minutes-old: can't use the terminal: {e}")
   }

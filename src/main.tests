@@ -66,3 +66,19 @@ test "a terminal that shrinks is asked to grow, without a key being pressed" {
   expect main() == 0
   expect last_screen().text().starts_with(" ENLARGE TO 80 BY 24    Briefing")
 }
+
+test "--ground fixes the ground" {
+  run_as_written()
+  (word, shown) = each(("smooth", "ground smooth"), ("rough", "ground ROUGH"))
+  Env.arguments = ["--seed", "7", "--ground", word]
+  Env.trusts_arguments = true
+  Stdin.after(1s, "\r+")
+  Stdin.after(10s, "q")
+  expect main() == 0 and last_screen().text().contains(shown)
+}
+
+test "any other ground is refused" {
+  Env.arguments = ["--ground", each("rocky", "", "ROUGH", "unseen")]
+  Env.trusts_arguments = true
+  expect main() == 2 and Log.lines[0].contains("--ground")
+}

@@ -1,5 +1,6 @@
 // The whole mission: the sites in turn, on one tank of fuel.
 import random
+import ./asteroid { Ground }
 import ./attempt { Attempt }
 import ./control { Control }
 import ./probe { Outcome }
@@ -10,9 +11,16 @@ pub const full_tank = 45 * kilogram
 
 pub data LogEntry { site: Site, outcome: Outcome, fuel_left: Milligrams }
 
-pub type Mission { pub readonly seed: u64, pub readonly log: List<LogEntry> = [] }
+pub type Mission {
+  pub readonly seed: u64,
+  // The ground that the player asked to practice on.
+  pub readonly fixed_ground: Ground? = none,
+  pub readonly log: List<LogEntry> = [],
+}
 
-pub fn Mission.new(seed: u64) -> Mission { Mission { seed } }
+pub fn Mission.new(seed: u64, fixed_ground: Ground? = none) -> Mission {
+  Mission { seed, fixed_ground }
+}
 
 pub fn Mission.fuel(self) -> Milligrams { @log.last()?.fuel_left else full_tank }
 
@@ -36,14 +44,16 @@ pub fn Mission.next_site(self) -> Site? {
   if next.can_be_tried_on(@fuel()) { next } else { none }
 }
 
-// Each attempt meets a different pull, so a replay gives away nothing about the next.
+// Each attempt meets a new pull and new ground, so a replay gives away nothing about the next.
 pub fn Mission.next_attempt(self) -> Attempt? {
   claim if result is some(flight) {
     every commands in flight.control.sent { commands.is_empty() }
   }
 
   var seeds = random.stream(@seed, @log.size)
-  Attempt.new(try @next_site(), @fuel(), seeds.next())
+  pull_seed = seeds.next()
+  ground = @fixed_ground else asteroid.ground_for(seeds.next())
+  Attempt.new(try @next_site(), @fuel(), pull_seed, ground)
 }
 
 pub fn Mission.record(edit self, known: Control) {

@@ -92,7 +92,7 @@ fn cheapest_landing(place: Site) -> Milligrams? {
 }
 
 fn Probe.after_weak_second(self, place: Site, command: Command) -> Probe {
-  @after_second(place, [command], place.weakest_pull())
+  @after_second(place, [command], place.weakest_pull(), :smooth)
 }
 
 test "a site is offered on about the least fuel that can land there, and no less" {
@@ -109,4 +109,40 @@ test "a site is offered on about the least fuel that can land there, and no less
 
     expect Mission { seed: 1, log }.next_site() == if fuel_left > enough { place } else { none }
   }
+}
+
+// Lets the probe fall at each site. Returns the ground that it saw, and its speed at the second
+// report, which tells the pull.
+fn sightings(seed: Int, fixed_ground: Ground? = none) -> List<(Ground?, Int)> {
+  var game = Mission.new(u64(seed), fixed_ground), seen = List<(Ground?, Int)>()
+  while game.next_attempt() is some(next) {
+    var flight = next
+    while flight.control.outcome() is none { flight.tick() }
+    seen.push((flight.control.ground(), flight.control.reports[1].probe.speed))
+    game.record(flight.control)
+  }
+
+  seen
+}
+
+test "about one attempt in three is rough, whatever the pull and the ground before it" {
+  missions = List.filled_by(300, index => sightings(index + 1))
+  expect 70 <= missions.count(seen => seen[0].0 == :rough) <= 130
+  for grounds in [
+    missions.filter(seen => seen[0].1 > 15_000).map(seen => seen[0].0),
+    missions.filter(seen => seen[0].1 <= 15_000).map(seen => seen[0].0),
+    missions.filter(seen => seen[0].0 == :rough).map(seen => seen[1].0),
+    missions.filter(seen => seen[0].0 == :smooth).map(seen => seen[1].0),
+  ] {
+    expect 70 <= 300 * grounds.count(ground => ground == :rough) / grounds.size <= 130
+  }
+}
+
+test "a seed repeats its ground, and fixing the ground leaves its pulls alone" (
+  seed: u32,
+  fixed: Ground,
+) {
+  expect sightings(seed) == sightings(seed)
+  expect sightings(seed, fixed).all(seen => seen.0 == fixed)
+  expect sightings(seed, fixed).map(seen => seen.1) == sightings(seed).map(seen => seen.1)
 }

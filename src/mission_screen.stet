@@ -107,10 +107,18 @@ pub fn summary(game: Mission) {
 
     ui.label(verdict(game.collected()))
     ui.label("")
-    ui.label("To fly this asteroid again, start the game with --seed {game.seed}", style: muted)
+    ui.label(how_to_fly_again(game), style: muted)
   })
 
   log(game)
+}
+
+// With both options, only the shorter words leave room for any seed in 80 columns.
+fn how_to_fly_again(game: Mission) -> Text {
+  match game.fixed_ground {
+    none => "To fly this asteroid again, start the game with --seed {game.seed}"
+    some(ground) => "To fly this asteroid again, use --seed {game.seed} --ground {ground.name}"
+  }
 }
 
 fn log(game: Mission) {

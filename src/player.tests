@@ -2,14 +2,15 @@
 import extra/term_ui as ui
 import extra/tui { Frame }
 import ./app { App }
+import ./asteroid { Ground }
 import ./game_loop
 import ./mission { Mission }
 import ./units { Seconds }
 
 pub data Player { app: App, session: ui.Session }
 
-pub fn Player.new(seed: u64 = 1, size: (Int, Int) = (80, 24)) -> Player {
-  var player = Player { app: App.new(seed), session: ui.Session.new(size) }
+pub fn Player.new(seed: u64 = 1, size: (Int, Int) = (80, 24), ground: Ground? = none) -> Player {
+  var player = Player { app: App.new(seed, ground), session: ui.Session.new(size) }
   _ = player.screen()
   player
 }

@@ -1,4 +1,5 @@
 // The probe: how it moves, how it obeys commands, and the safety limits that it keeps by itself.
+import ./asteroid { Ground }
 import ./site { Site }
 import ./units { Grams, Micrometers, Milligrams, Pull, Speed, cm_per_second, kilogram, meter }
 
@@ -7,6 +8,9 @@ import ./units { Grams, Micrometers, Milligrams, Pull, Speed, cm_per_second, kil
 pub const slow_zone = 20 * meter
 pub const speed_limit = 30 * cm_per_second
 pub const fuel_reserve = 2 * kilogram
+
+// The camera sees the ground from under this height.
+pub const camera_range = 20 * meter
 
 // A touch at this speed or less collects a site's full sample.
 pub const gentle_touch = 8 * cm_per_second
@@ -32,7 +36,14 @@ pub type Outcome = touched(Speed) | retreated | too_fast | low_fuel
 
 pub type Mode = falling | hovering | leaving(Outcome)
 
-pub data Probe { height: Micrometers, speed: Speed, fuel: Milligrams, mode: Mode }
+pub data Probe {
+  height: Micrometers,
+  speed: Speed,
+  fuel: Milligrams,
+  mode: Mode,
+  // What its camera has seen.
+  ground: Ground? = none,
+}
 
 pub fn Probe.released(site: Site, fuel: Milligrams) -> Probe {
   Probe { height: site.start_height(), speed: 0, fuel, mode: :falling }
@@ -60,15 +71,22 @@ pub spec fn Probe.is_safe(self) -> Bool {
   }
 }
 
-// Returns the probe one second later. It obeys the commands that reach it, in order, then moves,
-// and then checks its limits.
-pub fn Probe.after_second(self, site: Site, commands: [Command], pull: Pull) -> Probe {
+// Returns the probe one second later. It obeys the commands that reach it, in order, then moves and
+// looks down, and then checks its limits.
+pub fn Probe.after_second(
+  self,
+  site: Site,
+  commands: [Command],
+  pull: Pull,
+  ground: Ground,
+) -> Probe {
   claim if @is_safe() and site.allows(pull) { result.is_safe() }
   claim if @has_left() { result.mode == @mode }
+  claim if result.height < 20_000_000 { result.ground == ground } else { result.ground == @ground }
 
   // It leaves only when it's told to, touches the ground or reaches a limit.
   claim if not @has_left() {
-    unchecked = @after_commands(commands).moved(site, pull)
+    unchecked = @after_commands(commands).moved(site, pull, ground)
     match result.mode {
       :leaving(:retreated) => commands.has(:retreat)
       :leaving(:too_fast) => unchecked.is_speeding()
@@ -78,13 +96,19 @@ pub fn Probe.after_second(self, site: Site, commands: [Command], pull: Pull) -> 
     }
   }
 
-  next = @after_commands(commands).moved(site, pull)
+  next = @after_commands(commands).moved(site, pull, ground)
   if next.reason_to_leave() is some(outcome) { next.leaving(outcome) } else { next }
 }
 
 // Like `after_second`, for a probe that the ground doesn't stop. Returns none if it's past a limit.
-pub fn Probe.after_second_headlong(self, site: Site, commands: [Command], pull: Pull) -> Probe? {
-  next = @after_commands(commands).moved(site, pull)
+pub fn Probe.after_second_headlong(
+  self,
+  site: Site,
+  commands: [Command],
+  pull: Pull,
+  ground: Ground,
+) -> Probe? {
+  next = @after_commands(commands).moved(site, pull, ground)
   if next.has_left() { return next }
   if next.reason_to_leave() == :too_fast or next.fuel <= fuel_reserve { none } else { next }
 }
@@ -120,14 +144,16 @@ fn Probe.obeying(self, command: Command) -> Probe {
   }
 }
 
-fn Probe.moved(self, site: Site, pull: Pull) -> Probe {
+fn Probe.moved(self, site: Site, pull: Pull, ground: Ground) -> Probe {
   speed = match @mode {
     :falling => @speed + pull
     :hovering => max(@speed + pull - braking, (pull - site.usual_pull) * hover_drift)
     :leaving(_) => @speed
   }
 
-  Probe { height: max(@height - speed, 0), speed, fuel: @fuel - @burn(pull), mode: @mode }
+  height = max(@height - speed, 0)
+  seen: Ground? = if height < camera_range { ground } else { @ground }
+  Probe { height, speed, fuel: @fuel - @burn(pull), mode: @mode, ground: seen }
 }
 
 // The fuel for one second.
@@ -149,12 +175,7 @@ fn Probe.reason_to_leave(self) -> Outcome? {
 }
 
 fn Probe.leaving(self, outcome: Outcome) -> Probe {
-  Probe {
-    height: @height,
-    speed: -escape_speed,
-    fuel: @fuel - escape_burn,
-    mode: :leaving(outcome),
-  }
+  Probe { ..self, speed: -escape_speed, fuel: @fuel - escape_burn, mode: :leaving(outcome) }
 }
 
 // Whether this probe is at least as far through its descent as the other.
@@ -172,12 +193,13 @@ pub proof fn stronger_pull_stays_ahead(
   stronger: Pull,
   behind: Probe,
   weaker: Pull,
+  ground: Ground,
 ) {
   require ahead.is_ahead_of(behind)
   require site.allows(stronger), site.allows(weaker), stronger >= weaker
 
-  spec first = ahead.after_second(site, commands, stronger)
-  spec second = behind.after_second(site, commands, weaker)
+  spec first = ahead.after_second(site, commands, stronger, ground)
+  spec second = behind.after_second(site, commands, weaker, ground)
   claim first.is_ahead_of(second)
   claim first.has_left() or second.height - first.height >= behind.height - ahead.height
 }

@@ -3,9 +3,9 @@ fn falling(height: Micrometers, speed: Speed) -> Probe {
 }
 
 // Flies at Heron Flats under its usual pull, with these commands in the first second.
-fn Probe.flown(self, commands: [Command], seconds: Int) -> Probe {
-  var probe = @after_second(:flats, commands, 1000)
-  for _ in 1..seconds { probe = probe.after_second(:flats, [], 1000) }
+fn Probe.flown(self, commands: [Command], seconds: Int, ground: Ground = :smooth) -> Probe {
+  var probe = @after_second(:flats, commands, 1000, ground)
+  for _ in 1..seconds { probe = probe.after_second(:flats, [], 1000, ground) }
   probe
 }
 
@@ -25,8 +25,8 @@ test "a hover needs room to stop, and then holds its height on fuel" {
 
 test "a hover sinks under a strong pull, and rises under a weak one" {
   place = each(Site.all)
-  sinking = falling(meter, 0).after_second(place, [:hover], place.strongest_pull())
-  rising = falling(meter, 0).after_second(place, [:hover], place.weakest_pull())
+  sinking = falling(meter, 0).after_second(place, [:hover], place.strongest_pull(), :smooth)
+  rising = falling(meter, 0).after_second(place, [:hover], place.weakest_pull(), :smooth)
   expect sinking.height < meter < rising.height
   expect sinking.is_holding() and rising.is_holding()
 }
@@ -68,4 +68,16 @@ test "a softer touch collects more" {
   expect Outcome.touched(19 * cm_per_second).sample(:flats) == 55
   expect Outcome.touched(30 * cm_per_second).sample(:chimney) == 35
   expect Outcome.too_fast.sample(:flats) == 0
+}
+
+test "the camera sees the ground in the first second under 20 m, even one that ends in an abort" {
+  (ground, speed) = (each(Ground.all), each(99_000, 499_000))
+  at_limit = falling(20 * meter + speed + 1000, speed)
+  expect at_limit.flown([], 1, ground).ground is none
+  expect Probe { ..at_limit, height: at_limit.height - 1 }.flown([], 1, ground).ground == ground
+}
+
+test "it remembers the ground after it has climbed away" {
+  gone = falling(19 * meter, 0).flown([], 1, :rough).flown([:retreat], 60, :rough)
+  expect gone.height > 40 * meter and gone.ground == :rough
 }

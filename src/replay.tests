@@ -1,3 +1,4 @@
+import ./asteroid { Ground }
 import ./probe { Command }
 import ./site { Site }
 import ./units { kilogram }
@@ -5,9 +6,10 @@ import ./units { kilogram }
 test "the replay shows just what was known at each moment" (
   place: Site,
   seed: u64,
+  ground: Ground,
   orders: List<(Command, u8)>,
 ) {
-  var flight = Attempt.new(place, 5 * kilogram, seed), seen = List<Control>()
+  var flight = Attempt.new(place, 5 * kilogram, seed, ground), seen = List<Control>()
   for (command, seconds) in orders {
     if flight.control.outcome() is not none { break }
     flight.send(command)
@@ -29,7 +31,7 @@ test "the replay shows just what was known at each moment" (
 }
 
 test "it stops at both ends" {
-  var flight = Attempt.new(:flats, 5 * kilogram, 1)
+  var flight = Attempt.new(:flats, 5 * kilogram, 1, :smooth)
   flight.send(:retreat)
   while flight.control.outcome() is none { flight.tick() }
 

@@ -1,4 +1,5 @@
 import extra/tui { Frame }
+import ./asteroid { Ground }
 import ./charts
 import ./flights { Flight, Model, Orders, Plan }
 import ./forecast { Estimate }
@@ -92,8 +93,13 @@ test "the replay is just as true on a larger screen" {
   check_replay(flights.plans()[1], 149, each((101, 31), (200, 60)))
 }
 
-test "the replay is true whatever was sent" (place: Site, seed: u64, orders: Orders) {
-  check_replay(Plan.generated(place, seed, orders), 149)
+test "the replay is true whatever was sent" (
+  place: Site,
+  seed: u64,
+  ground: Ground,
+  orders: Orders,
+) {
+  check_replay(Plan.generated(place, seed, ground, orders), 149)
 }
 
 // This plan sends a proceed at second 418.

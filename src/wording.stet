@@ -1,5 +1,6 @@
 // How the screens word what the probe does, and the colors that tell old news from guesses.
 import extra/tui { Style }
+import ./asteroid { Ground }
 import ./control { Transmission }
 import ./forecast { Estimate, Prospect }
 import ./probe { Command, Outcome, Probe, fuel_reserve, slow_zone, speed_limit }
@@ -33,6 +34,12 @@ pub fn safety_limits() -> List<Text> {
     "over {centimeters(speed_limit)} cm/s under {meters(slow_zone)} m",
     "down to {kilograms(fuel_reserve)} kg of fuel",
   ]
+}
+
+pub table camera(seen: Ground?) -> Str {
+  none          => "ground unseen"
+  some(:smooth) => "ground smooth"
+  some(:rough)  => "ground ROUGH"
 }
 
 pub fn activity(state: Probe, site: Site) -> Text {

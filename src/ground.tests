@@ -1,0 +1,62 @@
+// Rough ground as the player meets it, from the first report to the log.
+import ./asteroid { Ground }
+import ./flights { Flight, Orders, Plan }
+import ./player { Player }
+import ./site { Site }
+import ./units { Seconds }
+
+fn at(minutes: Int, seconds: Int) -> Seconds { 60 * minutes + seconds }
+
+// The first attempt of seed 7.
+fn hovering_from(time: Seconds, ground: Ground) -> Flight {
+  var flight = Flight(:flats, 7, ground)
+  flight.wait_until(time)
+  flight.send("h")
+  flight
+}
+
+fn Flight.shows(edit self, words: Str) -> Bool { @player.screen().contains(words) }
+
+test "the ground shows when its report arrives" {
+  (ground, words) = each((Ground.smooth, "ground smooth"), (Ground.rough, "ground ROUGH"))
+  var flight = hovering_from(at(8, 40), ground)
+  flight.wait_until(at(14, 14))
+  expect flight.shows("ground unseen")
+  flight.wait_until(at(14, 15))
+  expect flight.shows(words)
+}
+
+test "both grounds look the same until their report arrives, whatever is sent" (
+  place: Site,
+  seed: u64,
+  orders: Orders,
+) {
+  var smooth = Flight(place, seed, :smooth), rough = Flight(place, seed, :rough)
+  for (wait, keys) in Plan.generated(place, seed, :smooth, orders).orders {
+    for _ in 0..wait {
+      time = smooth.model.now() + 1
+      if time % 60 == 0 {
+        expect smooth.player.frame().runs() == rough.player.frame().runs()
+      }
+
+      smooth.wait_until(time)
+      rough.wait_until(time)
+      if smooth.model.reported().ground is not none or smooth.model.reported().has_left() { return }
+    }
+
+    smooth.send(keys)
+    rough.send(keys)
+  }
+}
+
+test "the briefing doesn't give the ground away" {
+  var fixed = Player.new(7, ground: each(Ground.all)), drawn = Player.new(7)
+  expect fixed.frame().runs() == drawn.frame().runs()
+}
+
+test "the summary repeats the option, even after the longest seed" {
+  ground = each(Ground.all)
+  var player = Player.new(u64.max_value(), ground: ground)
+  for _ in Site.all { player.let_it_abort() }
+  expect player.screen().contains("--seed 18446744073709551615 --ground {ground.name} ")
+}
