@@ -1,6 +1,7 @@
 // Rough ground as the player meets it, from the first report to the log.
 import ./asteroid { Ground }
 import ./flights { Flight, Orders, Plan }
+import ./panels { Panel }
 import ./player { Player }
 import ./site { Site }
 import ./units { Seconds }
@@ -16,6 +17,17 @@ fn hovering_from(time: Seconds, ground: Ground) -> Flight {
 }
 
 fn Flight.shows(edit self, words: Str) -> Bool { @player.screen().contains(words) }
+
+// Sends the keys at this time, and waits to hear the outcome.
+fn Flight.finish(edit self, time: Seconds, keys: Str) {
+  @wait_until(time)
+  @send(keys)
+  @wait_for_outcome()
+}
+
+fn Flight.panel_shows(edit self, title: Str, words: Str) -> Bool {
+  Panel(@player.frame(), title).lines().any(line => line.contains(words))
+}
 
 test "the ground shows when its report arrives" {
   (ground, words) = each((Ground.smooth, "ground smooth"), (Ground.rough, "ground ROUGH"))
@@ -59,4 +71,27 @@ test "the summary repeats the option, even after the longest seed" {
   var player = Player.new(u64.max_value(), ground: ground)
   for _ in Site.all { player.let_it_abort() }
   expect player.screen().contains("--seed 18446744073709551615 --ground {ground.name} ")
+}
+
+test "the replay shows that the probe saw the ground before the player heard" {
+  var flight = hovering_from(at(8, 20), :rough)
+  flight.finish(at(16, 0), "p")
+  flight.player.press("\r")
+  expect flight.shows("It saw rough ground at T+19:56. You heard at T+22:00.")
+  flight.player.app.apply(:move_replay(at(18, 0)))
+  expect flight.shows("T+20:00") and not flight.shows("…")
+  expect flight.panel_shows("What you knew", "ground unseen")
+  expect flight.panel_shows("What was really happening", "ground ROUGH")
+}
+
+test "the replay keeps quiet about ground that the camera never saw" {
+  var flight = hovering_from(at(8, 40), :rough)
+  flight.finish(at(10, 0), "r")
+  expect flight.shows("retreated. The attempt is over.")
+  flight.player.press("\r")
+  for _ in 0..flight.model.now() by 15 {
+    screen = flight.player.screen()
+    expect screen.count("ground") == 2 and screen.count("ground unseen") == 2
+    flight.player.app.apply(:move_replay(15))
+  }
 }

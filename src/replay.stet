@@ -1,4 +1,5 @@
 // A finished attempt, and a position in it.
+import ./asteroid { Ground }
 import ./attempt { Attempt }
 import ./control { Control }
 import ./probe { Probe }
@@ -38,4 +39,16 @@ pub fn Replay.real_probe(self) -> Probe { @track[@time] }
 
 pub fn Replay.left_at(self) -> Seconds {
   @track.find_where(state => state.has_left()) else panic("a report has said that the probe left")
+}
+
+pub data Sighting { ground: Ground, seen_at: Seconds, heard_at: Seconds }
+
+// Returns none if the probe left without seeing the ground.
+pub fn Replay.sighting(self) -> Sighting? {
+  report = try @at_end.reports.first_where(news => news.probe.ground is not none)
+  Sighting {
+    ground: try report.probe.ground,
+    seen_at: try @track.find_where(state => state.ground is not none),
+    heard_at: report.time + @at_end.site.delay,
+  }
 }

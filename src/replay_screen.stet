@@ -1,6 +1,7 @@
 // The replay: what the player knew, beside what was really happening at the same moment.
 import extra/term_ui as ui
 import extra/tui { Frame, Style }
+import ./asteroid { Ground }
 import ./chart
 import ./control { Control }
 import ./forecast { Forecast }
@@ -14,6 +15,7 @@ const reading_columns = 10
 pub fn show(tape: Replay) {
   known = tape.known()
   ending(tape)
+  sighting(tape)
   ui.row(height: :fill, () => {
     knowledge(known)
     reality(tape, known)
@@ -29,13 +31,27 @@ fn ending(tape: Replay) {
   ui.label(" At T+{clock(tape.left_at())} it {outcome}. You heard at T+{clock(tape.at_end.now)}.")
 }
 
+fn sighting(tape: Replay) {
+  seen = tape.sighting() else return
+  (seen_at, heard_at) = (clock(seen.seen_at), clock(seen.heard_at))
+  ui.label(" It saw {seen.ground.name} ground at T+{seen_at}. You heard at T+{heard_at}.")
+}
+
+// The ground shares the rule under a chart, so that the chart doesn't lose a row to it.
+fn ground_rule(seen: Ground?, style: Style) {
+  ui.row(() => {
+    ui.label(" {wording.camera(seen)} ", style: style)
+    ui.column(width: :fill, () => ui.separator())
+  })
+}
+
 fn knowledge(known: Control) {
   report = known.last_report()
   age = clock(known.now - report.time)
   estimate = Forecast.new(known, known.now).at(known.now)
   ui.panel("What you knew", width: :fill, () => {
     ui.canvas((edit frame) => chart.draw_known(edit frame, known))
-    ui.separator()
+    ground_rule(known.ground(), reported)
     ui.label(" {wording.activity(report.probe, known.site)}", style: reported)
     known_row("", "{age} ago", "now")
     for gauge in Gauge.all {
@@ -56,7 +72,7 @@ fn reality(tape: Replay, known: Control) {
   real = tape.real_probe()
   ui.panel("What was really happening", width: :fill, () => {
     ui.canvas((edit frame) => chart.draw_real(edit frame, tape.track, known))
-    ui.separator()
+    ground_rule(real.ground, actual)
     ui.label(" {wording.activity(real, known.site)}", style: actual)
     real_row("", "now")
     for gauge in Gauge.all { real_row(gauge.title, gauge.reading(real)) }

@@ -4,12 +4,17 @@ import ./charts
 import ./flights { Flight, Model, Orders, Plan }
 import ./forecast { Estimate }
 import ./panels { Panel }
+import ./probe { Probe }
 import ./site { Site }
 import ./units { centimeters, kilograms, meters }
 
 // The model as it was at the end of an earlier second.
 fn Model.rewound(self, time: Seconds) -> Model {
   Model { ..self, track: copy @track[..time + 1], sent: @sent.filter(order => order.time <= time) }
+}
+
+fn check_ground(panel: Panel, state: Probe) {
+  expect panel.lines().last_items(6)[0].starts_with("{flights.ground_words(state)} ──")
 }
 
 fn check_knowledge(frame: Frame, then: Model) {
@@ -28,6 +33,7 @@ fn check_knowledge(frame: Frame, then: Model) {
     "Fuel {kilograms(report.fuel)} kg {Gauge.fuel.range(estimate)}",
   ]
 
+  check_ground(panel, report)
   charts.check_known(panel, then)
 }
 
@@ -42,6 +48,7 @@ fn check_reality(frame: Frame, then: Model, at_end: Model) {
     "Fuel {kilograms(real.fuel)} kg",
   ]
 
+  check_ground(panel, real)
   charts.check_real(panel, Panel(frame, "What you knew"), then, at_end)
 }
 
@@ -66,11 +73,20 @@ fn check_timeline(frame: Frame, time: Seconds, at_end: Model) {
     == " At T+{clock(left_at)} it {outcome}. You heard at T+{clock(end)}."
 }
 
+fn check_sighting(frame: Frame, at_end: Model) {
+  expect frame.text().contains("It saw") == (at_end.real().ground is not none)
+  seen_at = at_end.track.find_where(state => state.height < 20_000_000) else return
+  heard_at = seen_at.round_up(15) + at_end.site.delay
+  expect frame.text().lines()[2]
+    == " It saw {at_end.ground.name} ground at T+{clock(seen_at)}. You heard at T+{clock(heard_at)}."
+}
+
 fn check_moment(frame: Frame, time: Seconds, at_end: Model) {
   expect frame.text().lines()[0].contains("T+{clock(time)} ")
   check_knowledge(frame, at_end.rewound(time))
   check_reality(frame, at_end.rewound(time), at_end)
   check_timeline(frame, time, at_end)
+  check_sighting(frame, at_end)
 }
 
 // Flies the plan, and then looks at its replay after each `interval` and at its end.
