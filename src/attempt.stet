@@ -17,7 +17,7 @@ pub type Attempt {
   track: List<Probe>,
 }
   claim @track.size == @control.now + 1
-  claim every state in @track { state.is_safe() }
+  claim every state in @track { state.is_safe(@ground) }
   // The camera is never wrong.
   claim every state in @track { state.ground is none or state.ground == @ground }
   // Reports are true, and every one that could have arrived has, once and in order.
@@ -177,7 +177,7 @@ pub proof fn forecast_comes_true(earlier: Attempt, later: Attempt, until: Size, 
     forecast.still_contains(
       estimate,
       later.track[time - 1],
-      later.control.site,
+      earlier.control,
       commands,
       pull,
       later.ground,
@@ -255,7 +255,7 @@ proof fn forecast_if_sent_comes_true(
     forecast.still_contains(
       Forecast.new(earlier.control, time - 1).at(time - 1),
       real,
-      site,
+      earlier.control,
       commands,
       pull,
       later.ground,
@@ -263,7 +263,14 @@ proof fn forecast_if_sent_comes_true(
   } else {
     forecast_if_sent_comes_true(earlier, later, command, time - 1)
     if time < ahead.start + ahead.estimates.size {
-      forecast.still_contains(ahead.at(time - 1), real, site, commands, pull, later.ground)
+      forecast.still_contains(
+        ahead.at(time - 1),
+        real,
+        earlier.control,
+        commands,
+        pull,
+        later.ground,
+      )
     }
   }
 }

@@ -28,9 +28,14 @@ test "reports are joined by a line" {
   expect drawn(known).text().starts_with("250 m ⠉⠉⠉⠉⠉⠉⠉⠉")
 }
 
-test "a drop from 15 m is never red, though the probe may have touched" {
+test "a drop from 15 m to smooth ground is never red, though the probe may have touched" {
   place = each(Site.all)
-  known = Control.new(place, Probe { ..Probe.released(place, 9 * kilogram), height: 15 * meter })
+  known = Control.new(place, Probe {
+    ..Probe.released(place, 9 * kilogram),
+    height: 15 * meter,
+    ground: :smooth,
+  })
+
   expect not has_red(drawn(known))
 }
 

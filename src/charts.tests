@@ -111,8 +111,8 @@ fn known_dots(chart: Chart, model: Model) -> Set<Dot> {
     }
   }
 
-  weak = model.supposing(model.site.weakest_pull(), chart.to)
-  strong = model.supposing(model.site.strongest_pull(), chart.to)
+  weak = model.weak_track(chart.to)
+  strong = model.strong_track(chart.to)
   for time in model.report_time()..chart.to {
     if model.reported().has_left() or weak[time].outcome() == :retreated { break }
     low = if strong[time].has_left() { 0 } else { strong[time].height }
@@ -144,9 +144,10 @@ fn check_real_probe_is_in_band(chart: Chart, model: Model, later: Model) {
 // The band is never blue once the real probe has aborted, and never red while it's sure to be
 // there.
 fn check_warning(chart: Chart, model: Model, later: Model) {
-  strong = model.supposing(model.site.strongest_pull(), chart.to)
+  strong = model.strong_track(chart.to)
   may_be_gone = chart.across(strong.count(state => not state.has_left())) / 2
-  aborted_at = later.track.find_where(state => state.mode is :leaving(:too_fast | :low_fuel))
+  aborted_at =
+    later.track.find_where(state => state.mode is :leaving(:too_fast | :too_rough | :low_fuel))
   for (across, _), style in chart.dots() {
     if style == alarming { expect across / 2 >= may_be_gone }
     if style == predicted and aborted_at is some(time) {

@@ -1,6 +1,7 @@
 // Holds "If you send now" to its word. A broken promise is rare in a whole flight, so these tests
 // search for the very edge of what a row offers, and try many pulls there.
 import extra/term_ui as ui
+import ./asteroid { Ground }
 import ./control { Control }
 import ./flight_screen
 import ./forecast { Forecast }
@@ -25,12 +26,18 @@ fn looks_safe(line: Str) -> Bool {
 }
 
 // Whether the probe aborts before the command has brought it to a touch, a stop or a retreat.
-fn aborts(place: Site, reported: Probe, command: Command, pull_at: fn(Seconds) -> Pull) -> Bool {
+fn aborts(
+  place: Site,
+  reported: Probe,
+  command: Command,
+  ground: Ground,
+  pull_at: fn(Seconds) -> Pull,
+) -> Bool {
   arrival = 2 * place.delay  // The report takes one delay, and the command another.
   var real = reported, time = 0
   while not real.has_left() and not (time > arrival and real.is_holding()) {
     commands: List<Command> = if time == arrival { [command] } else { [] }
-    real = real.after_second(place, commands, pull_at(time), :smooth)
+    real = real.after_second(place, commands, pull_at(time), ground)
     time += 1
   }
 
@@ -43,11 +50,14 @@ fn check_row(place: Site, reported: Probe, command: Command) {
   if not looks_safe(line) { return }
 
   (weakest, strongest) = (place.weakest_pull(), place.strongest_pull())
+  grounds = Ground.all.filter(ground => reported.ground is none or reported.ground == ground)
   for change_at in 0..800 by 5 {
     for (first, second) in [(weakest, strongest), (strongest, weakest)] {
-      expect not aborts(place, reported, command, time => {
-        if time < change_at { first } else { second }
-      })
+      for ground in grounds {
+        expect not aborts(place, reported, command, ground, time => {
+          if time < change_at { first } else { second }
+        })
+      }
     }
   }
 }
@@ -82,7 +92,19 @@ fn check_edge(place: Site, command: Command, safe: Int, risky: Int, reported: fn
 
 test "the highest drop that looks safe is never too fast" {
   check_edge(each(Site.all), :proceed, 10 * meter, 100 * meter, height => {
-    Probe { height, speed: 0, fuel: full_tank, mode: :hovering }
+    Probe { height, speed: 0, fuel: full_tank, mode: :hovering, ground: :smooth }
+  })
+}
+
+test "the highest drop to rough ground that looks safe is never too fast for it" {
+  check_edge(each(Site.all), :proceed, 3 * meter, 20 * meter, height => {
+    Probe { height, speed: 0, fuel: full_tank, mode: :hovering, ground: :rough }
+  })
+}
+
+test "the lowest hover that looks safe over unseen ground is safe on both kinds" {
+  check_edge(each(Site.all), :hover, 600 * meter, 20 * meter, height => {
+    Probe { height, speed: 0, fuel: full_tank, mode: :falling }
   })
 }
 
@@ -93,11 +115,12 @@ test "the least fuel on which a command looks safe is enough" (
   place: Site,
   height: Decimeters,
   speed: CmPerSecond,
+  ground: Ground?,
 ) {
   for mode in [Mode.falling, Mode.hovering] {
     for command in Command.all {
       check_edge(place, command, full_tank, 2_000_001, fuel => {
-        Probe { height: height * meter / 10, speed: speed * cm_per_second, fuel, mode }
+        Probe { height: height * meter / 10, speed: speed * cm_per_second, fuel, mode, ground }
       })
     }
   }
@@ -106,7 +129,14 @@ test "the least fuel on which a command looks safe is enough" (
 // The strongest pull touches and the weakest stops, and one between them brakes for longer than
 // either.
 test "the least fuel on which a hover looks safe is enough, where it may touch while braking" {
-  reported = Probe { height: 34 * meter, speed: 0, fuel: full_tank, mode: :falling }
+  reported = Probe {
+    height: 34 * meter,
+    speed: 0,
+    fuel: full_tank,
+    mode: :falling,
+    ground: :smooth,
+  }
+
   (weak, strong) = forecast.prospects(Control.new(:flats, reported), :hover)
   expect weak is :holds(_) and strong is :leaves(:touched(_))
   check_edge(:flats, :hover, full_tank, 2_000_001, fuel => Probe { ..reported, fuel })
@@ -115,6 +145,6 @@ test "the least fuel on which a hover looks safe is enough, where it may touch w
 // A hold burns most under the strongest pull, and a fall lasts longest under the weakest.
 test "the least fuel on which a drop from a hover looks safe is enough" {
   check_edge(each(Site.all), :proceed, full_tank, 2_000_001, fuel => {
-    Probe { height: 10 * meter, speed: 0, fuel, mode: :hovering }
+    Probe { height: 10 * meter, speed: 0, fuel, mode: :hovering, ground: :smooth }
   })
 }

@@ -70,6 +70,11 @@ pub fn Control.outcome(self) -> Outcome? { @last_report().probe.outcome() }
 // What the camera saw, once that news has arrived.
 pub fn Control.ground(self) -> Ground? { @last_report().probe.ground }
 
+// Until then, the ground may be either of these.
+pub fn Control.smoothest_ground(self) -> Ground { @ground() else :smooth }
+
+pub fn Control.roughest_ground(self) -> Ground { @ground() else :rough }
+
 // The commands, of those sent so far, that reach the probe at `time`.
 pub fn Control.arriving(self, time: Seconds) -> List<Command> {
   if @site.delay <= time <= @now + @site.delay { @sent[time - @site.delay] } else { [] }

@@ -128,8 +128,10 @@ fn prospect_label(prospect: forecast.Prospect, known: Control) {
 }
 
 fn safety_limits() {
-  ui.panel("Safety limits", width: :fixed(29), padding: (1, 0), () => {
-    ui.label("It aborts by itself if")
+  ui.panel("Safety limits: aborts if", width: :fixed(29), padding: (1, 0), () => {
     for limit in wording.safety_limits() { ui.label("• {limit}") }
+
+    // This goes over the border too.
+    ui.overlay(:below, () => ui.label("  {wording.rough_limit_ending} "))
   })
 }

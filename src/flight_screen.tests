@@ -21,8 +21,8 @@ fn check_reports(frame: Frame, model: Model) {
 
 fn check_ranges(frame: Frame, model: Model) {
   now = model.now()
-  weak = model.supposing(model.site.weakest_pull(), now)[now]
-  strong = model.supposing(model.site.strongest_pull(), now)[now]
+  weak = model.weak_track(now)[now]
+  strong = model.strong_track(now)[now]
   for gauge in Gauge.all {
     panel = Panel(frame, gauge.title)
     expect panel.lines()[1] == "now {gauge.range(Estimate { weak, strong })}"
@@ -82,7 +82,8 @@ fn check_choices(frame: Frame, model: Model) {
     weak = what_comes_of(key, model, model.site.weakest_pull())
     strong = what_comes_of(key, model, model.site.strongest_pull())
     has_warning = [weak, strong].any(side => side.starts_with("ABORT") or side == "too late")
-    mark = if not has_warning and turns_band_red(key, model) { "!" } else { "" }
+    may_abort = model.possible_grounds().any(ground => turns_band_red(key, model, ground))
+    mark = if not has_warning and may_abort { "!" } else { "" }
     expect lines[row] == "{key} {name}{mark} {weak} / {strong}"
   }
 
@@ -91,18 +92,18 @@ fn check_choices(frame: Frame, model: Model) {
 
 // Presses the key in the model, and flies the strongest pull on through the ground, until it stops
 // or the weakest has left.
-fn turns_band_red(key: Char, model: Model) -> Bool {
+fn turns_band_red(key: Char, model: Model, ground: Ground) -> Bool {
   var pressed = copy model, headlong = model.reported()
   pressed.press(key)
   (place, arrival) = (model.site, model.now() + model.site.delay)
-  weak = pressed.supposing(place.weakest_pull(), arrival + 1200)
+  weak = pressed.weak_track(arrival + 1200)
   for time in model.report_time()..weak.count(state => not state.has_left()) {
     if time > arrival and headlong.is_holding() { break }
     headlong = headlong.after_second_headlong(
       place,
       pressed.arriving(time),
       place.strongest_pull(),
-      :smooth,
+      ground,
     ) else return true
   }
 
@@ -114,7 +115,8 @@ fn what_comes_of(key: Char, model: Model, pull: Pull) -> Text {
   var pressed = copy model
   pressed.press(key)
   arrival = model.now() + model.site.delay
-  track = pressed.supposing(pull, arrival + 1200)
+  ground: Ground = if model.reported().ground == :rough { :rough } else { :smooth }
+  track = pressed.supposing(pull, ground, arrival + 1200)
   is_retreating = model.sent.any(order => order.time == model.now() and order.key == 'r')
   if track[arrival].has_left() or is_retreating { return "too late" }
 
@@ -130,6 +132,7 @@ fn what_comes_of(key: Char, model: Model, pull: Pull) -> Text {
       if end.fuel > needed { "save the site" } else { "end the mission" }
     }
     :leaving(:too_fast) => "ABORT, too fast"
+    :leaving(:too_rough) => "ABORT, rough"
     :leaving(:low_fuel) => "ABORT, low fuel"
   }
 }
@@ -145,7 +148,7 @@ fn check_panels(frame: Frame, model: Model) {
 test "the planned flights reach every outcome, and one lasts over an hour" {
   ends = flights.plans().map(plan => plan.fly(9999, (_, _) => {}).model)
   expect ends.map(model => model.real().outcome())
-    is [some(:too_fast), some(:touched(_)), some(:retreated), some(:low_fuel)]
+    is [some(:too_fast), some(:touched(_)), some(:retreated), some(:low_fuel), some(:too_rough)]
   expect ends.any(model => model.now() > 3600)
 }
 

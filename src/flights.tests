@@ -42,14 +42,33 @@ pub fn Model.press(edit self, key: Char) {
 }
 
 // The track from the release to `until`, had the pull been steady since the last report.
-pub fn Model.supposing(self, pull: Pull, until: Seconds) -> List<Probe> {
+pub fn Model.supposing(self, pull: Pull, ground: Ground, until: Seconds) -> List<Probe> {
   var track = copy @track[..@report_time() + 1]
   for time in @report_time()..until {
-    track.push(track[time].after_second(@site, @arriving(time), pull, :smooth))
+    track.push(track[time].after_second(@site, @arriving(time), pull, ground))
   }
 
   track
 }
+
+// The kinds of ground that the last report allows, smoothest first.
+pub fn Model.possible_grounds(self) -> List<Ground> {
+  if @reported().ground is some(seen) { [seen] } else { [:smooth, :rough] }
+}
+
+// Of the tracks that the last report allows, the one that leaves last.
+pub fn Model.weak_track(self, until: Seconds) -> List<Probe> {
+  tracks = @possible_grounds().map(ground => @supposing(@site.weakest_pull(), ground, until))
+  tracks.max_by(track => seconds_aloft(track)) else panic("there's always some ground")
+}
+
+// The one that leaves first.
+pub fn Model.strong_track(self, until: Seconds) -> List<Probe> {
+  tracks = @possible_grounds().map(ground => @supposing(@site.strongest_pull(), ground, until))
+  tracks.min_by(track => seconds_aloft(track)) else panic("there's always some ground")
+}
+
+pub fn seconds_aloft(track: [Probe]) -> Size { track.count(state => not state.has_left()) }
 
 // A row of `size` cells, with each command in the one that `cell_of` gives it, if any. Where
 // several share a cell, its letter has to say what a probe would do once it had obeyed them all.
@@ -90,6 +109,7 @@ pub fn plans() -> List<Plan> {
     Plan { site: :flats, orders: [(340, "h"), (420, "p"), (150, "h"), (400, "p")] },
     Plan { site: :crater, orders: [(0, "hp"), (31, "ph"), (7, "hh"), (200, "p"), (90, "rp")] },
     Plan { site: :chimney, orders: [(300, "h")] },
+    Plan { site: :flats, seed: 7, ground: :rough, orders: [(380, "h"), (460, "p")] },
   ]
 }
 

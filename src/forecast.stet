@@ -1,9 +1,9 @@
 // The prediction. It flies the last report forward through the commands that were sent, once under
 // the site's weakest pull and once under its strongest. The real probe is between the two.
+// Until a report shows the ground, the first flies over smooth ground and the second over rough.
 import ./asteroid { Ground }
 import ./control { Control }
 import ./probe { Command, Outcome, Probe }
-import ./site { Site }
 import ./units { Micrometers, Pull, Seconds }
 
 // The strong flight may touch down where a slower probe goes on to abort. So `headlong` flies on
@@ -23,7 +23,7 @@ pub spec fn Estimate.contains(self, real: Probe) -> Bool {
 spec fn Estimate.warns_of(self, real: Probe) -> Bool {
   headlong = @headlong else return true
   match real.mode {
-    :leaving(:too_fast | :low_fuel) => false
+    :leaving(:too_fast | :too_rough | :low_fuel) => false
     :leaving(_) => true
     :falling | :hovering => not headlong.has_left() and headlong.is_ahead_of(real)
   }
@@ -38,35 +38,38 @@ spec fn never_narrows(estimates: [Estimate]) -> Bool {
   }
 }
 
-fn Estimate.after_second(self, site: Site, commands: [Command]) -> Estimate {
+fn Estimate.after_second(self, known: Control, commands: [Command]) -> Estimate {
+  (site, smoothest, roughest) = (known.site, known.smoothest_ground(), known.roughest_ground())
   Estimate {
-    weak: @weak.after_second(site, commands, site.weakest_pull(), :smooth),
-    strong: @strong.after_second(site, commands, site.strongest_pull(), :smooth),
-    headlong: @headlong?.after_second_headlong(site, commands, site.strongest_pull(), :smooth),
+    weak: @weak.after_second(site, commands, site.weakest_pull(), smoothest),
+    strong: @strong.after_second(site, commands, site.strongest_pull(), roughest),
+    headlong: @headlong?.after_second_headlong(site, commands, site.strongest_pull(), roughest),
   }
 }
 
 spec fn follows_commands(estimates: [Estimate], start: Int, known: Control) -> Bool {
   every i in 1..estimates.size {
     known.arriving(start + i - 1) returns _
-      and estimates[i - 1].after_second(known.site, known.arriving(start + i - 1)) returns _
-      and estimates[i] == estimates[i - 1].after_second(known.site, known.arriving(start + i - 1))
+      and estimates[i - 1].after_second(known, known.arriving(start + i - 1)) returns _
+      and estimates[i] == estimates[i - 1].after_second(known, known.arriving(start + i - 1))
   }
 }
 
-// An estimate that holds the real probe still holds it a second later, whatever the pull.
+// An estimate that holds the real probe still holds it a second later, whatever the pull, and on
+// any ground that the reports allow.
 pub proof fn still_contains(
   estimate: Estimate,
   real: Probe,
-  site: Site,
+  known: Control,
   commands: [Command],
   pull: Pull,
   ground: Ground,
 ) {
-  require estimate.contains(real), site.allows(pull)
+  require estimate.contains(real), known.site.allows(pull)
+  require known.ground() is none or known.ground() == ground
 
-  claim estimate.after_second(site, commands)
-    .contains(real.after_second(site, commands, pull, ground))
+  claim estimate.after_second(known, commands)
+    .contains(real.after_second(known.site, commands, pull, ground))
 }
 
 // Has an estimate for each second from `start`, which is the time of the last report.
@@ -96,12 +99,13 @@ pub fn Forecast.new(known: Control, until: Seconds) -> Forecast {
       known.arriving(time),
       estimate.strong,
       site.strongest_pull(),
+      known.roughest_ground(),
       estimate.weak,
       site.weakest_pull(),
-      :smooth,
+      known.smoothest_ground(),
     )
 
-    estimate = estimate.after_second(known.site, known.arriving(time))
+    estimate = estimate.after_second(known, known.arriving(time))
     estimates.push(estimate)
   }
 
@@ -126,22 +130,27 @@ pub type Prospect =
   | too_late           // The probe leaves before the command arrives.
 
 // What would come of sending this command now and nothing after it, under the weakest pull and
-// under the strongest.
+// under the strongest. Both suppose smooth ground until a report says rough.
 pub fn prospects(known: Control, command: Command) -> (Prospect, Prospect) {
-  (site, arrival) = (known.site, known.now + known.site.delay)
-  estimate = Forecast.new(known, arrival).at(arrival)
-  ahead = known.arriving(arrival)
   (
-    prospect(site, estimate.weak.after_commands(ahead), command, site.weakest_pull()),
-    prospect(site, estimate.strong.after_commands(ahead), command, site.strongest_pull()),
+    prospect(known, command, known.site.weakest_pull()),
+    prospect(known, command, known.site.strongest_pull()),
   )
 }
 
-fn prospect(site: Site, on_arrival: Probe, command: Command, pull: Pull) -> Prospect {
+fn prospect(known: Control, command: Command, pull: Pull) -> Prospect {
+  (site, ground) = (known.site, known.smoothest_ground())
+  (report, arrival) = (known.last_report(), known.now + site.delay)
+  var flying = report.probe
+  for time in report.time..arrival {
+    flying = flying.after_second(site, known.arriving(time), pull, ground)
+  }
+
+  on_arrival = flying.after_commands(known.arriving(arrival))
   if on_arrival.has_left() { return :too_late }
 
   // A fall ends at the ground, and braking ends in a hold.
-  var flying = on_arrival.after_second(site, [command], pull, :smooth)
+  flying = on_arrival.after_second(site, [command], pull, ground)
   loop {
     if flying.outcome() == :retreated and not site.can_be_tried_on(flying.fuel) {
       return :retreats_for_good
@@ -149,7 +158,7 @@ fn prospect(site: Site, on_arrival: Probe, command: Command, pull: Pull) -> Pros
 
     if flying.outcome() is some(outcome) { return :leaves(outcome) }
     if flying.is_holding() { return :holds(flying.height) }
-    flying = flying.after_second(site, [], pull, :smooth)
+    flying = flying.after_second(site, [], pull, ground)
   }
 }
 
@@ -170,13 +179,15 @@ pub fn Choice.new(known: Control, command: Command) -> Choice {
   Choice { command, weak, strong, is_marked }
 }
 
-fn Prospect.is_warning(self) -> Bool { self is :leaves(:too_fast | :low_fuel) | :too_late }
+fn Prospect.is_warning(self) -> Bool {
+  self is :leaves(:too_fast | :too_rough | :low_fuel) | :too_late
+}
 
 // The row shows no ABORT, no "too late" and no mark.
 pub spec fn Choice.looks_safe(self) -> Bool {
   not @is_marked
-    and @weak is not :leaves(:too_fast | :low_fuel) | :too_late
-    and @strong is not :leaves(:too_fast | :low_fuel) | :too_late
+    and @weak is not :leaves(:too_fast | :too_rough | :low_fuel) | :too_late
+    and @strong is not :leaves(:too_fast | :too_rough | :low_fuel) | :too_late
 }
 
 // The prediction if this command is sent now and nothing after it. It starts once the command has
@@ -196,7 +207,7 @@ pub fn Forecast.if_sent(known: Control, command: Command) -> Forecast {
     invariant estimates.size > 0 and estimates[estimates.size - 1] == estimate
     invariant follows_commands(estimates, start, known)
 
-    estimate = estimate.after_second(known.site, [])
+    estimate = estimate.after_second(known, [])
     estimates.push(estimate)
   }
 
@@ -206,7 +217,7 @@ pub fn Forecast.if_sent(known: Control, command: Command) -> Forecast {
 fn after_arrival(known: Control, command: Command) -> Estimate {
   arrival = known.now + known.site.delay
   on_arrival = Forecast.new(known, arrival).at(arrival)
-  on_arrival.after_second(known.site, known.arriving(arrival) + [command])
+  on_arrival.after_second(known, known.arriving(arrival) + [command])
 }
 
 // No probe is faster than the headlong one, or leaves later than the weak one.

@@ -1,3 +1,4 @@
+import ./site { Site }
 import ./units { kilogram, meter }
 
 // Mission control at Heron Flats, with only the report of the release.

@@ -29,6 +29,11 @@ fn Flight.panel_shows(edit self, title: Str, words: Str) -> Bool {
   Panel(@player.frame(), title).lines().any(line => line.contains(words))
 }
 
+fn Flight.choices_at(edit self, time: Seconds) -> List<Text> {
+  @wait_until(time)
+  Panel(@player.frame(), "If you send now").lines()
+}
+
 test "the ground shows when its report arrives" {
   (ground, words) = each((Ground.smooth, "ground smooth"), (Ground.rough, "ground ROUGH"))
   var flight = hovering_from(at(8, 40), ground)
@@ -94,4 +99,43 @@ test "the replay keeps quiet about ground that the camera never saw" {
     expect screen.count("ground") == 2 and screen.count("ground unseen") == 2
     flight.player.app.apply(:move_replay(15))
   }
+}
+
+test "once a report says smooth, a drop that rough ground would refuse isn't marked" {
+  var flight = hovering_from(at(8, 40), :smooth)
+  expect flight.choices_at(at(16, 0))[0] == "p proceed 75 g at 15 cm/s / 69 g at 16 cm/s"
+  expect not flight.shows("!")
+  flight.finish(at(16, 0), "p")
+  flight.player.press("\r\r")
+  expect flight.panel_shows("Mission log", "touched at 15 cm/s, got 74 g 39.3 kg left")
+}
+
+test "a drop to unseen ground is marked, and only its report tells the two kinds apart" {
+  var both = Ground.all.map(ground => hovering_from(at(8, 20), ground))
+  for edit flight in both {
+    rows = flight.choices_at(at(16, 0))
+    expect flight.shows("ground unseen")
+    expect rows[0] == "p proceed! 47 g at 22 cm/s / 35 g at 25 cm/s"
+    expect rows.count(row => row.has('!')) == 1
+    flight.send("p")
+  }
+
+  for time in at(16, 0)..=at(22, 0) {
+    for edit flight in both { flight.wait_until(time) }
+    (smooth, rough) = (both[0].player.frame(), both[1].player.frame())
+    expect (smooth.runs() == rough.runs()) == (time < at(22, 0))
+  }
+}
+
+test "that drop gets a sample from smooth ground, and loses the site on rough" {
+  (ground, ending) = each(
+    (Ground.smooth, "it touched at 23 cm/s, got 43 g."),
+    (Ground.rough, "At T+21:37 it aborted, rough ground. You heard at T+23:45."),
+  )
+  var flight = hovering_from(at(8, 20), ground)
+  flight.finish(at(16, 0), "p")
+  flight.player.press("\r")
+  expect flight.shows(ending)
+  flight.player.press("\r")
+  expect flight.shows("Site 2 of 3: Kettle Crater")
 }

@@ -7,15 +7,6 @@ import ./site { Site }
 import ./units { Grams, centimeters, clock, kilograms, meters }
 import ./wording { abort_mark, commanded, muted, predicted, reported }
 
-const probe_picture = ["", "      ▦▦▦─▟█▙─▦▦▦", "          ▞╿▚", ""]
-
-const asteroid_picture = [
-  "     ▁▂▃▄▅▅▄▄▃▃▄▃▂▁",
-  "  ▂▅███▓▒▓█████████▇▄▁",
-  " ▟█████████▓▒░▒▓██████▙",
-  " ▜██▓▒▓█████▓▓███▓▒▓██▛",
-]
-
 table explanation(command: Command) -> Str {
   :proceed => "Fall, faster and faster. This burns almost nothing."
   :hover   => "Brake slowly on 1.2 kg a minute, then hold on about 0.3."
@@ -31,11 +22,10 @@ table verdict(collected: Grams) -> Str {
 }
 
 pub fn briefing(game: Mission, site: Site) {
-  ui.row(() => {
-    site_facts(game, site)
-    ui.column(width: :fixed(25), () => {
-      for line in probe_picture { ui.label(line, style: commanded) }
-      for line in asteroid_picture { ui.label(line, style: muted) }
+  ui.panel("Site {Int(site) + 1} of {Site.all.size}: {site.title}", padding: (1, 0), () => {
+    ui.row(() => {
+      ui.column(width: :fixed(51), () => site_facts(game, site))
+      ui.column(() => safety_limits())
     })
   })
 
@@ -43,21 +33,23 @@ pub fn briefing(game: Mission, site: Site) {
 }
 
 fn site_facts(game: Mission, site: Site) {
-  title = "Site {Int(site) + 1} of {Site.all.size}: {site.title}"
   sample = "{site.full_sample} g at up to {centimeters(gentle_touch)} cm/s, less if harder"
   fuel = "{kilograms(game.fuel())} kg left, and leaving takes {kilograms(escape_burn)} kg"
   later_needs =
     Site.all[Int(site) + 1..].map(later => "{later.title} {kilograms(later.landing_fuel())} kg")
-  ui.panel(title, width: :fill, padding: (1, 0), () => {
-    ui.label("Signals   {clock(site.delay)} each way")
-    ui.label("Pull      known to within {(100 * site.spread).ceil_div(site.usual_pull)}%")
-    ui.label("Sample    {sample}")
-    ui.label("Fuel      {fuel}")
-    ui.label("Needs     more than {kilograms(site.landing_fuel())} kg for each attempt here")
-    if not later_needs.is_empty() { ui.label("          {later_needs.join(", ")}") }
-    ui.label("The probe aborts, and the site is lost, if it's")
-    for limit in wording.safety_limits() { ui.label("• {limit}") }
-  })
+  ui.label("Signals   {clock(site.delay)} each way")
+  ui.label("Pull      known to within {(100 * site.spread).ceil_div(site.usual_pull)}%")
+  ui.label("Sample    {sample}")
+  ui.label("Fuel      {fuel}")
+  ui.label("Needs     more than {kilograms(site.landing_fuel())} kg for each attempt here")
+  if not later_needs.is_empty() { ui.label("          {later_needs.join(", ")}") }
+}
+
+fn safety_limits() {
+  ui.label("The probe aborts, and the")
+  ui.label("site is lost, if it's")
+  for limit in wording.safety_limits() { ui.label("• {limit}") }
+  ui.label("  {wording.rough_limit_ending}")
 }
 
 fn instructions(site: Site) {

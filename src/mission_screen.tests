@@ -32,11 +32,17 @@ test "each briefing gives its site's figures, and the limits that the probe will
     "Fuel {fuel} kg left, and leaving takes 1.0 kg",
   ]
   limits: List<Text> = [
-    "The probe aborts, and the site is lost, if it's",
+    "The probe aborts, and the",
+    "site is lost, if it's",
     "• over 30 cm/s under 20 m",
     "• down to 2.0 kg of fuel",
+    "• over 15 cm/s under 5 m",
+    "above rough ground",
   ]
-  expect Panel(player.frame(), title).lines() == facts + needs + limits
+  rows = Panel(player.frame(), title).rows
+  left = Panel { rows: rows.map(row => copy row[..52]) }.lines()
+  expect left.filter(line => not line.is_empty()) == facts + needs
+  expect Panel { rows: rows.map(row => copy row[52..]) }.lines() == limits
   expect not player.screen().contains("…")
 }
 

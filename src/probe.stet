@@ -4,10 +4,13 @@ import ./site { Site }
 import ./units { Grams, Micrometers, Milligrams, Pull, Speed, cm_per_second, kilogram, meter }
 
 // The announced safety limits. The probe aborts if it's over `speed_limit` while it's under
-// `slow_zone`, or if its fuel is down to `fuel_reserve`.
+// `slow_zone`, or if its fuel is down to `fuel_reserve`. Above rough ground, it also aborts if it's
+// over `rough_speed_limit` while it's under `rough_zone`.
 pub const slow_zone = 20 * meter
 pub const speed_limit = 30 * cm_per_second
 pub const fuel_reserve = 2 * kilogram
+pub const rough_zone = 5 * meter
+pub const rough_speed_limit = 15 * cm_per_second
 
 // The camera sees the ground from under this height.
 pub const camera_range = 20 * meter
@@ -32,7 +35,7 @@ const braking_burn: Milligrams = 20_000
 pub type Command = proceed | hover | retreat
 
 // Why the probe left.
-pub type Outcome = touched(Speed) | retreated | too_fast | low_fuel
+pub type Outcome = touched(Speed) | retreated | too_fast | too_rough | low_fuel
 
 pub type Mode = falling | hovering | leaving(Outcome)
 
@@ -55,7 +58,7 @@ pub fn Probe.outcome(self) -> Outcome? {
 
 pub fn Probe.has_left(self) -> Bool { @mode is :leaving(_) }
 
-pub fn Probe.has_aborted(self) -> Bool { @mode is :leaving(:too_fast | :low_fuel) }
+pub fn Probe.has_aborted(self) -> Bool { @mode is :leaving(:too_fast | :too_rough | :low_fuel) }
 
 // Whether it has finished braking, and now only drifts.
 pub fn Probe.is_holding(self) -> Bool { @mode is :hovering and @speed < cm_per_second }
@@ -63,10 +66,18 @@ pub fn Probe.is_holding(self) -> Bool { @mode is :hovering and @speed < cm_per_s
 // The limits as the screens announce them.
 spec fn Probe.is_speeding(self) -> Bool { @height < 20_000_000 and @speed > 300_000 }
 
-pub spec fn Probe.is_safe(self) -> Bool {
+spec fn Probe.is_too_fast_for(self, ground: Ground) -> Bool {
+  ground is :rough and @height < 5_000_000 and @speed > 150_000
+}
+
+pub spec fn Probe.is_safe(self, ground: Ground) -> Bool {
   match @mode {
-    :falling | :hovering => @height > 0 and not @is_speeding() and @fuel > 2_000_000
-    :leaving(:touched(speed)) => speed <= 300_000 and @fuel > 0
+    :falling | :hovering => {
+      @height > 0 and not @is_speeding() and not @is_too_fast_for(ground) and @fuel > 2_000_000
+    }
+    :leaving(:touched(speed)) =>
+      speed <= (if ground is :rough { 150_000 } else { 300_000 }) and @fuel > 0
+    :leaving(:too_rough) => ground is :rough and @fuel > 0
     :leaving(_) => @fuel > 0
   }
 }
@@ -80,7 +91,7 @@ pub fn Probe.after_second(
   pull: Pull,
   ground: Ground,
 ) -> Probe {
-  claim if @is_safe() and site.allows(pull) { result.is_safe() }
+  claim if @is_safe(ground) and site.allows(pull) { result.is_safe(ground) }
   claim if @has_left() { result.mode == @mode }
   claim if result.height < 20_000_000 { result.ground == ground } else { result.ground == @ground }
 
@@ -90,6 +101,7 @@ pub fn Probe.after_second(
     match result.mode {
       :leaving(:retreated) => commands.has(:retreat)
       :leaving(:too_fast) => unchecked.is_speeding()
+      :leaving(:too_rough) => unchecked.is_too_fast_for(ground) and not unchecked.is_speeding()
       :leaving(:low_fuel) => unchecked.fuel <= 2_000_000
       :leaving(:touched(speed)) => unchecked.height == 0 and speed == unchecked.speed
       :falling | :hovering => result == unchecked
@@ -97,7 +109,7 @@ pub fn Probe.after_second(
   }
 
   next = @after_commands(commands).moved(site, pull, ground)
-  if next.reason_to_leave() is some(outcome) { next.leaving(outcome) } else { next }
+  if next.reason_to_leave(ground) is some(outcome) { next.leaving(outcome) } else { next }
 }
 
 // Like `after_second`, for a probe that the ground doesn't stop. Returns none if it's past a limit.
@@ -110,7 +122,11 @@ pub fn Probe.after_second_headlong(
 ) -> Probe? {
   next = @after_commands(commands).moved(site, pull, ground)
   if next.has_left() { return next }
-  if next.reason_to_leave() == :too_fast or next.fuel <= fuel_reserve { none } else { next }
+  if next.reason_to_leave(ground) is some(:too_fast | :too_rough) or next.fuel <= fuel_reserve {
+    none
+  } else {
+    next
+  }
 }
 
 pub fn Probe.after_commands(self, commands: [Command]) -> Probe {
@@ -165,10 +181,11 @@ fn Probe.burn(self, pull: Pull) -> Milligrams {
   }
 }
 
-// The speed limit comes first, so reaching the ground too fast collects nothing.
-fn Probe.reason_to_leave(self) -> Outcome? {
+// The speed limits come first, so reaching the ground too fast collects nothing.
+fn Probe.reason_to_leave(self, ground: Ground) -> Outcome? {
   if @has_left() { return none }
   if @height < slow_zone and @speed > speed_limit { return :too_fast }
+  if ground is :rough and @height < rough_zone and @speed > rough_speed_limit { return :too_rough }
   if @height == 0 { return :touched(@speed) }
   if @fuel <= fuel_reserve { return :low_fuel }
   none
@@ -184,22 +201,24 @@ pub spec fn Probe.is_ahead_of(self, other: Probe) -> Bool {
   @mode == other.mode and @height <= other.height and @speed >= other.speed and @fuel <= other.fuel
 }
 
-// Under the same commands, a stronger pull keeps a probe ahead, and its lead in height never
-// shrinks. That's why two flights are enough to bound all the others.
+// Under the same commands, a stronger pull over ground that's no smoother keeps a probe ahead, and
+// its lead in height never shrinks. That's why two flights are enough to bound all the others.
 pub proof fn stronger_pull_stays_ahead(
   site: Site,
   commands: [Command],
   ahead: Probe,
   stronger: Pull,
+  rougher: Ground,
   behind: Probe,
   weaker: Pull,
-  ground: Ground,
+  smoother: Ground,
 ) {
   require ahead.is_ahead_of(behind)
   require site.allows(stronger), site.allows(weaker), stronger >= weaker
+  require rougher is :rough or smoother is :smooth
 
-  spec first = ahead.after_second(site, commands, stronger, ground)
-  spec second = behind.after_second(site, commands, weaker, ground)
+  spec first = ahead.after_second(site, commands, stronger, rougher)
+  spec second = behind.after_second(site, commands, weaker, smoother)
   claim first.is_ahead_of(second)
   claim first.has_left() or second.height - first.height >= behind.height - ahead.height
 }

@@ -81,3 +81,29 @@ test "it remembers the ground after it has climbed away" {
   gone = falling(19 * meter, 0).flown([], 1, :rough).flown([:retreat], 60, :rough)
   expect gone.height > 40 * meter and gone.ground == :rough
 }
+
+test "above rough ground, the limit is 15 cm/s under 5 m" {
+  (height, speed, aborts) = each(
+    (5_000_000, 151_000, false),
+    (4_999_999, 151_000, true),
+    (4_900_000, 151_000, true),
+    (4_900_000, 150_001, true),
+    (4_900_000, 150_000, false),
+  )
+  before = falling(height + speed, speed - 1200)
+  outcome = before.after_second(:chimney, [], 1200, :rough).outcome()
+  expect if aborts { outcome == :too_rough } else { outcome is none }
+  expect before.after_second(:chimney, [], 1200, :smooth).outcome() is none
+}
+
+test "in one second, 30 cm/s comes first, then rough ground, then a touch, and then fuel" {
+  expect falling(5_100_000, 299_000).after_second(:chimney, [], 1500, :rough).outcome() == :too_fast
+  (height, speed, outcome) = each(
+    (1000, 300_000, Outcome.too_fast),
+    (1000, 150_000, Outcome.too_rough),
+    (1000, 149_000, Outcome.touched(150_000)),
+    (meter, 149_000, Outcome.low_fuel),
+  )
+  expect Probe { ..falling(height, speed), fuel: 2_000_001 }.flown([], 1, :rough).outcome()
+    == outcome
+}

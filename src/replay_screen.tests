@@ -20,10 +20,7 @@ fn check_ground(panel: Panel, state: Probe) {
 fn check_knowledge(frame: Frame, then: Model) {
   panel = Panel(frame, "What you knew")
   (now, report) = (then.now(), then.reported())
-  estimate = Estimate {
-    weak: then.supposing(then.site.weakest_pull(), now)[now],
-    strong: then.supposing(then.site.strongest_pull(), now)[now],
-  }
+  estimate = Estimate { weak: then.weak_track(now)[now], strong: then.strong_track(now)[now] }
 
   expect panel.lines().last_items(5) == [
     wording.activity(report, then.site),

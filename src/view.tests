@@ -30,6 +30,8 @@ test "the panels show the last report, the prediction and the safety limits" {
       "2:00 ago  45.0 kg",
       "over 30 cm/s under 20 m",
       "down to 2.0 kg of fuel",
+      "over 15 cm/s under 5 m",
+      "above rough ground",
     )
   )
   expect not screen.contains("…")

@@ -3,9 +3,11 @@ import extra/tui { Style }
 import ./asteroid { Ground }
 import ./control { Transmission }
 import ./forecast { Estimate, Prospect }
-import ./probe { Command, Outcome, Probe, fuel_reserve, slow_zone, speed_limit }
+import ./probe {
+  Command, Outcome, Probe, fuel_reserve, rough_speed_limit, rough_zone, slow_zone, speed_limit,
+}
 import ./site { Site }
-import ./units { centimeters, centimeters_rounded_up, kilograms, meters }
+import ./units { centimeters, centimeters_rounded_up, kilograms, meter, meters }
 
 pub const reported = Style { color: :green }
 pub const predicted = Style { color: :cyan }
@@ -29,12 +31,16 @@ pub fn in_drawing_order(oldest_first: [Transmission]) -> List<Transmission> {
   oldest_first.sorted_by(signal => signal.command is :retreat)
 }
 
+// The last one needs `rough_limit_ending` on the line below it.
 pub fn safety_limits() -> List<Text> {
   [
     "over {centimeters(speed_limit)} cm/s under {meters(slow_zone)} m",
     "down to {kilograms(fuel_reserve)} kg of fuel",
+    "over {centimeters(rough_speed_limit)} cm/s under {rough_zone / meter} m",
   ]
 }
+
+pub const rough_limit_ending = "above rough ground"
 
 pub table camera(seen: Ground?) -> Str {
   none          => "ground unseen"
@@ -57,14 +63,15 @@ pub fn outcome(reason: Outcome, site: Site) -> Text {
     }
     :retreated => "retreated"
     :too_fast => "aborted, too fast"
+    :too_rough => "aborted, rough ground"
     :low_fuel => "aborted, low on fuel"
   }
 }
 
 pub table outcome_style(reason: Outcome) -> Style {
-  :touched(_)            => reported
-  :retreated             => commanded
-  :too_fast or :low_fuel => alarming
+  :touched(_)                          => reported
+  :retreated                           => commanded
+  :too_fast or :too_rough or :low_fuel => alarming
 }
 
 pub fn prospect(expected: Prospect, site: Site) -> (Text, Style) {
@@ -75,6 +82,7 @@ pub fn prospect(expected: Prospect, site: Site) -> (Text, Style) {
     }
     :leaves(:retreated) => ("save the site", predicted)
     :leaves(:too_fast) => ("ABORT, too fast", alarming)
+    :leaves(:too_rough) => ("ABORT, rough", alarming)
     :leaves(:low_fuel) => ("ABORT, low fuel", alarming)
     :retreats_for_good => ("end the mission", alarming)
     :too_late => ("too late", muted)

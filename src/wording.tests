@@ -23,6 +23,7 @@ test "each thing that the probe does has its own words" {
     (Mode.leaving(:touched(190_000)), 0, "touched at 19 cm/s, got 55 g"),
     (Mode.leaving(:retreated), 0, "retreated"),
     (Mode.leaving(:too_fast), 0, "aborted, too fast"),
+    (Mode.leaving(:too_rough), 0, "aborted, rough ground"),
     (Mode.leaving(:low_fuel), 0, "aborted, low on fuel"),
   )
   expect activity(Probe { ..low, mode, speed }, :flats) == words
