@@ -138,7 +138,7 @@ test "the least fuel on which a hover looks safe is enough, where it may touch w
   }
 
   (weak, strong) = forecast.prospects(Control.new(:flats, reported), :hover)
-  expect weak is :holds(_) and strong is :leaves(:touched(_))
+  expect weak is :holds(_) and strong is :leaves(:touched(_, _))
   check_edge(:flats, :hover, full_tank, 2_000_001, fuel => Probe { ..reported, fuel })
 }
 

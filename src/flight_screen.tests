@@ -124,8 +124,8 @@ fn what_comes_of(key: Char, model: Model, pull: Pull) -> Text {
     else panic("no fall takes 20 minutes")
   match end.mode {
     :falling | :hovering => "stop at {meters(end.height)} m"
-    :leaving(:touched(speed)) => {
-      "{Outcome.touched(speed).sample(model.site)} g at {(speed + 9999) / 10_000} cm/s"
+    :leaving(:touched(speed, _)) => {
+      "{Outcome.touched(speed, ground).sample(model.site)} g at {(speed + 9999) / 10_000} cm/s"
     }
     :leaving(:retreated) => {
       needed = [4_000_000, 5_000_000, 6_000_000][Int(model.site)]
@@ -147,8 +147,14 @@ fn check_panels(frame: Frame, model: Model) {
 
 test "the planned flights reach every outcome, and one lasts over an hour" {
   ends = flights.plans().map(plan => plan.fly(9999, (_, _) => {}).model)
-  expect ends.map(model => model.real().outcome())
-    is [some(:too_fast), some(:touched(_)), some(:retreated), some(:low_fuel), some(:too_rough)]
+  expect ends.map(model => model.real().outcome()) is [
+    some(:too_fast),
+    some(:touched(_, :smooth)),
+    some(:retreated),
+    some(:low_fuel),
+    some(:too_rough),
+    some(:touched(_, :rough)),
+  ]
   expect ends.any(model => model.now() > 3600)
 }
 

@@ -110,6 +110,7 @@ pub fn plans() -> List<Plan> {
     Plan { site: :crater, orders: [(0, "hp"), (31, "ph"), (7, "hh"), (200, "p"), (90, "rp")] },
     Plan { site: :chimney, orders: [(300, "h")] },
     Plan { site: :flats, seed: 7, ground: :rough, orders: [(380, "h"), (460, "p")] },
+    Plan { site: :flats, seed: 7, ground: :rough, orders: [(400, "h"), (440, "p")] },
   ]
 }
 

@@ -139,3 +139,12 @@ test "that drop gets a sample from smooth ground, and loses the site on rough" {
   flight.player.press("\r")
   expect flight.shows("Site 2 of 3: Kettle Crater")
 }
+
+test "once a report says rough, the columns halve the sample or abort, and the log says why" {
+  var flight = hovering_from(at(8, 40), :rough)
+  expect flight.choices_at(at(16, 0))[0] == "p proceed 37 g at 15 cm/s / ABORT, rough"
+  flight.finish(at(16, 0), "p")
+  expect flight.shows("touched at 15 cm/s, got 37 g. The attempt is over.")
+  flight.player.press("\r\r")
+  expect flight.panel_shows("Mission log: 37 g", "touched at 15 cm/s, got 37 g on rough ground")
+}

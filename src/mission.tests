@@ -82,7 +82,7 @@ fn cheapest_landing(place: Site) -> Milligrams? {
 
       var dropping = braking
       while not dropping.has_left() { dropping = dropping.after_weak_second(place, :proceed) }
-      if dropping.outcome() is some(:touched(_)) { costs.push(full_tank - dropping.fuel) }
+      if dropping.outcome() is some(:touched(_, _)) { costs.push(full_tank - dropping.fuel) }
     }
 
     falling = falling.after_weak_second(place, :proceed)

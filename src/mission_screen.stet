@@ -117,9 +117,10 @@ fn log(game: Mission) {
   ui.panel("Mission log: {game.collected()} g aboard", padding: (1, 0), () => {
     ui.scroll_list("log", game.log.size, follows_end: true, takes_focus: false, index => {
       entry = game.log[index]
-      outcome = wording.outcome(entry.outcome, entry.site)
+      var outcome = wording.outcome(entry.outcome, entry.site)
+      if entry.outcome is :touched(_, :rough) { outcome.add(" on rough ground") }
       ui.label(
-        "{entry.site.title.pad_end(16)}{outcome.pad_end(34)}{kilograms(entry.fuel_left)} kg left",
+        "{entry.site.title.pad_end(16)}{outcome.pad_end(47)}{kilograms(entry.fuel_left)} kg left",
         style: wording.outcome_style(entry.outcome),
       )
     })

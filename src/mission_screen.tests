@@ -3,7 +3,7 @@ import ./control { Control }
 import ./flights { Flight }
 import ./panels { Panel }
 import ./player { Player }
-import ./probe { Probe }
+import ./probe { Outcome, Probe }
 import ./units { Milligrams }
 import ./view
 
@@ -59,16 +59,21 @@ test "the log keeps each attempt's own outcome and fuel" {
 
 // What follows the replay, once every site up to this one has been touched.
 fn screen_after_touch(place: Site, fuel: Milligrams) -> Text {
-  var game = Mission.new(1), session = ui.Session.new((80, 24))
+  var game = Mission.new(1)
   for touched in Site.all[..Int(place) + 1] {
     game.record(Control.new(touched, Probe {
       height: 0,
       speed: 0,
       fuel,
-      mode: :leaving(:touched(1)),
+      mode: :leaving(:touched(1, :smooth)),
     }))
   }
 
+  screen_of(game)
+}
+
+fn screen_of(game: Mission) -> Text {
+  var session = ui.Session.new((80, 24))
   scene = Scene { subject: :between_attempts(game), pace: :normal, is_paused: false }
   session.render((edit provider) => with ui.View = edit provider { _ = view.show(scene) }).text()
 }
@@ -84,4 +89,18 @@ test "the mission goes on only with more fuel than the next site needs" {
   screen = screen_after_touch(place, fuel)
   expect screen.contains(title)
   expect if reason.is_empty() { not screen.contains(" needs ") } else { screen.contains(reason) }
+}
+
+test "the log's longest line fits, even when the log scrolls" {
+  var game = Mission.new(1)
+  for outcome in List.filled(20, Outcome.retreated) + [Outcome.touched(150_000, :rough)] {
+    game.record(Control.new(:chimney, Probe {
+      height: 0,
+      speed: 0,
+      fuel: 12_300_000,
+      mode: :leaving(outcome),
+    }))
+  }
+
+  expect screen_of(game).contains("touched at 15 cm/s, got 125 g on rough ground  12.3 kg left")
 }

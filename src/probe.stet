@@ -35,7 +35,7 @@ const braking_burn: Milligrams = 20_000
 pub type Command = proceed | hover | retreat
 
 // Why the probe left.
-pub type Outcome = touched(Speed) | retreated | too_fast | too_rough | low_fuel
+pub type Outcome = touched(Speed, Ground) | retreated | too_fast | too_rough | low_fuel
 
 pub type Mode = falling | hovering | leaving(Outcome)
 
@@ -75,8 +75,8 @@ pub spec fn Probe.is_safe(self, ground: Ground) -> Bool {
     :falling | :hovering => {
       @height > 0 and not @is_speeding() and not @is_too_fast_for(ground) and @fuel > 2_000_000
     }
-    :leaving(:touched(speed)) =>
-      speed <= (if ground is :rough { 150_000 } else { 300_000 }) and @fuel > 0
+    :leaving(:touched(speed, :smooth)) => ground is :smooth and speed <= 300_000 and @fuel > 0
+    :leaving(:touched(speed, :rough)) => ground is :rough and speed <= 150_000 and @fuel > 0
     :leaving(:too_rough) => ground is :rough and @fuel > 0
     :leaving(_) => @fuel > 0
   }
@@ -103,7 +103,7 @@ pub fn Probe.after_second(
       :leaving(:too_fast) => unchecked.is_speeding()
       :leaving(:too_rough) => unchecked.is_too_fast_for(ground) and not unchecked.is_speeding()
       :leaving(:low_fuel) => unchecked.fuel <= 2_000_000
-      :leaving(:touched(speed)) => unchecked.height == 0 and speed == unchecked.speed
+      :leaving(:touched(speed, _)) => unchecked.height == 0 and speed == unchecked.speed
       :falling | :hovering => result == unchecked
     }
   }
@@ -186,7 +186,7 @@ fn Probe.reason_to_leave(self, ground: Ground) -> Outcome? {
   if @has_left() { return none }
   if @height < slow_zone and @speed > speed_limit { return :too_fast }
   if ground is :rough and @height < rough_zone and @speed > rough_speed_limit { return :too_rough }
-  if @height == 0 { return :touched(@speed) }
+  if @height == 0 { return :touched(@speed, ground) }
   if @fuel <= fuel_reserve { return :low_fuel }
   none
 }
@@ -225,7 +225,8 @@ pub proof fn stronger_pull_stays_ahead(
 
 // A harder touch scatters the dust, so the sample shrinks steadily to a tenth at the speed limit.
 pub fn Outcome.sample(self, site: Site) -> Grams {
-  :touched(speed) = self else return 0
+  :touched(speed, ground) = self else return 0
   excess = max(speed - gentle_touch, 0)
-  site.full_sample - site.full_sample * 9 * excess / (10 * (speed_limit - gentle_touch))
+  grams = site.full_sample - site.full_sample * 9 * excess / (10 * (speed_limit - gentle_touch))
+  if ground is :rough { grams / 2 } else { grams }
 }

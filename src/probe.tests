@@ -51,7 +51,7 @@ test "the speed limit is 30 cm/s, and applies only under 20 m" {
 }
 
 test "reaching the ground is a touch only within the speed limit" {
-  expect falling(1000, 299_000).flown([], 1).outcome() == :touched(300_000)
+  expect falling(1000, 299_000).flown([], 1).outcome() == :touched(300_000, :smooth)
   expect falling(1000, 299_001).flown([], 1).outcome() == :too_fast
 }
 
@@ -63,10 +63,10 @@ test "it leaves when its fuel is down to the reserve" {
 }
 
 test "a softer touch collects more" {
-  expect Outcome.touched(0).sample(:flats) == 100
-  expect Outcome.touched(8 * cm_per_second).sample(:flats) == 100
-  expect Outcome.touched(19 * cm_per_second).sample(:flats) == 55
-  expect Outcome.touched(30 * cm_per_second).sample(:chimney) == 35
+  expect Outcome.touched(0, :smooth).sample(:flats) == 100
+  expect Outcome.touched(8 * cm_per_second, :smooth).sample(:flats) == 100
+  expect Outcome.touched(19 * cm_per_second, :smooth).sample(:flats) == 55
+  expect Outcome.touched(30 * cm_per_second, :smooth).sample(:chimney) == 35
   expect Outcome.too_fast.sample(:flats) == 0
 }
 
@@ -101,9 +101,15 @@ test "in one second, 30 cm/s comes first, then rough ground, then a touch, and t
   (height, speed, outcome) = each(
     (1000, 300_000, Outcome.too_fast),
     (1000, 150_000, Outcome.too_rough),
-    (1000, 149_000, Outcome.touched(150_000)),
+    (1000, 149_000, Outcome.touched(150_000, :rough)),
     (meter, 149_000, Outcome.low_fuel),
   )
   expect Probe { ..falling(height, speed), fuel: 2_000_001 }.flown([], 1, :rough).outcome()
     == outcome
+}
+
+test "a touch on rough ground collects half, rounded down" {
+  (speed, grams) = each((80_000, 175), (84_000, 172), (150_000, 125))
+  outcome = falling(1000, speed - 1200).after_second(:chimney, [], 1200, :rough).outcome()
+  expect outcome?.sample(:chimney) == grams
 }

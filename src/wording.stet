@@ -58,7 +58,7 @@ pub fn activity(state: Probe, site: Site) -> Text {
 
 pub fn outcome(reason: Outcome, site: Site) -> Text {
   match reason {
-    :touched(speed) => {
+    :touched(speed, _) => {
       "touched at {centimeters_rounded_up(speed)} cm/s, got {reason.sample(site)} g"
     }
     :retreated => "retreated"
@@ -69,7 +69,7 @@ pub fn outcome(reason: Outcome, site: Site) -> Text {
 }
 
 pub table outcome_style(reason: Outcome) -> Style {
-  :touched(_)                          => reported
+  :touched(_, _)                       => reported
   :retreated                           => commanded
   :too_fast or :too_rough or :low_fuel => alarming
 }
@@ -77,8 +77,9 @@ pub table outcome_style(reason: Outcome) -> Style {
 pub fn prospect(expected: Prospect, site: Site) -> (Text, Style) {
   match expected {
     :holds(height) => ("stop at {meters(height)} m", predicted)
-    :leaves(:touched(speed)) => {
-      ("{Outcome.touched(speed).sample(site)} g at {centimeters_rounded_up(speed)} cm/s", predicted)
+    :leaves(:touched(speed, ground)) => {
+      grams = Outcome.touched(speed, ground).sample(site)
+      ("{grams} g at {centimeters_rounded_up(speed)} cm/s", predicted)
     }
     :leaves(:retreated) => ("save the site", predicted)
     :leaves(:too_fast) => ("ABORT, too fast", alarming)

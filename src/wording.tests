@@ -20,7 +20,7 @@ test "each thing that the probe does has its own words" {
     (Mode.falling, 0, "falling"),
     (Mode.hovering, 10_000, "braking"),
     (Mode.hovering, 9999, "hovering"),
-    (Mode.leaving(:touched(190_000)), 0, "touched at 19 cm/s, got 55 g"),
+    (Mode.leaving(:touched(190_000, :smooth)), 0, "touched at 19 cm/s, got 55 g"),
     (Mode.leaving(:retreated), 0, "retreated"),
     (Mode.leaving(:too_fast), 0, "aborted, too fast"),
     (Mode.leaving(:too_rough), 0, "aborted, rough ground"),
@@ -35,7 +35,7 @@ test "a touch's speed is rounded up" {
     (84_000, "touched at 9 cm/s, got 345 g"),
     (300_000, "touched at 30 cm/s, got 35 g"),
   )
-  expect outcome(:touched(speed), :chimney) == words
+  expect outcome(:touched(speed, :smooth), :chimney) == words
 }
 
 type TouchSpeed = Int where 1 <= it <= 300_000
@@ -47,15 +47,16 @@ fn number_before(unit: Str, text: Str) -> Int {
 test "a touch gets all that the speed shown would earn, and that speed is within 1 cm/s" (
   place: Site,
   speed: TouchSpeed,
+  ground: Ground,
 ) {
-  touch = Outcome.touched(speed)
+  touch = Outcome.touched(speed, ground)
   for text in [
     outcome(touch, place),
     activity(Probe { ..low, mode: :leaving(touch) }, place),
     prospect(:leaves(touch), place).0,
   ] {
     shown = number_before("cm/s", text) * 10_000
-    expect touch.sample(place) >= Outcome.touched(shown).sample(place)
+    expect touch.sample(place) >= Outcome.touched(shown, ground).sample(place)
     expect (shown - speed).abs() < 10_000
   }
 }
