@@ -10,7 +10,7 @@ limits src/main.stet
   only src/game_loop may use src/app.App.apply, src/view.show
   only src/app may use src/mission.Mission.next_attempt, src/replay.Replay.new
   only src/app may use src/attempt.Attempt.send, src/replay.Replay.move_by
-  only src/mission may use src/attempt.Attempt.new
+  only src/mission may use src/attempt.Attempt.new, src/attempt.Attempt.after_hop
   only src/app, src/replay may use src/attempt.Attempt.tick
   only src/replay may use src/attempt.Attempt.recording
   // Nor may one make up a report or a command.

@@ -81,7 +81,23 @@ pub fn Attempt.new(site: Site, fuel: Milligrams, seed: u64, ground: Ground) -> A
   claim result.control.now == site.delay
   claim every commands in result.control.sent { commands.is_empty() }
 
-  var track: List<Probe> = [Probe.released(site, fuel)]
+  Attempt.starting_from(Probe.released(site, fuel), site, seed, ground)
+}
+
+pub fn Attempt.after_hop(site: Site, fuel: Milligrams, seed: u64) -> Attempt {
+  require fuel > fuel_reserve
+
+  Attempt.starting_from(Probe.after_hop(fuel), site, seed, :smooth)
+}
+
+fn Attempt.starting_from(start: Probe, site: Site, seed: u64, ground: Ground) -> Attempt {
+  proved require start.is_safe(ground), start.ground is none or start.ground == ground
+
+  claim result.control.site == site and result.real_at(0) == start
+  claim result.control.now == site.delay
+  claim every commands in result.control.sent { commands.is_empty() }
+
+  var track: List<Probe> = [start]
   for time in 0..site.delay {
     track.push(track[time].after_second(site, [], asteroid.pull_at(site, seed, time), ground))
   }

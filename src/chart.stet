@@ -67,7 +67,7 @@ fn mark_reports(edit chart: Plot, reports: [Report]) {
 // pull touches or aborts, since that may be the first in which any pull aborts.
 fn mark_forecast(edit chart: Plot, ahead: Forecast) {
   for offset, estimate in ahead.estimates {
-    if estimate.weak.outcome() == :retreated { return }
+    if estimate.weak.has_retreated() { return }
 
     low = if estimate.strong.has_left() { 0 } else { estimate.strong.height }
     chart.mark(

@@ -114,7 +114,7 @@ fn known_dots(chart: Chart, model: Model) -> Set<Dot> {
   weak = model.weak_track(chart.to)
   strong = model.strong_track(chart.to)
   for time in model.report_time()..chart.to {
-    if model.reported().has_left() or weak[time].outcome() == :retreated { break }
+    if model.reported().has_left() or weak[time].mode is :leaving(:retreated | :hopped) { break }
     low = if strong[time].has_left() { 0 } else { strong[time].height }
     dots.extend(chart.span(time, low, weak[time].height))
     if weak[time].has_left() { break }

@@ -127,9 +127,10 @@ fn what_comes_of(key: Char, model: Model, pull: Pull) -> Text {
     :leaving(:touched(speed, _)) => {
       "{Outcome.touched(speed, ground).sample(model.site)} g at {(speed + 9999) / 10_000} cm/s"
     }
-    :leaving(:retreated) => {
+    :leaving(:retreated | :hopped) => {
       needed = [4_000_000, 5_000_000, 6_000_000][Int(model.site)]
-      if end.fuel > needed { "save the site" } else { "end the mission" }
+      if end.fuel <= needed { return "end the mission" }
+      if ground is :rough { "hop to smooth" } else { "save the site" }
     }
     :leaving(:too_fast) => "ABORT, too fast"
     :leaving(:too_rough) => "ABORT, rough"
@@ -154,6 +155,8 @@ test "the planned flights reach every outcome, and one lasts over an hour" {
     some(:low_fuel),
     some(:too_rough),
     some(:touched(_, :rough)),
+    some(:hopped),
+    some(:touched(_, :smooth)),
   ]
   expect ends.any(model => model.now() > 3600)
 }
@@ -170,6 +173,13 @@ test "the panels show what a model knows, whatever is sent" (
   orders: Orders,
 ) {
   _ = Plan.generated(place, seed, ground, orders).fly(149, check_panels)
+}
+
+test "the panels are just as true after a hop" (place: Site, seed: u64, orders: Orders) {
+  _ = Plan { ..Plan.generated(place, seed, :rough, orders), hops_first: true }.fly(
+    149,
+    check_panels,
+  )
 }
 
 test "the panels are just as true when the fuel is low" (

@@ -7,7 +7,7 @@ import ./mission { full_tank }
 import ./player { Player }
 import ./probe { Command, Probe }
 import ./site { Site }
-import ./units { Milligrams, Pull, Seconds }
+import ./units { Micrometers, Milligrams, Pull, Seconds }
 
 pub data Sent { time: Seconds, key: Char, command: Command }
 
@@ -99,6 +99,8 @@ pub data Plan {
   seed: u64 = 1,
   ground: Ground = :smooth,
   max_fuel: Milligrams = full_tank,
+  // The orders are for the attempt that follows a hop.
+  hops_first: Bool = false,
   orders: List<(Seconds, Text)>,
 }
 
@@ -111,6 +113,8 @@ pub fn plans() -> List<Plan> {
     Plan { site: :chimney, orders: [(300, "h")] },
     Plan { site: :flats, seed: 7, ground: :rough, orders: [(380, "h"), (460, "p")] },
     Plan { site: :flats, seed: 7, ground: :rough, orders: [(400, "h"), (440, "p")] },
+    Plan { site: :flats, seed: 7, ground: :rough, orders: [(400, "h"), (81, "r")] },
+    Plan { site: :crater, ground: :rough, hops_first: true, orders: [(30, "p")] },
   ]
 }
 
@@ -142,12 +146,19 @@ pub fn Flight.new(
   var player = Player.new(seed, size, ground)
   for _ in 0..Int(site) { player.let_it_abort() }
   while player.mission().fuel() > max_fuel { player.retreat_at_once() }
+  start = Probe.released(site, player.mission().fuel())
+  model = begin(edit player, site, ground, start)
+  Flight { player, model }
+}
+
+// Goes from a briefing to its flight.
+fn begin(edit player: Player, site: Site, ground: Ground, start: Probe) -> Model {
   game = player.mission()
-  var seeds = random.stream(seed, game.log.size)
-  var model = Model { site, seed: seeds.next(), ground, track: [Probe.released(site, game.fuel())] }
+  var seeds = random.stream(game.seed, game.log.size)
+  var model = Model { site, seed: seeds.next(), ground, track: [start] }
   for _ in 0..site.delay { model.tick() }
   player.press("\r-")
-  Flight { player, model }
+  model
 }
 
 // Lets the clock run on to this second, without drawing anything.
@@ -169,6 +180,37 @@ pub fn Flight.send(edit self, keys: Str) {
   for key in keys.chars { @model.press(key) }
 }
 
+// The first second at which to send a hover, for the real probe to go under 20 m before it stops.
+fn Model.time_to_hover_low(self) -> Seconds {
+  var falling = copy self
+  loop {
+    var braking = falling.real(), time = falling.now()
+    while not braking.is_holding() {
+      if braking.height < 20_000_000 { return falling.now() - @site.delay }
+      braking = braking.after_second(@site, [:hover], asteroid.pull_at(@site, @seed, time), @ground)
+      time += 1
+    }
+
+    falling.tick()
+  }
+}
+
+// Sends a retreat that arrives just as the camera has seen the ground, and begins the next attempt.
+fn Flight.hop(edit self) {
+  @wait_until(@model.time_to_hover_low())
+  @send("h")
+  var later = copy @model
+  while later.real().ground is none { later.tick() }
+  @wait_until(later.now() - @model.site.delay)
+  @send("r")
+  @wait_for_outcome()
+  @player.press("\r\r")
+
+  fuel = @model.real().fuel
+  start = Probe { height: 10_000_000, speed: 0, fuel, mode: :hovering, ground: :smooth }
+  @model = begin(edit @player, @model.site, :smooth, start)
+}
+
 fn Flight.is_over(self) -> Bool { @model.reported().has_left() }
 
 // Flies until the outcome is heard. Calls `look` at the start, at the end, and after each order and
@@ -180,6 +222,7 @@ pub fn Plan.fly(
   size: (Int, Int) = (80, 24),
 ) -> Flight {
   var flight = Flight.new(@site, @seed, @ground, size, @max_fuel)
+  if @hops_first { flight.hop() }
   for (wait, keys) in @orders + [(Int.max_value(), "")] {
     look(flight.player.frame(), flight.model)
     for _ in 0..wait {

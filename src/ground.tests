@@ -148,3 +148,74 @@ test "once a report says rough, the columns halve the sample or abort, and the l
   flight.player.press("\r\r")
   expect flight.panel_shows("Mission log: 37 g", "touched at 15 cm/s, got 37 g on rough ground")
 }
+
+// Returns at the next briefing.
+fn after_a_hop() -> Flight {
+  var flight = hovering_from(at(8, 40), :rough)
+  expect flight.choices_at(at(16, 0))[2] == "r retreat hop to smooth / hop to smooth"
+  flight.finish(at(16, 0), "r")
+  for _ in 0..2 {
+    expect flight.shows("hopped to smooth ground")
+    flight.player.press("\r")
+  }
+
+  flight
+}
+
+test "a hop saves the site, and the next attempt starts in a hover over smooth ground" {
+  var flight = after_a_hop()
+  expect flight.panel_shows("Site 1 of 3: Heron Flats", "hovering at 10 m, over smooth ground")
+  expect flight.panel_shows("Mission log", "hopped to smooth ground 39.4 kg left")
+  flight.player.press("\r")
+  for words in ["T+2:00 ", "old: hovering", "ago  10.0 m", "ago  0 cm/s", "ground smooth"] {
+    expect flight.shows(words)
+  }
+
+  expect flight.panel_shows("If you send now", "p proceed 79 g at 14 cm/s / 73 g at 15 cm/s")
+  expect flight.panel_shows("If you send now", "r retreat save the site / save the site")
+  flight.player.press("p")
+  flight.player.wait(900)
+  flight.player.press("\r\r")
+  expect flight.panel_shows("Mission log", "touched at 15 cm/s, got 73 g 37.1 kg left")
+  expect flight.shows("Kettle Crater") and not flight.shows("hovering")
+}
+
+test "a retreat after a hop starts again from the top" {
+  var flight = after_a_hop()
+  flight.player.press("\rr")
+  flight.player.wait(900)
+  expect flight.shows("retreated. The attempt is over.")
+  flight.player.press("\r\r")
+  expect flight.shows("Site 1 of 3") and not flight.shows("hovering")
+  flight.player.press("\r")
+  for words in ["old: falling", "ago  250 m", "ground unseen"] { expect flight.shows(words) }
+  flight.player.wait(1500)
+  expect flight.shows("ground ROUGH")
+}
+
+test "a retreat is a hop if the probe has seen rough ground, though the player hasn't heard" {
+  (time, ground, ending) = each(
+    (at(10, 0), Ground.rough, "retreated"),
+    (at(10, 1), Ground.rough, "hopped to smooth ground"),
+    (at(10, 1), Ground.smooth, "retreated"),
+  )
+  var flight = hovering_from(at(8, 40), ground)
+
+  // Under the strongest pull, it would reach 20 m too fast.
+  expect flight.choices_at(time)[2] == "r retreat save the site / too late"
+  expect flight.shows("ground unseen")
+  flight.finish(time, "r")
+  expect flight.shows("old: {ending}. The attempt is over.")
+}
+
+test "the attempt after a hop needs the site's usual fuel" {
+  (minutes, offer, next_screen) = each(
+    (140, "hop to smooth", ["Site 1 of 3: Heron Flats", "4.5 kg left", "hovering at 10 m"]),
+    (144, "end the mission", ["Out of fuel", "3.4 kg left", "--seed 7 --ground rough"]),
+  )
+  var flight = hovering_from(at(8, 40), :rough)
+  expect flight.choices_at(at(minutes, 0))[2] == "r retreat {offer} / {offer}"
+  flight.finish(at(minutes, 0), "r")
+  flight.player.press("\r\r")
+  for words in next_screen { expect flight.shows(words) }
+}

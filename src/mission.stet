@@ -28,12 +28,12 @@ pub fn Mission.collected(self) -> Grams { @log.sum(entry => entry.outcome.sample
 
 // Only a retreat leaves a site fit for another try.
 pub fn Mission.first_unused_site(self) -> Site? {
-  Site.all.get(@log.count(entry => entry.outcome is not :retreated))
+  Site.all.get(@log.count(entry => not entry.outcome.is_retreat()))
 }
 
 // Returns none when the mission is over.
 pub fn Mission.next_site(self) -> Site? {
-  spec used = @log.count(entry => entry.outcome is not :retreated)
+  spec used = @log.count(entry => entry.outcome is not :retreated | :hopped)
 
   // The figures as the briefings announce them.
   claim (result == :flats) == (used == 0 and @fuel() > 4_000_000)
@@ -44,16 +44,21 @@ pub fn Mission.next_site(self) -> Site? {
   if next.can_be_tried_on(@fuel()) { next } else { none }
 }
 
+pub fn Mission.has_just_hopped(self) -> Bool { @log.last()?.outcome == :hopped }
+
 // Each attempt meets a new pull and new ground, so a replay gives away nothing about the next.
 pub fn Mission.next_attempt(self) -> Attempt? {
   claim if result is some(flight) {
     every commands in flight.control.sent { commands.is_empty() }
   }
 
+  place = try @next_site()
   var seeds = random.stream(@seed, @log.size)
   pull_seed = seeds.next()
+  if @has_just_hopped() { return Attempt.after_hop(place, @fuel(), pull_seed) }
+
   ground = @fixed_ground else asteroid.ground_for(seeds.next())
-  Attempt.new(try @next_site(), @fuel(), pull_seed, ground)
+  Attempt.new(place, @fuel(), pull_seed, ground)
 }
 
 pub fn Mission.record(edit self, known: Control) {

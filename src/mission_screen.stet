@@ -2,9 +2,9 @@
 import extra/term_ui as ui
 import extra/tui { Style }
 import ./mission { Mission }
-import ./probe { Command, escape_burn, gentle_touch }
+import ./probe { Command, escape_burn, gentle_touch, hop_height }
 import ./site { Site }
-import ./units { Grams, centimeters, clock, kilograms, meters }
+import ./units { Grams, centimeters, clock, kilograms, meter, meters }
 import ./wording { abort_mark, commanded, muted, predicted, reported }
 
 table explanation(command: Command) -> Str {
@@ -37,6 +37,10 @@ fn site_facts(game: Mission, site: Site) {
   fuel = "{kilograms(game.fuel())} kg left, and leaving takes {kilograms(escape_burn)} kg"
   later_needs =
     Site.all[Int(site) + 1..].map(later => "{later.title} {kilograms(later.landing_fuel())} kg")
+  if game.has_just_hopped() {
+    ui.label("Start     hovering at {hop_height / meter} m, over smooth ground", style: commanded)
+  }
+
   ui.label("Signals   {clock(site.delay)} each way")
   ui.label("Pull      known to within {(100 * site.spread).ceil_div(site.usual_pull)}%")
   ui.label("Sample    {sample}")

@@ -15,6 +15,8 @@ pub const rough_speed_limit = 15 * cm_per_second
 // The camera sees the ground from under this height.
 pub const camera_range = 20 * meter
 
+pub const hop_height = 10 * meter
+
 // A touch at this speed or less collects a site's full sample.
 pub const gentle_touch = 8 * cm_per_second
 
@@ -34,8 +36,10 @@ const braking_burn: Milligrams = 20_000
 
 pub type Command = proceed | hover | retreat
 
-// Why the probe left.
-pub type Outcome = touched(Speed, Ground) | retreated | too_fast | too_rough | low_fuel
+// Why the probe left. A hop is a retreat from ground that it has seen to be rough.
+pub type Outcome = touched(Speed, Ground) | retreated | hopped | too_fast | too_rough | low_fuel
+
+pub fn Outcome.is_retreat(self) -> Bool { self is :retreated | :hopped }
 
 pub type Mode = falling | hovering | leaving(Outcome)
 
@@ -52,11 +56,17 @@ pub fn Probe.released(site: Site, fuel: Milligrams) -> Probe {
   Probe { height: site.start_height(), speed: 0, fuel, mode: :falling }
 }
 
+pub fn Probe.after_hop(fuel: Milligrams) -> Probe {
+  Probe { height: hop_height, speed: 0, fuel, mode: :hovering, ground: :smooth }
+}
+
 pub fn Probe.outcome(self) -> Outcome? {
   if @mode is :leaving(outcome) { outcome } else { none }
 }
 
 pub fn Probe.has_left(self) -> Bool { @mode is :leaving(_) }
+
+pub fn Probe.has_retreated(self) -> Bool { @mode is :leaving(outcome) and outcome.is_retreat() }
 
 pub fn Probe.has_aborted(self) -> Bool { @mode is :leaving(:too_fast | :too_rough | :low_fuel) }
 
@@ -99,7 +109,8 @@ pub fn Probe.after_second(
   claim if not @has_left() {
     unchecked = @after_commands(commands).moved(site, pull, ground)
     match result.mode {
-      :leaving(:retreated) => commands.has(:retreat)
+      :leaving(:retreated) => commands.has(:retreat) and @ground != :rough
+      :leaving(:hopped) => commands.has(:retreat) and @ground == :rough
       :leaving(:too_fast) => unchecked.is_speeding()
       :leaving(:too_rough) => unchecked.is_too_fast_for(ground) and not unchecked.is_speeding()
       :leaving(:low_fuel) => unchecked.fuel <= 2_000_000
@@ -141,7 +152,8 @@ pub fn Probe.after_commands(self, commands: [Command]) -> Probe {
 spec fn Probe.has_obeyed(self, before: Probe, commands: [Command]) -> Bool {
   if before.has_left() or commands.size == 0 { return self == before }
   if commands.has(:retreat) {
-    return @mode is :leaving(:retreated)
+    return @mode == :leaving(if before.ground == :rough { :hopped } else { :retreated })
+      and @ground == before.ground
       and @height == before.height
       and @speed == -escape_speed
       and @fuel == before.fuel - escape_burn
@@ -156,7 +168,7 @@ fn Probe.obeying(self, command: Command) -> Probe {
   match command {
     :proceed => Probe { ..self, mode: :falling }
     :hover => Probe { ..self, mode: :hovering }
-    :retreat => @leaving(:retreated)
+    :retreat => @leaving(if @ground == :rough { :hopped } else { :retreated })
   }
 }
 

@@ -62,6 +62,7 @@ pub fn outcome(reason: Outcome, site: Site) -> Text {
       "touched at {centimeters_rounded_up(speed)} cm/s, got {reason.sample(site)} g"
     }
     :retreated => "retreated"
+    :hopped => "hopped to smooth ground"
     :too_fast => "aborted, too fast"
     :too_rough => "aborted, rough ground"
     :low_fuel => "aborted, low on fuel"
@@ -70,7 +71,7 @@ pub fn outcome(reason: Outcome, site: Site) -> Text {
 
 pub table outcome_style(reason: Outcome) -> Style {
   :touched(_, _)                       => reported
-  :retreated                           => commanded
+  :retreated or :hopped                => commanded
   :too_fast or :too_rough or :low_fuel => alarming
 }
 
@@ -82,6 +83,7 @@ pub fn prospect(expected: Prospect, site: Site) -> (Text, Style) {
       ("{grams} g at {centimeters_rounded_up(speed)} cm/s", predicted)
     }
     :leaves(:retreated) => ("save the site", predicted)
+    :leaves(:hopped) => ("hop to smooth", predicted)
     :leaves(:too_fast) => ("ABORT, too fast", alarming)
     :leaves(:too_rough) => ("ABORT, rough", alarming)
     :leaves(:low_fuel) => ("ABORT, low fuel", alarming)

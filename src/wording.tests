@@ -22,6 +22,7 @@ test "each thing that the probe does has its own words" {
     (Mode.hovering, 9999, "hovering"),
     (Mode.leaving(:touched(190_000, :smooth)), 0, "touched at 19 cm/s, got 55 g"),
     (Mode.leaving(:retreated), 0, "retreated"),
+    (Mode.leaving(:hopped), 0, "hopped to smooth ground"),
     (Mode.leaving(:too_fast), 0, "aborted, too fast"),
     (Mode.leaving(:too_rough), 0, "aborted, rough ground"),
     (Mode.leaving(:low_fuel), 0, "aborted, low on fuel"),
