@@ -2,7 +2,7 @@
 import extra/term_ui as ui
 import extra/tui { Style }
 import ./mission { Mission }
-import ./probe { Command, escape_burn, gentle_touch, hop_height }
+import ./probe { Command, camera_range, escape_burn, gentle_touch, hop_height }
 import ./site { Site }
 import ./units { Grams, centimeters, clock, kilograms, meter, meters }
 import ./wording { abort_mark, commanded, muted, predicted, reported }
@@ -69,7 +69,6 @@ fn instructions(site: Site) {
       "Where it may abort, that band turns red, with {abort_mark} on the ground line below.",
       style: predicted,
     )
-    ui.label("")
     for command in Command.all {
       ui.row(() => {
         ui.label(
@@ -85,7 +84,15 @@ fn instructions(site: Site) {
       "Hover low, see where it really stopped, and drop again from there. Waiting to be sure "
         + "costs fuel, and one tank has to last for every site."
     )
+    ui.text(rough_ground_advice())
   })
+}
+
+fn rough_ground_advice() -> Text {
+  "About one attempt in three is over rough ground, which the camera sees under "
+    + "{camera_range / meter} m. It halves the sample, and the probe aborts {wording.rough_limit()}. "
+    + "Once the probe has seen rough ground, a retreat is a hop: the next attempt starts in a "
+    + "hover at {hop_height / meter} m, over smooth ground."
 }
 
 pub fn summary(game: Mission) {

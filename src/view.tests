@@ -18,6 +18,19 @@ test "the instructions explain the mark on the ground line" {
     .has("Where it may abort, that band turns red, with ! on the ground line below.")
 }
 
+test "the instructions explain the camera, the third limit, the half sample and the hop" {
+  var player = Player.new()
+  words = Panel(player.frame(), "How to fly").lines().join(" ")
+  expect words.contains(
+    each(
+      "the camera sees under 20 m",
+      "aborts over 15 cm/s under 5 m",
+      "halves the sample",
+      "a retreat is a hop: the next attempt starts in a hover at 10 m, over smooth ground.",
+    )
+  )
+}
+
 test "the panels show the last report, the prediction and the safety limits" {
   var player = Player.in_flight()
   screen = player.screen()

@@ -36,8 +36,12 @@ pub fn safety_limits() -> List<Text> {
   [
     "over {centimeters(speed_limit)} cm/s under {meters(slow_zone)} m",
     "down to {kilograms(fuel_reserve)} kg of fuel",
-    "over {centimeters(rough_speed_limit)} cm/s under {rough_zone / meter} m",
+    rough_limit(),
   ]
+}
+
+pub fn rough_limit() -> Text {
+  "over {centimeters(rough_speed_limit)} cm/s under {rough_zone / meter} m"
 }
 
 pub const rough_limit_ending = "above rough ground"
