@@ -18,8 +18,7 @@ pub type Attempt {
 }
   claim @track.size == @control.now + 1
   claim every state in @track { state.is_safe(@ground) }
-  // The camera is never wrong.
-  claim every state in @track { state.ground is none or state.ground == @ground }
+  claim every state in @track { state.sees_truly(@ground) }
   // Reports are true, and every one that could have arrived has, once and in order.
   claim every index, report in @control.reports { report.time == 15 * index }
   claim @control.last_report().time == (@control.now - @control.site.delay) / 15 * 15
@@ -87,11 +86,15 @@ pub fn Attempt.new(site: Site, fuel: Milligrams, seed: u64, ground: Ground) -> A
 pub fn Attempt.after_hop(site: Site, fuel: Milligrams, seed: u64) -> Attempt {
   require fuel > fuel_reserve
 
+  claim result.control.site == site and result.real_at(0) == Probe.after_hop(fuel)
+  claim result.control.now == site.delay
+  claim every commands in result.control.sent { commands.is_empty() }
+
   Attempt.starting_from(Probe.after_hop(fuel), site, seed, :smooth)
 }
 
 fn Attempt.starting_from(start: Probe, site: Site, seed: u64, ground: Ground) -> Attempt {
-  proved require start.is_safe(ground), start.ground is none or start.ground == ground
+  proved require start.is_safe(ground), start.sees_truly(ground)
 
   claim result.control.site == site and result.real_at(0) == start
   claim result.control.now == site.delay
@@ -144,6 +147,31 @@ pub proof fn recent_flight_is_hidden(one: Attempt, other: Attempt) {
   }
 
   claim one.control == other.control
+}
+
+// Whether these have the same start, the same pull and the same commands. The ground may differ.
+spec fn Attempt.is_flown_like(self, other: Attempt) -> Bool {
+  @control.site == other.control.site
+    and @seed == other.seed
+    and @track[0] == other.track[0]
+    and @control.sent == other.control.sent
+}
+
+// Until the report of the ground arrives, mission control holds just the same on either kind.
+pub proof fn unreported_ground_is_hidden(one: Attempt, other: Attempt) {
+  require one.is_flown_like(other), one.control.ground() is none
+
+  claim one.control == other.control
+
+  unseen_ground_changes_nothing(one, other, one.control.last_report().time)
+}
+
+proof fn unseen_ground_changes_nothing(one: Attempt, other: Attempt, until: Size) {
+  require one.is_flown_like(other), until <= one.control.now, one.track[until].ground is none
+
+  claim every time in 0..=until { one.track[time] == other.track[time] }
+
+  if until > 0 { unseen_ground_changes_nothing(one, other, until - 1) }
 }
 
 // Looking back gives just what mission control held at the end of that second.

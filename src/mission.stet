@@ -52,6 +52,18 @@ pub fn Mission.next_attempt(self) -> Attempt? {
     every commands in flight.control.sent { commands.is_empty() }
   }
 
+  // It starts low just after a hop, and otherwise from the top with the ground unseen.
+  claim if result is some(flight) {
+    flight.real_at(0) is some(start)
+      and start.speed == 0
+      and start.fuel == @fuel()
+      and if @log.last()?.outcome == :hopped {
+        start.height == 10_000_000 and start.mode is :hovering and start.ground == :smooth
+      } else {
+        start.height == flight.control.site.start_height() and start.ground is none
+      }
+  }
+
   place = try @next_site()
   var seeds = random.stream(@seed, @log.size)
   pull_seed = seeds.next()

@@ -92,6 +92,11 @@ pub spec fn Probe.is_safe(self, ground: Ground) -> Bool {
   }
 }
 
+// The camera is never wrong, and has seen the ground whenever the probe is under 20 m.
+pub spec fn Probe.sees_truly(self, ground: Ground) -> Bool {
+  if @ground is some(seen) { seen == ground } else { @height >= 20_000_000 }
+}
+
 // Returns the probe one second later. It obeys the commands that reach it, in order, then moves and
 // looks down, and then checks its limits.
 pub fn Probe.after_second(
