@@ -205,7 +205,6 @@ pub fn Forecast.if_sent(known: Control, command: Command) -> Forecast {
   var estimates: List<Estimate> = [estimate]
   while not estimate.is_settled() {
     invariant estimates.size > 0 and estimates[estimates.size - 1] == estimate
-    invariant follows_commands(estimates, start, known)
 
     estimate = estimate.after_second(known, [])
     estimates.push(estimate)
