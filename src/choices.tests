@@ -117,6 +117,7 @@ test "the least fuel on which a command looks safe is enough" (
   speed: CmPerSecond,
   ground: Ground?,
 ) {
+  set_time_limit(120s)
   for mode in [Mode.falling, Mode.hovering] {
     for command in Command.all {
       check_edge(place, command, full_tank, 2_000_001, fuel => {

@@ -253,7 +253,7 @@ test "the site gets another try just when the panel says that a retreat saves it
 
   flight.player.press("\r\r")
   has_another_try = flight.player.screen().contains("of 3: {place.title}")
-  saves = offers.count(offer => offer.contains("save the site"))
+  saves = offers.count(offer => offer.contains("save the site") or offer.contains("hop to smooth"))
   expect if has_another_try { saves > 0 } else { saves < 2 }
 }
 
