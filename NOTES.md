@@ -1,7 +1,7 @@
 # Notes
 
 ## Open questions
-None.
+- The ticket for `n` has it stop when "the camera sees the ground". A stop in that very second would tell you that the probe is under 20 m at least one delay before any signal could, which breaks rule 1. So `n` stops when the report of the ground arrives. Is that what you meant?
 
 ## Rules that must always hold
 1. I never see anything before its signal could have reached me.
@@ -15,6 +15,8 @@ None.
 9. Until the report of the ground arrives, every screen is the same whether it's smooth or rough.
 10. The probe never goes on at over 15 cm/s under 5 m above rough ground, and never aborts for ground that's smooth.
 11. On either ground, the real probe is inside the prediction, no abort comes without red on the band, and a row that looks safe is safe.
+12. After `n`, the screen and the rest of the flight are just as if I had waited for that second and paused.
+13. `n` sends no command, and never moves the clock back, or on by more than 2:00.
 
 ## Other rules
 - Proceed lets the probe fall, hover brakes it and holds it, and retreat ends the attempt without using up the site.
@@ -36,9 +38,12 @@ None.
 - A row of "If you send now" with no ABORT or "too late" gets a red `!` after the command's name if sending it, and nothing more, would turn the band red before the probe is sure to have touched, stopped or retreated. That may be past the chart's edge. The mark errs toward a warning just as the red does. While a row is marked, the panel's lower border says `! may abort`.
 - An attempt opens when the report of the probe's release arrives, so the probe has been falling, or after a hop hovering, for one delay by then.
 - An attempt ends when the report of its outcome arrives. Until then commands can still be sent, and a probe that has left ignores them.
-- Every key press is a command, even a repeat, and even while paused. Of those sent in one second, a retreat is final, and otherwise the last decides.
+- Every press of `p`, `h` or `r` is a command, even a repeat, and even while paused. Of those sent in one second, a retreat is final, and otherwise the last decides.
 - Where commands share a cell of the lane, the chart or the timeline, its letter is a retreat if there is one, and otherwise the newest. The list under the lane has as many of the newest as fit.
 - The clock runs at 10, 30 or 100 times real time. A flight starts at 30, and a replay at 100.
+- `n` stops for a command in the second that it leaves "Commands in flight", even if it's a repeat or the probe has already left.
+- After a hop the first report already shows the ground, so `n` makes no stop for it.
+- When `n` stops at the outcome, the title bar says `paused`, as at any other stop. If you wait for the outcome it shows the pace, since Space no longer works by then.
 - A touch at up to 8 cm/s collects a site's full sample, which shrinks steadily to a tenth at 30 cm/s. On rough ground it collects half of those grams, rounded down, and only the log adds "on rough ground".
 - A touch's speed is rounded up to a whole cm/s wherever it's shown. Its grams go by the exact speed, and the Speed gauge rounds to the nearest.
 - A hovering probe drifts by up to half a centimeter a second, and drifting onto the ground counts as a touch.
