@@ -8,6 +8,7 @@ import ./replay { Replay }
 import ./units { Seconds }
 
 pub const beats_per_second = 10
+const longest_skip: Seconds = 120
 
 pub table Pace | seconds_per_beat: Int {
   slow         | 1
@@ -34,6 +35,7 @@ pub data Scene { subject: Subject, pace: Pace, is_paused: Bool }
 pub type Action =
   | advance
   | beat
+  | skip
   | send(Command)
   | move_replay(Seconds)
   | step_replay(Seconds)
@@ -84,6 +86,7 @@ pub fn App.apply(edit self, action: Action) {
   match action {
     :advance => @advance()
     :beat => @beat()
+    :skip => @skip()
     :send(command) => if edit @stage is :flying(flight) { flight.send(command) }
     :move_replay(seconds) => @move_replay(seconds)
     :step_replay(seconds) => {
@@ -95,10 +98,10 @@ pub fn App.apply(edit self, action: Action) {
   }
 }
 
-// Only a beat moves the clock, and only a send sends anything.
+// Only a beat or a skip moves the clock, and only a send sends anything.
 spec fn follows_from(action: Action, before: Control, after: Control) -> Bool {
   match action {
-    :beat => only_time_passes(before, after)
+    :beat | :skip => only_time_passes(before, after)
     :send(command) => {
       after.now == before.now and after.sent[before.now] == before.sent[before.now] + [command]
     }
@@ -144,6 +147,21 @@ fn fly(edit flight: Attempt, seconds: Size) {
   for _ in 0..seconds {
     if flight.control.outcome() is not none { return }
     flight.tick()
+  }
+}
+
+fn App.skip(edit self) {
+  if edit @stage is :flying(flight) and flight.control.outcome() is none {
+    fly_to_next_event(edit flight)
+    @is_paused = true
+  }
+}
+
+// The player sees where this stops, so only what mission control knows may decide that.
+fn fly_to_next_event(edit flight: Attempt) {
+  for _ in 0..longest_skip {
+    flight.tick()
+    if flight.control.has_event() { return }
   }
 }
 

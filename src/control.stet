@@ -94,6 +94,14 @@ pub fn Control.arriving_from(self, time: Seconds) -> List<Transmission> {
 // flight.
 pub fn Control.unconfirmed(self) -> List<Transmission> { @arriving_from(@last_report().time) }
 
+// Whether, in this very second, a command has reached the probe or a report has brought news.
+pub fn Control.has_event(self) -> Bool { not @arriving(@now).is_empty() or @has_news() }
+
+fn Control.has_news(self) -> Bool {
+  [.., previous, latest] = @reports else return false
+  latest.time + @site.delay == @now and latest.probe.activity() != previous.probe.activity()
+}
+
 // What mission control knew at the end of an earlier second.
 pub fn Control.as_of(self, time: Size) -> Control {
   require @site.delay <= time <= @now

@@ -73,6 +73,17 @@ pub fn Probe.has_aborted(self) -> Bool { @mode is :leaving(:too_fast | :too_roug
 // Whether it has finished braking, and now only drifts.
 pub fn Probe.is_holding(self) -> Bool { @mode is :hovering and @speed < cm_per_second }
 
+// What the screens say that the probe is doing.
+pub type Activity = falling | braking | hovering | leaving(Outcome)
+
+pub fn Probe.activity(self) -> Activity {
+  match @mode {
+    :falling => :falling
+    :hovering => if @is_holding() { :hovering } else { :braking }
+    :leaving(outcome) => :leaving(outcome)
+  }
+}
+
 // The limits as the screens announce them.
 spec fn Probe.is_speeding(self) -> Bool { @height < 20_000_000 and @speed > 300_000 }
 

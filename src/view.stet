@@ -55,6 +55,7 @@ fn flying(scene: Scene, known: Control, edit actions: List<Action>) {
   flight_screen.show(known)
   if known.outcome() is none {
     command_keys(edit actions)
+    if ui.is_pressed(:char('n'), help: "next") { actions.push(:skip) }
     clock_keys(edit actions)
   } else if ui.is_pressed(:enter, help: "replay") {
     actions.push(:advance)

@@ -53,9 +53,10 @@ pub table camera(seen: Ground?) -> Str {
 }
 
 pub fn activity(state: Probe, site: Site) -> Text {
-  match state.mode {
+  match state.activity() {
     :falling => "falling"
-    :hovering => if state.is_holding() { "hovering" } else { "braking" }
+    :braking => "braking"
+    :hovering => "hovering"
     :leaving(reason) => outcome(reason, site)
   }
 }

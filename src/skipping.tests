@@ -1,0 +1,159 @@
+// The key `n`, which skips to the next event.
+import ./asteroid { Ground }
+import ./flights { Flight }
+import ./player { Player }
+import ./units { Seconds }
+
+fn at(minutes: Int, seconds: Int) -> Seconds { 60 * minutes + seconds }
+
+// The first attempt of seed 7, with each order sent at its time.
+fn after_orders(orders: [(Seconds, Str)], ground: Ground = :smooth) -> Flight {
+  var flight = Flight(:flats, 7, ground)
+  for (time, keys) in orders {
+    flight.wait_until(time)
+    flight.send(keys)
+  }
+
+  flight
+}
+
+fn Player.shows(edit self, words: Str) -> Bool { @screen().contains(words) }
+
+// Presses `n` once for each stop, which is a time and some words that the screen has then.
+fn Player.check_stops(edit self, stops: [(Str, Str)]) {
+  for (time, words) in stops {
+    @press("n")
+    expect @shows("T+{time}  paused") and @shows(words)
+  }
+}
+
+test "the line of keys has n, and still shows every key" {
+  var player = Player.in_flight(7)
+  player.press(each("", " "))
+  expect player.screen().lines()[23]
+    == "p proceed  h hover  r retreat  n next  space pause  + faster  - slower  q quit"
+}
+
+test "with no event ahead, n moves two minutes, just as waiting does" {
+  var player = Player.in_flight(7), patient = Player.in_flight(7)
+  player.press(" ")
+  player.check_stops([("4:00", "falling"), ("6:00", "falling"), ("8:00", "ago  188 m")])
+  expect player.shows("ago  34 cm/s") and player.shows("Commands in flight: 0")
+  patient.wait(at(6, 0))
+  patient.press(" ")
+  expect player.frame().runs() == patient.frame().runs()
+}
+
+test "n stops as a hover arrives, and at each report that changes the status line" {
+  var player = after_orders([(at(4, 0), "h"), (at(4, 30), "")]).player
+  player.press(" ")
+  player.check_stops([
+    ("6:00", "Commands in flight: 0"),
+    ("8:00", "old: falling"),
+    ("8:15", "old: braking"),
+    ("9:30", "old: hovering"),
+  ])
+  expect player.shows("ago  174 m")
+  player.check_stops([("11:30", "old: hovering")])
+}
+
+test "commands that arrive in one second make one stop" {
+  var player = after_orders([(at(2, 0), "h"), (at(2, 30), "pp")]).player
+  player.check_stops([
+    ("4:00", "Commands in flight: 2"),
+    ("4:30", "Commands in flight: 0"),
+    ("6:15", "old: braking"),
+    ("6:45", "old: falling"),
+  ])
+}
+
+test "n stops at the outcome, and then does nothing there, in the replay or in a briefing" {
+  var player = after_orders([(at(2, 10), "r")]).player
+  player.check_stops([
+    ("4:10", "Commands in flight: 0"),
+    ("6:10", "old: falling"),
+    ("6:15", "retreated. The attempt is over."),
+  ])
+  for words in ["The attempt is over", "Replay of Heron Flats", "Briefing"] {
+    expect player.shows(words)
+    player.check_n_does_nothing()
+    player.press("\r")
+  }
+}
+
+test "n does nothing after an outcome that was waited for, or in the summary" {
+  var player = Player.in_flight(7)
+  player.wait(1500)
+  player.check_n_does_nothing()
+  player.press("\r\r")
+  for _ in 0..2 { player.let_it_abort() }
+  expect player.shows("Mission complete")
+  player.check_n_does_nothing()
+}
+
+// The view doesn't ask for a skip here, and the game would ignore one if it did.
+fn Player.check_n_does_nothing(edit self) {
+  before = @screen()
+  expect not before.contains("n next")
+  @press("n")
+  @app.apply(:skip)
+  expect @screen() == before
+}
+
+test "n pauses a running clock, and keeps its pace" {
+  var player = Player.in_flight(7)
+  player.press("+")
+  expect player.shows("T+2:00  ×100")
+  player.press("n")
+  player.session.advance(1s)
+  expect player.shows("T+4:00  paused")
+  player.press(" ")
+  player.session.advance(100ms)
+  expect player.shows("T+4:10  ×100")
+}
+
+test "a burst of keys acts in order" {
+  var player = Player.in_flight(7), patient = after_orders([(at(4, 0), "h"), (at(6, 0), "")]).player
+  player.press(" nhn")
+  expect player.shows("T+6:00  paused") and player.shows("Commands in flight: 0")
+  patient.press(" ")
+  expect player.screen() == patient.screen()
+  player.check_stops([("8:00", "old: falling"), ("8:15", "old: braking")])
+}
+
+test "the rest of a burst sends nothing once n has reached the outcome" {
+  var player = Player.in_flight(7)
+  player.press("rnnnhn")
+  expect player.shows("T+6:15  paused") and player.shows("Commands in flight: 0")
+}
+
+test "n flies the attempt after a hop to its touch" {
+  var flight = after_orders([(at(8, 40), "h"), (at(16, 0), "r")], :rough)
+  flight.wait_for_outcome()
+  edit player = flight.player
+  expect player.shows("hopped to smooth ground")
+  player.press("\r\r\rp")
+  player.check_stops([
+    ("4:00", "Commands in flight: 0"),
+    ("6:00", "old: hovering"),
+    ("6:15", "old: falling"),
+    ("8:15", "touched at 15 cm/s, got 73 g"),
+  ])
+  player.press("\r\r")
+  expect player.shows("37.1 kg left")
+}
+
+test "n moves two minutes at most, even where the delay is longer" {
+  var player = Player.new(7)
+  player.let_it_abort()
+  player.press("\rh")
+  expect player.shows("Kettle Crater") and player.shows("T+3:00")
+  player.check_stops([
+    ("5:00", "Commands in flight: 1"),
+    ("6:00", "Commands in flight: 0"),
+    ("8:00", "old: falling"),
+    ("9:15", "old: braking"),
+    ("11:00", "old: hovering"),
+  ])
+  expect player.shows("ago  301 m")
+}
