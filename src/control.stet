@@ -99,7 +99,9 @@ pub fn Control.has_event(self) -> Bool { not @arriving(@now).is_empty() or @has_
 
 fn Control.has_news(self) -> Bool {
   [.., previous, latest] = @reports else return false
-  latest.time + @site.delay == @now and latest.probe.activity() != previous.probe.activity()
+  if latest.time + @site.delay != @now { return false }
+  latest.probe.activity() != previous.probe.activity()
+    or latest.probe.ground != previous.probe.ground
 }
 
 // What mission control knew at the end of an earlier second.

@@ -157,3 +157,20 @@ test "n moves two minutes at most, even where the delay is longer" {
   ])
   expect player.shows("ago  301 m")
 }
+
+test "n stops when the report of the ground arrives, and not when the camera sees it" {
+  (ground, words) = each((Ground.smooth, "ground smooth"), (Ground.rough, "ground ROUGH"))
+  var flight = after_orders([(at(8, 40), "h"), (at(12, 0), "")], ground)
+  expect flight.model.real().ground is none
+  flight.model.tick()
+  expect flight.model.real().ground == ground
+  flight.player.check_stops([("12:45", "old: braking"), ("14:15", words)])
+  expect flight.player.shows("old: braking")
+}
+
+test "n stops for a command though the probe has left, since the player can't know that yet" {
+  var flight = after_orders([(at(11, 0), "h")])
+  flight.wait_until(at(11, 50))
+  expect flight.model.real().has_aborted()
+  flight.player.check_stops([("13:00", "old: falling")])
+}
