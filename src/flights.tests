@@ -211,7 +211,14 @@ fn Flight.hop(edit self) {
   @model = begin(edit @player, @model.site, :smooth, start)
 }
 
-fn Flight.is_over(self) -> Bool { @model.reported().has_left() }
+pub fn Flight.is_over(self) -> Bool { @model.reported().has_left() }
+
+// Returns as the attempt that the orders are for opens.
+pub fn Plan.start(self, size: (Int, Int) = (80, 24)) -> Flight {
+  var flight = Flight.new(@site, @seed, @ground, size, @max_fuel)
+  if @hops_first { flight.hop() }
+  flight
+}
 
 // Flies until the outcome is heard. Calls `look` at the start, at the end, and after each order and
 // each `interval`.
@@ -221,8 +228,7 @@ pub fn Plan.fly(
   look: fn(Frame, Model),
   size: (Int, Int) = (80, 24),
 ) -> Flight {
-  var flight = Flight.new(@site, @seed, @ground, size, @max_fuel)
-  if @hops_first { flight.hop() }
+  var flight = @start(size)
   for (wait, keys) in @orders + [(Int.max_value(), "")] {
     look(flight.player.frame(), flight.model)
     for _ in 0..wait {

@@ -1,8 +1,10 @@
 // The key `n`, which skips to the next event.
 import ./asteroid { Ground }
-import ./flights { Flight }
+import ./flights { Flight, Model, Orders, Plan }
 import ./player { Player }
+import ./site { Site }
 import ./units { Seconds }
+import ./wording
 
 fn at(minutes: Int, seconds: Int) -> Seconds { 60 * minutes + seconds }
 
@@ -173,4 +175,104 @@ test "n stops for a command though the probe has left, since the player can't kn
   flight.wait_until(at(11, 50))
   expect flight.model.real().has_aborted()
   flight.player.check_stops([("13:00", "old: falling")])
+}
+
+// The last report, in the words of the status line and the chart's title.
+fn news(model: Model) -> Text {
+  "{wording.activity(model.reported(), model.site)}, {flights.ground_words(model.reported())}"
+}
+
+fn next_stop(model: Model) -> Seconds {
+  var later = copy model
+  for _ in 0..120 {
+    later.tick()
+    if not later.arriving(later.now()).is_empty() or news(later) != news(model) { break }
+  }
+
+  later.now()
+}
+
+// Flies the plan twice. One player presses `n` whenever it wouldn't overshoot the next order, and
+// the other only waits.
+fn check_against_waiting(plan: Plan) {
+  var patient = plan.start()
+  var hasty = copy patient.player
+  for (wait, keys) in plan.orders + [(at(600, 0), "")] {
+    due = patient.model.now() + wait
+    while not patient.is_over() and next_stop(patient.model) <= due {
+      patient.wait_until(next_stop(patient.model))
+      patient.player.app.apply(:toggle_pause)
+      hasty.press("n")
+      expect hasty.frame().runs() == patient.player.frame().runs()
+      patient.player.press(" ")
+      hasty.press(" ")
+    }
+
+    if patient.is_over() { break }
+    for _ in patient.model.now()..due { hasty.app.apply(:beat) }
+    patient.wait_until(due)
+    patient.send(keys)
+    hasty.press(keys)
+  }
+
+  // The replay has the real flight, and the log has what came of it.
+  expect hasty.shows("The attempt is over")
+  for keys in ["\r", "\x1b[F", "\r"] {
+    patient.player.press(keys)
+    hasty.press(keys)
+    expect hasty.frame().runs() == patient.player.frame().runs()
+  }
+}
+
+test "n stops where a model does, and is just like waiting, on the way to every outcome" {
+  check_against_waiting(flights.plans()[each(0..flights.plans().size)])
+}
+
+test "n stops where a model does, and is just like waiting, whatever is sent" (
+  place: Site,
+  seed: u64,
+  ground: Ground,
+  orders: Orders,
+) {
+  check_against_waiting(Plan.generated(place, seed, ground, orders))
+}
+
+// Whatever the rule, a stop mustn't tell the player anything that the screen wouldn't have.
+test "n stops two asteroids at different times only if a report has told them apart by then" (
+  place: Site,
+  seeds: (u64, u64),
+  grounds: (Ground, Ground),
+  orders: Orders,
+) {
+  var one = Flight(place, seeds.0, grounds.0), other = Flight(place, seeds.1, grounds.1)
+  for (wait, keys) in Plan.generated(place, 0, :smooth, orders).orders {
+    for _ in 0..wait by 30 {
+      if one.is_over() or other.is_over() { return }
+      now = one.model.now()
+      stops = (one.where_n_stops(), other.where_n_stops())
+      if stops.0 != stops.1 {
+        time = min(stops.0, stops.1)
+        expect one.news_at(time) != other.news_at(time) or news(one.model) != news(other.model)
+      }
+
+      one.wait_until(now + 30)
+      other.wait_until(now + 30)
+    }
+
+    one.send(keys)
+    other.send(keys)
+  }
+}
+
+fn Flight.where_n_stops(self) -> Seconds {
+  var game = copy @player.app
+  game.apply(:skip)
+  :flying(known) = game.scene().subject else panic("a skip stays in its flight")
+  known.now
+}
+
+fn Flight.news_at(self, time: Seconds) -> Text {
+  var later = copy @model
+  while later.now() < time { later.tick() }
+  news(later)
 }
