@@ -83,6 +83,17 @@ pub fn App.apply(edit self, action: Action) {
     @stage is :replaying(after) and after.at_end == before.at_end and after.track == before.track
   }
 
+  // A skip pauses a flight at its next event, and changes nothing else.
+  claim if action is :skip {
+    if old @stage is :flying(before) and before.control.outcome() is none {
+      @stage is :flying(after)
+        and is_at_next_event(before.control.now, after.control)
+        and identical(self, App { ..old self, stage: @stage, is_paused: true })
+    } else {
+      identical(self, old self)
+    }
+  }
+
   match action {
     :advance => @advance()
     :beat => @beat()
@@ -113,6 +124,13 @@ spec fn only_time_passes(before: Control, after: Control) -> Bool {
   after.now >= before.now
     and after.sent[before.now] == before.sent[before.now]
     and every time in before.now + 1..=after.now { after.sent[time].size == 0 }
+}
+
+// Whether the clock is at the first event after `start`, or 2:00 on if there was none.
+spec fn is_at_next_event(start: Int, known: Control) -> Bool {
+  start < known.now <= start + 120
+    and (every time in start + 1..known.now { not known.had_event(time) })
+    and (known.had_event(known.now) or known.now == start + 120)
 }
 
 // Goes on to the next stage, if this one is over.
@@ -159,7 +177,14 @@ fn App.skip(edit self) {
 
 // The player sees where this stops, so only what mission control knows may decide that.
 fn fly_to_next_event(edit flight: Attempt) {
+  claim flight.continues(old flight) and only_time_passes((old flight).control, flight.control)
+  claim is_at_next_event((old flight).control.now, flight.control)
+
   for _ in 0..longest_skip {
+    invariant every time in (old flight).control.now + 1..=flight.control.now {
+      not flight.control.had_event(time)
+    }
+
     flight.tick()
     if flight.control.has_event() { return }
   }

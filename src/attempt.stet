@@ -47,6 +47,8 @@ pub spec fn Attempt.real_at(self, time: Int) -> Probe? { @track.get(time) }
 pub spec fn Attempt.continues(self, earlier: Attempt) -> Bool {
   then = earlier.control.now
   @control.site == earlier.control.site
+    and @seed == earlier.seed
+    and @ground == earlier.ground
     and @control.now >= then
     and (every time in 0..=then { @track[time] == earlier.track[time] })
     and (every time in 0..then { @control.sent[time] == earlier.control.sent[time] })
@@ -120,6 +122,8 @@ pub fn Attempt.send(edit self, command: Command) {
 pub fn Attempt.tick(edit self) {
   claim @control.now == old @control.now + 1 and @control.sent[@control.now].is_empty()
   claim every time in 0..@control.now { @control.sent[time] == (old @control.sent)[time] }
+  claim @control.has_event() == @control.had_event(@control.now)
+  claim every time in 0..@control.now { @control.had_event(time) == (old @control).had_event(time) }
 
   (site, now) = (@control.site, @control.now)
   pull = asteroid.pull_at(site, @seed, now)
