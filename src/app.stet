@@ -88,6 +88,7 @@ pub fn App.apply(edit self, action: Action) {
     if old @stage is :flying(before) and before.control.outcome() is none {
       @stage is :flying(after)
         and is_at_next_event(before.control.now, after.control)
+        and has_passed_no_outcome(before.control.now, after.control)
         and identical(self, App { ..old self, stage: @stage, is_paused: true })
     } else {
       identical(self, old self)
@@ -124,6 +125,24 @@ spec fn only_time_passes(before: Control, after: Control) -> Bool {
   after.now >= before.now
     and after.sent[before.now] == before.sent[before.now]
     and every time in before.now + 1..=after.now { after.sent[time].size == 0 }
+}
+
+// A skip and any number of beats leave just the same flight, if they reach the same second.
+pub proof fn skipping_is_like_waiting(start: Attempt, skipped: Attempt, waited: Attempt) {
+  require skipped.continues(start), only_time_passes(start.control, skipped.control)
+  require waited.continues(start), only_time_passes(start.control, waited.control)
+  require skipped.control.now == waited.control.now
+
+  claim skipped == waited
+
+  attempt.same_commands_same_flight(start, skipped, waited)
+}
+
+// Waiting ends at the news of the outcome, so a skip mustn't go past that either.
+spec fn has_passed_no_outcome(start: Int, known: Control) -> Bool {
+  every report in known.reports {
+    if start < report.time + known.site.delay < known.now { not report.probe.has_left() }
+  }
 }
 
 // Whether the clock is at the first event after `start`, or 2:00 on if there was none.
@@ -177,10 +196,15 @@ fn App.skip(edit self) {
 
 // The player sees where this stops, so only what mission control knows may decide that.
 fn fly_to_next_event(edit flight: Attempt) {
+  proved require flight.control.outcome() is none
+
   claim flight.continues(old flight) and only_time_passes((old flight).control, flight.control)
   claim is_at_next_event((old flight).control.now, flight.control)
+  claim has_passed_no_outcome((old flight).control.now, flight.control)
 
   for _ in 0..longest_skip {
+    invariant flight.control.outcome() is none
+    invariant has_passed_no_outcome((old flight).control.now, flight.control)
     invariant every time in (old flight).control.now + 1..=flight.control.now {
       not flight.control.had_event(time)
     }

@@ -178,6 +178,23 @@ proof fn unseen_ground_changes_nothing(one: Attempt, other: Attempt, until: Size
   if until > 0 { unseen_ground_changes_nothing(one, other, until - 1) }
 }
 
+// From any moment on, the commands alone decide the rest of an attempt.
+pub proof fn same_commands_same_flight(earlier: Attempt, one: Attempt, other: Attempt) {
+  require one.continues(earlier), other.continues(earlier), one.control.sent == other.control.sent
+
+  claim one == other
+
+  tracks_agree(one, other, one.control.now)
+}
+
+proof fn tracks_agree(one: Attempt, other: Attempt, until: Size) {
+  require one.is_flown_like(other), one.ground == other.ground, until <= one.control.now
+
+  claim every time in 0..=until { one.track[time] == other.track[time] }
+
+  if until > 0 { tracks_agree(one, other, until - 1) }
+}
+
 // Looking back gives just what mission control held at the end of that second.
 pub proof fn hindsight_is_exact(earlier: Attempt, later: Attempt) {
   spec then = earlier.control.now
