@@ -204,7 +204,6 @@ fn fly_to_next_event(edit flight: Attempt) {
 
   for _ in 0..longest_skip {
     invariant flight.control.outcome() is none
-    invariant has_passed_no_outcome((old flight).control.now, flight.control)
     invariant every time in (old flight).control.now + 1..=flight.control.now {
       not flight.control.had_event(time)
     }
