@@ -1,4 +1,4 @@
-// Plays one short attempt in the built program, PROGRAM, on a terminal of its own.
+// Plays a short attempt and a long one in the built program, PROGRAM, on a terminal of its own.
 import exec
 import net
 import settings
@@ -41,6 +41,10 @@ fn main() {
   wait_for(terminal, edit screen, "What was really happening")
   terminal.add("\r".bytes)
   wait_for(terminal, edit screen, "Mission log")
+
+  // One burst of keys skips through a hover that lasts for hours, until the tank is empty.
+  terminal.add("\rh{"n".repeat(200)}".bytes)
+  wait_for(terminal, edit screen, "aborted, low on fuel. The attempt is over.")
   terminal.add("q".bytes)
 
   // Read to the end, since it can't end while the terminal's buffer is full.
