@@ -17,6 +17,7 @@ Touch three sites as softly as you can, on one 45 kg tank of fuel. A softer touc
 | `p` | Proceed: the probe falls, faster and faster. |
 | `h` | Hover: it brakes slowly, and then holds its height on fuel. |
 | `r` | Retreat: the attempt ends, but you can try the site again if enough fuel is left. |
+| `n` | Next: skip to the next event, and pause there. |
 | Space, `+`, `-` | Pause, hurry or slow the clock. |
 | Enter | Go on to the next screen. |
 | ←, →, Home, End | Move through a replay. |
@@ -27,6 +28,14 @@ The probe aborts by itself, and the site is lost, if it's over 30 cm/s under 20 
 You know the asteroid's pull only roughly, so the prediction is a band between the weakest pull and the strongest. Where the probe may abort, the band is red and the ground line under it has a `!`. The panel at the bottom says what each key would do under those two. A pull that changes can do worse than either, so a command has a `!` if the probe may abort all the same. Send a hover that stops low, see where it really stopped, and drop again from there. Each stop costs fuel.
 
 After each attempt, a replay puts what you knew beside what was really happening.
+
+## Skipping the waiting
+During a flight, `n` moves the clock at once to the next event, and pauses it there. It stops when:
+- one of your commands reaches the probe;
+- a report arrives that changes what the status line says the probe is doing, as from "braking" to "hovering", or to an outcome;
+- the first report that shows the ground arrives. The camera saw it minutes earlier, but a stop then would tell you before any signal could.
+
+Several events in one second make one stop. If there's none in the next 2:00, the clock moves exactly 2:00. `n` works whether the clock is running or paused, and Space goes on at the pace that you had. The probe flies on and burns fuel just as if you had waited.
 
 ## Rough ground
 About one attempt in three comes down on rough ground, and neither the pull nor earlier ground tells you which. The probe's camera sees the ground once it's under 20 m, minutes before you can. The chart's title says `ground unseen`, `ground smooth` or `ground ROUGH`, by the last report.
@@ -44,6 +53,7 @@ The proofs are about the game's state and the figures that it hands to the scree
 - **The ground.** The camera is never wrong, and sees the ground in the first second under 20 m. Until its report arrives, mission control holds just the same on either kind, given the same start, pull and commands. That the screens then look the same, the briefing included, is only tested.
 - **The hop.** A retreat is a hop just when the probe has seen rough ground. An attempt starts in a hover at rest at 10 m over smooth ground if the log ends in a hop, and otherwise from the top with the ground unseen.
 - **Commands.** In each second, the probe gets just the commands that were sent one delay before, in the order that they were sent. A flight opens with nothing sent, and only a request to send adds a command. Nothing changes or removes one, or takes a flight back to an earlier moment. That each key press makes just the right request is only tested.
+- **Skipping.** A skip pauses the clock at the first event after the present second, or exactly 2:00 on if there's none by then. Events go only by what you've sent and what has reached you. It sends nothing, keeps the pace and never passes the news of the outcome. It leaves just the same flight, real probe and all, as waiting for that second would. Once the outcome is heard, or outside a flight, it changes nothing. That `n` asks for a skip, that quick keys act in order and that the screen looks the same as after waiting are only tested.
 - **The prediction.** On either ground, the real height, speed and fuel are inside it from the last report until one delay after now, whatever you send. Beyond that they stay inside it until a command that you send later reaches the probe. For as long as that holds, the probe never aborts before the prediction says that it may have. Its range of heights never narrows while the probe is sure to be there. Once the probe may have left, only the weakest pull's side is a bound, and only if the probe is still there.
 - **"If you send now".** If a row has no ABORT, no "too late" and no `!`, and you send that command and nothing more, the probe doesn't abort before it has touched, stopped or retreated, on either ground. A stop is a hover that has slowed to under 1 cm/s, a figure that's only tested, and a probe that stays there can still run low on fuel. That the `!` errs no further than the band's red is only tested.
 - **Fuel for an attempt.** The next site is offered just when the fuel in the log is more than that site needs. That a retreat's row foretells this is only tested.
@@ -54,6 +64,8 @@ The compiler keeps the real flight, the real pull and the real ground from the l
 
 ## What's only tested
 Tests fly whole attempts by their keys, with planned and generated orders, and read the screen back against a plain model. They fly over both kinds of ground, and after a hop. They cover the gauges, the ground, each dot of the charts, the `!` under each red column, the commands in flight, the "If you send now" panel, and both sides and the timeline of the replay. They also check that the real probe stays on the band that's drawn, as far as the chart's top, that it hasn't aborted where that's blue, and that an abort still to be heard of is marked in red, unless it's in the green cell of the last report. Some of the flights start low on fuel, and check that "save the site" leads to another try. The model shares the game's physics and some of its wording, which have example tests of their own.
+
+Planned and generated flights are also flown side by side, by one player who presses `n` and one who waits. They have to see the same screen at each of the model's stops, and the same replay and log.
 
 Other tests search for the greatest height and the least fuel at which a row looks safe, and fly it under pulls that change. They also check that each site's fuel figure is within 0.1 kg of its cheapest landing by one hover and one proceed under the weakest pull. A stronger pull takes more, so an attempt on little more than the figure may still be impossible to land.
 
