@@ -47,18 +47,25 @@ A retreat that reaches the probe after it has seen rough ground is a hop, even i
 The replay says when the camera saw the ground, and when you heard.
 
 ## What's proved
-The proofs are about the game's state and the figures that it hands to the screens. They stop there: all drawing is only tested.
+The proofs are about the game's state, and the figures that it hands to the screens. Below, "what you know" is the reports that have reached you and the commands that you've sent, and a "delay" is the time that a signal takes one way.
 
-- **Nothing early.** Mission control never holds a report before its signal could have arrived. Each report is true, and every one that could have arrived has. If two probes flew alike until one delay ago, under the same commands, mission control holds just the same for both. During a flight, the screen is given that, as it is now, along with the clock's pace. The replay opens only once the outcome has been heard. The clock then skips one delay, so that the recording has had time to arrive.
-- **The ground.** The camera is never wrong, and sees the ground in the first second under 20 m. Until its report arrives, mission control holds just the same on either kind, given the same start, pull and commands. That the screens then look the same, the briefing included, is only tested.
-- **The hop.** A retreat is a hop just when the probe has seen rough ground. An attempt starts in a hover at rest at 10 m over smooth ground if the log ends in a hop, and otherwise from the top with the ground unseen.
-- **Commands.** In each second, the probe gets just the commands that were sent one delay before, in the order that they were sent. A flight opens with nothing sent, and only a request to send adds a command. Nothing changes or removes one, or takes a flight back to an earlier moment. That each key press makes just the right request is only tested.
-- **Skipping.** A skip pauses the clock at the first event after the present second, or exactly 2:00 on if there's none by then. Events go only by what you've sent and what has reached you. It sends nothing, keeps the pace and never passes the news of the outcome. It leaves just the same flight, real probe and all, as waiting for that second would. Once the outcome is heard, or outside a flight, it changes nothing. That `n` asks for a skip, that quick keys act in order and that the screen looks the same as after waiting are only tested.
-- **The prediction.** On either ground, the real height, speed and fuel are inside it from the last report until one delay after now, whatever you send. Beyond that they stay inside it until a command that you send later reaches the probe. For as long as that holds, the probe never aborts before the prediction says that it may have. Its range of heights never narrows while the probe is sure to be there. Once the probe may have left, only the weakest pull's side is a bound, and only if the probe is still there.
-- **"If you send now".** If a row has no ABORT, no "too late" and no `!`, and you send that command and nothing more, the probe doesn't abort before it has touched, stopped or retreated, on either ground. A stop is a hover that has slowed to under 1 cm/s, a figure that's only tested, and a probe that stays there can still run low on fuel. That the `!` errs no further than the band's red is only tested.
-- **Fuel for an attempt.** The next site is offered just when the fuel in the log is more than that site needs. That a retreat's row foretells this is only tested.
+Four things that these rules rest on are only tested:
+- all drawing, so that each screen shows those figures and nothing more;
+- that each key asks for the right thing, and that quick keys act in order;
+- the physics, which is how fast the probe falls, brakes and burns fuel;
+- that the log records each attempt's real outcome and fuel.
+
+The rules:
+- **Nothing early.** No report reaches you before its signal could have. Each one is true, and none is late or lost. Nothing that the probe did in the last delay affects what you know. During a flight, the screen is given only what you know and the state of the clock.
+- **The ground.** The camera is never wrong, and sees the ground in the first second under 20 m. Until that report arrives, what you know is the same whether the ground is smooth or rough.
+- **The hop.** A retreat is a hop if the probe has seen rough ground, and never otherwise. After a hop, the next attempt starts in a hover at rest at 10 m, over smooth ground. Any other starts from the top, with the ground unseen.
+- **Commands.** Each command reaches the probe exactly one delay after you send it, in the order sent, and the probe gets no others. Nothing changes or recalls a command, or takes a flight back to an earlier moment.
+- **Skipping.** A skip pauses the clock at the next event, or exactly 2:00 on if there's none by then. Events go only by what you know. A skip sends nothing, keeps the pace, and leaves just the same flight as waiting would. It never passes the news of the outcome, and does nothing after that or outside a flight.
+- **The prediction.** On either ground, the real height, speed and fuel stay inside it until a command that you send later reaches the probe, which takes at least one delay. Until then, the probe never aborts before the prediction says that it may. While the probe is sure to be there, the range of heights never narrows as it looks further ahead. Once the probe may have left, the prediction says only that it's gone, or else no higher, no slower and no fuller than under the weakest pull.
+- **"If you send now".** If a row has no ABORT, no "too late" and no `!`, and you send that command and nothing more, the probe doesn't abort before it has touched, stopped or retreated, on either ground. A stop is a hover that has slowed to under 1 cm/s. The probe can still abort low on fuel after that, even before you hear that it has stopped. The row's heights, grams and "save the site" are only tested.
+- **Fuel for an attempt.** The next site is offered if the log shows more fuel than that site needs, and never otherwise. That doesn't mean that it's enough to land.
 - **Safety.** Whatever you send, the probe never goes on past any of the three safety limits, never takes a sample at over 30 cm/s (15 on rough ground), and never runs dry. It leaves only for a retreat, a touch or a limit, and never aborts for ground that's smooth.
-- **The replay.** It holds the real flight, and all that mission control had heard and sent, and moving through it changes neither. Looking back to any second gives just what mission control held at the end of that second. That each side of the screen shows the right second is only tested.
+- **The replay.** It opens only once you've heard the outcome, and the clock skips one more delay so that the recording has had time to arrive. It holds the real flight, and just what you knew at the end of each second. Moving through it changes neither.
 
 The compiler keeps the real flight, the real pull and the real ground from the live panels, the prediction and the warnings. The limits in package.stet stop any screen from starting a flight, running one ahead or making up a report.
 
@@ -67,9 +74,9 @@ Tests fly whole attempts by their keys, with planned and generated orders, and r
 
 Planned and generated flights are also flown side by side, by one player who presses `n` and one who waits. They have to see the same screen at each of the model's stops, and the same replay and log.
 
-Other tests search for the greatest height and the least fuel at which a row looks safe, and fly it under pulls that change. They also check that each site's fuel figure is within 0.1 kg of its cheapest landing by one hover and one proceed under the weakest pull. A stronger pull takes more, so an attempt on little more than the figure may still be impossible to land.
+Other tests search for the greatest height and the least fuel at which a row looks safe, and fly it under pulls that change. They also check that each site's fuel figure is within 0.1 kg of its cheapest landing by one hover and one proceed under the weakest pull, on smooth ground. A stronger pull or rough ground takes more, so an attempt that's offered may still be impossible to land.
 
-Also only tested: that the prediction is narrow enough, and red seldom enough, to be useful; the briefings and the log; how often the ground is rough, that nothing foretells it, and `--ground`; the half sample; the order of a second's events; that a touch's speed is rounded up; the scoring, the fuel that's carried to the next attempt, the order of the sites and the game's balance. The two cases in "If you send now" are examples and not bounds, so a touch can be softer or harder than both. Under 80 by 24, the tests check only that every screen asks for a larger terminal, that the keys and the clock work, and that the game can be drawn and quit.
+Also only tested: that the prediction is narrow enough, and red seldom enough, to be useful; that a row has a `!` only if the band would turn red; the briefings and the log; how often the ground is rough, that nothing foretells it, and `--ground`; the half sample; the order of a second's events; that a touch's speed is rounded up; the scoring, the fuel that's carried to the next attempt, the order of the sites and the game's balance. The two cases in "If you send now" are examples and not bounds, so a touch can be softer or harder than both. Under 80 by 24, the tests check only that every screen asks for a larger terminal, that the keys and the clock work, and that the game can be drawn and quit.
 
 ## What's checked at run time
 Overflow and indexes, and that an attempt starts with fuel to spare and is logged and replayed only once it's over. The proofs cover the calls that pass those checks.
