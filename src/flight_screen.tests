@@ -286,3 +286,24 @@ test "a drop that can't abort isn't marked" {
   expect Panel(flight.player.frame(), "If you send now").lines().all(line => not line.has('!'))
   expect not flight.player.screen().contains("may abort")
 }
+
+test "a hover is marked if the fuel may run out before an answer to its stop could arrive" {
+  var flight = Flight.after_quick_retreats(36, :smooth)
+  flight.wait_until(4 * 60)
+  expect Panel(flight.player.frame(), "If you send now").lines()[1]
+    == "h hover! stop at 176 m / stop at 160 m"
+  expect flight.player.screen().contains("! may abort")
+}
+
+test "a hover isn't marked if the fuel leaves time to answer its stop" {
+  var flight = Flight.after_quick_retreats(35, :smooth)
+  flight.wait_until(4 * 60)
+  expect Panel(flight.player.frame(), "If you send now").lines()[1]
+    == "h hover stop at 172 m / stop at 155 m"
+  flight.send("h")
+  flight.wait_until(9 * 60 + 44)
+  expect flight.player.screen().contains("old: braking")
+  flight.wait_until(9 * 60 + 45)
+  expect flight.player.screen().contains("old: hovering")
+  expect not flight.player.screen().contains("too late")
+}

@@ -151,6 +151,15 @@ pub fn Flight.new(
   Flight { player, model }
 }
 
+// The attempt of seed 7 that follows this many retreats, each sent as its attempt opened.
+pub fn Flight.after_quick_retreats(count: Int, ground: Ground) -> Flight {
+  var player = Player.new(7, ground: ground)
+  for _ in 0..count { player.press("\rrnnn\r\r") }
+  start = Probe.released(:flats, player.mission().fuel())
+  model = begin(edit player, :flats, ground, start)
+  Flight { player, model }
+}
+
 // Goes from a briefing to its flight.
 fn begin(edit player: Player, site: Site, ground: Ground, start: Probe) -> Model {
   game = player.mission()
