@@ -292,6 +292,21 @@ pub proof fn safe_choice_never_aborts(earlier: Attempt, later: Attempt, command:
   }
 }
 
+// After a hover that looks safe, the probe doesn't abort before the player can answer its stop.
+// That takes one delay for the first report of the stop, and another for the answer.
+pub proof fn safe_hover_leaves_time_to_answer(earlier: Attempt, later: Attempt) {
+  spec delay = earlier.control.site.delay
+
+  require Choice.new(earlier.control, :hover).looks_safe(), later.has_sent_only(:hover, earlier)
+  require every report in later.control.reports {
+    if report.time > earlier.control.now + delay and report.probe.is_holding() {
+      later.control.now <= report.time + 2 * delay
+    }
+  }
+
+  claim not later.track[later.control.now].has_aborted()
+}
+
 // It holds the real probe to its end, and by then a probe that hasn't stopped has left for good.
 proof fn forecast_if_sent_comes_true(
   earlier: Attempt,

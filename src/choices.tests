@@ -25,7 +25,8 @@ fn looks_safe(line: Str) -> Bool {
   not ["ABORT", "too late", "!"].any(sign => line.contains(sign))
 }
 
-// Whether the probe aborts before the command has brought it to a touch, a stop or a retreat.
+// Whether the probe aborts before it has touched or retreated, and before an answer to the report
+// of its stop could reach it.
 fn aborts(
   place: Site,
   reported: Probe,
@@ -34,11 +35,14 @@ fn aborts(
   pull_at: fn(Seconds) -> Pull,
 ) -> Bool {
   arrival = 2 * place.delay  // The report takes one delay, and the command another.
-  var real = reported, time = 0
-  while not real.has_left() and not (time > arrival and real.is_holding()) {
+  var real = reported, time = 0, answered_at = Int.max_value()
+  while not real.has_left() and time < answered_at {
     commands: List<Command> = if time == arrival { [command] } else { [] }
     real = real.after_second(place, commands, pull_at(time), ground)
     time += 1
+    if time > arrival and time % 15 == 0 and real.is_holding() {
+      answered_at = min(answered_at, time + 2 * place.delay)
+    }
   }
 
   real.has_aborted()
