@@ -17,6 +17,7 @@
 11. On either ground, the real probe is inside the prediction, no abort comes without red on the band, and a row that looks safe is safe.
 12. After `n`, the screen and the rest of the flight are just as if I had waited for that second and paused.
 13. `n` sends no command, and never moves the clock back, or on by more than 2:00.
+14. If I send a hover that looks safe and nothing more, the probe doesn't abort before my answer to the report of its stop could reach it.
 
 ## Other rules
 - Proceed lets the probe fall, hover brakes it and holds it, and retreat ends the attempt without using up the site.
@@ -35,7 +36,7 @@
 - Past the chart's "arrival" line, the prediction supposes that nothing more is sent.
 - The band is red from the first second at which the probe may have aborted. That errs toward a warning, so the end of a fast drop can be red even though every pull would touch down. The cell that holds the last report stays green.
 - With or without color, the ground line has a `!` under each column in which the band has red, live and in the replay's "What you knew". A command's letter keeps its cell.
-- A row of "If you send now" with no ABORT or "too late" gets a red `!` after the command's name if sending it, and nothing more, would turn the band red before the probe is sure to have touched, stopped or retreated. That may be past the chart's edge. The mark errs toward a warning just as the red does. While a row is marked, the panel's lower border says `! may abort`.
+- A row of "If you send now" with no ABORT or "too late" gets a red `!` after the command's name if sending it, and nothing more, would turn the band red before the probe is sure to have touched or retreated. For a hover, it looks as far as the arrival of a command that's sent in the second that the stop is heard of. That supposes the latest stop that the prediction allows, told by the first report made at or after it. Even a repeated hover stops no sooner than it has acted, which is a second after it arrives. The red may be past the chart's edge. The mark errs toward a warning just as the red does. While a row is marked, the panel's lower border says `! may abort`.
 - An attempt opens when the report of the probe's release arrives, so the probe has been falling, or after a hop hovering, for one delay by then.
 - An attempt ends when the report of its outcome arrives. Until then commands can still be sent, and a probe that has left ignores them.
 - Every press of `p`, `h` or `r` is a command, even a repeat, and even while paused. Of those sent in one second, a retreat is final, and otherwise the last decides.

@@ -25,7 +25,7 @@ Touch three sites as softly as you can, on one 45 kg tank of fuel. A softer touc
 
 The probe aborts by itself, and the site is lost, if it's over 30 cm/s under 20 m, over 15 cm/s under 5 m above rough ground, or down to 2 kg of fuel. An attempt needs more than 4.0 kg at Heron Flats, 5.0 kg at Kettle Crater and 6.0 kg at The Chimney, or the mission ends.
 
-You know the asteroid's pull only roughly, so the prediction is a band between the weakest pull and the strongest. Where the probe may abort, the band is red and the ground line under it has a `!`. The panel at the bottom says what each key would do under those two. A pull that changes can do worse than either, so a command has a `!` if the probe may abort all the same. Send a hover that stops low, see where it really stopped, and drop again from there. Each stop costs fuel.
+You know the asteroid's pull only roughly, so the prediction is a band between the weakest pull and the strongest. Where the probe may abort, the band is red and the ground line under it has a `!`. The panel at the bottom says what each key would do under those two. A pull that changes can do worse than either, so a command has a `!` if the probe may abort all the same. A hover also has one if the probe may abort before you could hear that it has stopped and get a command back to it. Send a hover that stops low, see where it really stopped, and drop again from there. Each stop costs fuel.
 
 After each attempt, a replay puts what you knew beside what was really happening.
 
@@ -62,7 +62,7 @@ The rules:
 - **Commands.** Each command reaches the probe exactly one delay after you send it, in the order sent, and the probe gets no others. Nothing changes or recalls a command, or takes a flight back to an earlier moment.
 - **Skipping.** A skip pauses the clock at the next event, or exactly 2:00 on if there's none by then. Events go only by what you know. A skip sends nothing, keeps the pace, and leaves just the same flight as waiting would. It never passes the news of the outcome, and does nothing after that or outside a flight.
 - **The prediction.** On either ground, the real height, speed and fuel stay inside it until a command that you send later reaches the probe, which takes at least one delay. Until then, the probe never aborts before the prediction says that it may. While the probe is sure to be there, the range of heights never narrows as it looks further ahead. Once the probe may have left, the prediction says only that it's gone, or else no higher, no slower and no fuller than under the weakest pull.
-- **"If you send now".** If a row has no ABORT, no "too late" and no `!`, and you send that command and nothing more, the probe doesn't abort before it has touched, stopped or retreated, on either ground. A stop is a hover that has slowed to under 1 cm/s. The probe can still abort low on fuel after that, even before you hear that it has stopped. The row's heights, grams and "save the site" are only tested.
+- **"If you send now".** If a row has no ABORT, no "too late" and no `!`, and you send that command and nothing more, the probe doesn't abort before it has touched, stopped or retreated, on either ground. A stop is a hover that has slowed to under 1 cm/s. After such a hover, it doesn't abort before a command that you send on hearing of the stop could reach it. The fuel that's left by then may be too little to land. The row's heights, grams and "save the site" are only tested.
 - **Fuel for an attempt.** The next site is offered if the log shows more fuel than that site needs, and never otherwise. That doesn't mean that it's enough to land.
 - **Safety.** Whatever you send, the probe never goes on past any of the three safety limits, never takes a sample at over 30 cm/s (15 on rough ground), and never runs dry. It leaves only for a retreat, a touch or a limit, and never aborts for ground that's smooth.
 - **The replay.** It opens only once you've heard the outcome, and the clock skips one more delay so that the recording has had time to arrive. It holds the real flight, and just what you knew at the end of each second. Moving through it changes neither.

@@ -3,11 +3,9 @@
 import ./asteroid { Ground }
 import ./control { Control, Report }
 import ./forecast { Choice, Forecast }
-import ./probe { Command, Probe, fuel_reserve }
+import ./probe { Command, Probe, fuel_reserve, seconds_between_reports }
 import ./site { Site }
 import ./units { Milligrams, Pull }
-
-const seconds_between_reports = 15
 
 pub type Attempt {
   pub readonly control: Control,
@@ -292,22 +290,34 @@ pub proof fn safe_choice_never_aborts(earlier: Attempt, later: Attempt, command:
   }
 }
 
-// After a hover that looks safe, the probe doesn't abort before the player can answer its stop.
-// That takes one delay for the first report of the stop, and another for the answer.
-pub proof fn safe_hover_leaves_time_to_answer(earlier: Attempt, later: Attempt) {
-  spec delay = earlier.control.site.delay
-
-  require Choice.new(earlier.control, :hover).looks_safe(), later.has_sent_only(:hover, earlier)
-  require every report in later.control.reports {
-    if report.time > earlier.control.now + delay and report.probe.is_holding() {
-      later.control.now <= report.time + 2 * delay
-    }
+// Whether an answer to a stop could have reached the probe before `time`. That takes one delay for
+// a report of the stop, made after `arrival`, and another for the answer.
+spec fn Attempt.could_have_answered(self, arrival: Int, time: Int) -> Bool {
+  any report in @control.reports {
+    report.time > arrival
+      and report.probe.is_holding()
+      and report.time + 2 * @control.site.delay < time
   }
-
-  claim not later.track[later.control.now].has_aborted()
 }
 
-// It holds the real probe to its end, and by then a probe that hasn't stopped has left for good.
+// After a hover that looks safe, the probe doesn't abort before the player can answer its stop.
+pub proof fn safe_hover_leaves_time_to_answer(earlier: Attempt, later: Attempt) {
+  spec arrival = earlier.control.now + earlier.control.site.delay
+
+  require Choice.new(earlier.control, :hover).looks_safe(), later.has_sent_only(:hover, earlier)
+  require not later.could_have_answered(arrival, later.control.now)
+
+  claim not later.track[later.control.now].has_aborted()
+
+  if later.control.now <= arrival {
+    forecast_comes_true(earlier, later, arrival, later.control.now)
+  } else {
+    forecast_if_sent_comes_true(earlier, later, :hover, later.control.now)
+  }
+}
+
+// It holds the real probe to its end, and by then the probe has left for good, unless the player
+// could have answered its stop.
 proof fn forecast_if_sent_comes_true(
   earlier: Attempt,
   later: Attempt,
@@ -318,7 +328,7 @@ proof fn forecast_if_sent_comes_true(
 
   require later.has_sent_only(command, earlier), not ahead.last().may_have_aborted()
   require ahead.start <= time <= later.control.now
-  require every before in ahead.start..time { not later.track[before].is_holding() }
+  require not later.could_have_answered(ahead.start - 1, time)
 
   claim not later.track[time].has_aborted()
   claim if time < ahead.start + ahead.estimates.size {
@@ -326,6 +336,8 @@ proof fn forecast_if_sent_comes_true(
   } else {
     later.track[time].has_left()
   }
+
+  decreases time
 
   (site, real) = (later.control.site, later.track[time - 1])
   (commands, pull) =
@@ -351,6 +363,19 @@ proof fn forecast_if_sent_comes_true(
         pull,
         later.ground,
       )
+    } else if not ahead.last().weak.has_left() {
+      reported_at = ahead.start + ahead.estimates.size - 1 - 2 * site.delay
+      forecast_if_sent_comes_true(earlier, later, command, reported_at)
+      prove later.control.reports[reported_at / 15].time == reported_at
+      leaving_is_final(later, reported_at, time - 1)
     }
   }
+}
+
+proof fn leaving_is_final(flight: Attempt, left_at: Size, time: Size) {
+  require left_at <= time <= flight.control.now, flight.track[left_at].has_left()
+
+  claim flight.track[time].has_left()
+
+  if time > left_at { leaving_is_final(flight, left_at, time - 1) }
 }

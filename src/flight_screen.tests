@@ -90,15 +90,17 @@ fn check_choices(frame: Frame, model: Model) {
   expect frame.text().contains("! may abort") == lines.any(line => line.has('!'))
 }
 
-// Presses the key in the model, and flies the strongest pull on through the ground, until it stops
-// or the weakest has left.
+// Presses the key in the model, and flies the strongest pull on through the ground, until the
+// weakest has left or the report of its stop has been answered.
 fn turns_band_red(key: Char, model: Model, ground: Ground) -> Bool {
   var pressed = copy model, headlong = model.reported()
   pressed.press(key)
   (place, arrival) = (model.site, model.now() + model.site.delay)
   weak = pressed.weak_track(arrival + 1200)
+  var stopped_at: Int? = none
   for time in model.report_time()..weak.count(state => not state.has_left()) {
-    if time > arrival and headlong.is_holding() { break }
+    if stopped_at is none and time > arrival and headlong.is_holding() { stopped_at = time }
+    if stopped_at is some(stop) and time == stop.round_up(15) + 2 * place.delay { break }
     headlong = headlong.after_second_headlong(
       place,
       pressed.arriving(time),

@@ -3,7 +3,7 @@
 // Until a report shows the ground, the first flies over smooth ground and the second over rough.
 import ./asteroid { Ground }
 import ./control { Control }
-import ./probe { Command, Outcome, Probe }
+import ./probe { Command, Outcome, Probe, seconds_between_reports }
 import ./units { Micrometers, Pull, Seconds }
 
 // The strong flight may touch down where a slower probe goes on to abort. So `headlong` flies on
@@ -191,26 +191,22 @@ pub spec fn Choice.looks_safe(self) -> Bool {
 }
 
 // The prediction if this command is sent now and nothing after it. It starts once the command has
-// acted, and ends when the probe may have aborted, or is sure to have touched, stopped or
-// retreated.
+// acted. It ends when the probe may have aborted, or is sure to have touched or retreated, or when
+// an answer to the report of its latest stop would reach it.
 pub fn Forecast.if_sent(known: Control, command: Command) -> Forecast {
   claim result.start == known.now + known.site.delay + 1 and result.estimates.size > 0
   claim after_arrival(known, command) returns _
   claim result.estimates[0] == after_arrival(known, command)
   claim follows_commands(result.estimates, result.start, known)
-  claim result.last().is_settled() and result.keeps_its_warning()
+  claim result.is_settled(known.site.delay) and result.keeps_its_warning()
 
   start = known.now + known.site.delay + 1
-  var estimate = after_arrival(known, command)
-  var estimates: List<Estimate> = [estimate]
-  while not estimate.is_settled() {
-    invariant estimates.size > 0 and estimates[estimates.size - 1] == estimate
-
-    estimate = estimate.after_second(known, [])
-    estimates.push(estimate)
+  var ahead = Forecast { start, estimates: [after_arrival(known, command)] }
+  while not ahead.is_settled(known.site.delay) {
+    ahead.estimates.push(ahead.last().after_second(known, []))
   }
 
-  Forecast { start, estimates }
+  ahead
 }
 
 fn after_arrival(known: Control, command: Command) -> Estimate {
@@ -219,8 +215,14 @@ fn after_arrival(known: Control, command: Command) -> Estimate {
   on_arrival.after_second(known, known.arriving(arrival) + [command])
 }
 
-// No probe is faster than the headlong one, or leaves later than the weak one.
-fn Estimate.is_settled(self) -> Bool {
-  headlong = @headlong else return true
-  headlong.is_holding() or @weak.has_left()
+// No probe stops later than the headlong one, or leaves later than the weak one.
+fn Forecast.is_settled(self, delay: Seconds) -> Bool {
+  if @last().may_have_aborted() or @last().weak.has_left() { return true }
+
+  // An answer that arrives in the last second is to a report that was made two delays before.
+  reported_at = @start + @estimates.size - 1 - 2 * delay
+  reported_at >= @start
+    and reported_at % seconds_between_reports == 0
+    and @at(reported_at).headlong is some(headlong)
+    and headlong.is_holding()
 }

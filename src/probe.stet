@@ -15,6 +15,8 @@ pub const rough_speed_limit = 15 * cm_per_second
 // The camera sees the ground from under this height.
 pub const camera_range = 20 * meter
 
+pub const seconds_between_reports = 15
+
 pub const hop_height = 10 * meter
 
 // A touch at this speed or less collects a site's full sample.
