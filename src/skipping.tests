@@ -1,6 +1,7 @@
 // The key `n`, which skips to the next event.
 import ./asteroid { Ground }
 import ./flights { Flight, Model, Orders, Plan }
+import ./panels { Panel }
 import ./player { Player }
 import ./site { Site }
 import ./units { Seconds }
@@ -137,7 +138,8 @@ test "n flies the attempt after a hop to its touch" {
   player.press("\r\r\rp")
   player.check_stops([
     ("4:00", "Commands in flight: 0"),
-    ("6:00", "old: hovering"),
+    ("4:07", "save the site    / save the site"),  // It's the last chance for all three rows.
+    ("6:07", "old: hovering"),
     ("6:15", "old: falling"),
     ("8:15", "touched at 15 cm/s, got 73 g"),
   ])
@@ -175,6 +177,22 @@ test "n stops for a command though the probe has left, since the player can't kn
   flight.wait_until(at(11, 50))
   expect flight.model.real().has_aborted()
   flight.player.check_stops([("13:00", "old: falling")])
+}
+
+fn Player.rows(edit self) -> List<Text> { Panel(@frame(), "If you send now").lines() }
+
+test "n stops at the last chance to hover, and at the last chance to retreat" {
+  var player = Player.in_flight(7)
+  player.check_stops([("4:00", ""), ("6:00", ""), ("8:00", ""), ("8:18", "")])
+  expect player.rows()[1] == "h hover stop at 32 m / stop at 9.0 m"
+  var late = after_orders([(at(8, 19), "")]).player
+  expect late.rows()[1].ends_with("/ ABORT, too fast")
+
+  player.check_stops([("9:23", "")])
+  expect player.rows()[2] == "r retreat save the site / save the site"
+  player.check_stops([("11:23", ""), ("13:23", ""), ("13:45", "aborted, too fast")])
+  player.press("\r\r\r")
+  player.check_stops([("5:00", "Kettle Crater"), ("7:00", ""), ("8:33", ""), ("10:12", "")])
 }
 
 // The last report, in the words of the status line and the chart's title.
