@@ -2,6 +2,7 @@
 import ./asteroid { Ground }
 import ./attempt { Attempt }
 import ./control { Control }
+import ./forecast
 import ./mission { Mission }
 import ./probe { Command }
 import ./replay { Replay }
@@ -148,8 +149,16 @@ spec fn has_passed_no_outcome(start: Int, known: Control) -> Bool {
 // Whether the clock is at the first event after `start`, or 2:00 on if there was none.
 spec fn is_at_next_event(start: Int, known: Control) -> Bool {
   start < known.now <= start + 120
-    and (every time in start + 1..known.now { not known.had_event(time) })
-    and (known.had_event(known.now) or known.now == start + 120)
+    and (every time in start + 1..known.now { not was_event(known, time) })
+    and (was_event(known, known.now) or known.now == start + 120)
+}
+
+// A last chance goes by what was known in that very second.
+spec fn was_event(known: Control, time: Int) -> Bool {
+  known.had_event(time)
+    or (time >= 0
+      and known.as_of(time) returns _
+      and forecast.is_last_safe_second(known.as_of(time)))
 }
 
 // Goes on to the next stage, if this one is over.

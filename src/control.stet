@@ -132,3 +132,13 @@ pub fn Control.as_of(self, time: Size) -> Control {
     sent: copy @sent[..time + 1],
   }
 }
+
+// What mission control would know in the next second, if no report came and it sent nothing.
+pub fn Control.a_second_later(self) -> Control {
+  claim result.site == @site and result.now == @now + 1 and result.reports == @reports
+  claim result.sent[..result.now] == @sent and result.sent[result.now].is_empty()
+
+  var later = copy self
+  later.tick()
+  later
+}

@@ -190,6 +190,16 @@ pub spec fn Choice.looks_safe(self) -> Bool {
     and @strong is not :leaves(:too_fast | :too_rough | :low_fuel) | :too_late
 }
 
+// Whether some row looks safe, but wouldn't a second later if no report came and nothing was sent.
+pub spec fn is_last_safe_second(known: Control) -> Bool {
+  known.a_second_later() returns _ and any command: Command {
+    Choice.new(known, command) returns _
+      and Choice.new(known, command).looks_safe()
+      and Choice.new(known.a_second_later(), command) returns _
+      and not Choice.new(known.a_second_later(), command).looks_safe()
+  }
+}
+
 // The prediction if this command is sent now and nothing after it. It starts once the command has
 // acted. It ends when the probe may have aborted, or is sure to have touched or retreated, or when
 // an answer to the report of its latest stop would reach it.

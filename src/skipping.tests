@@ -1,8 +1,10 @@
 // The key `n`, which skips to the next event.
 import ./asteroid { Ground }
-import ./flights { Flight, Model, Orders, Plan }
+import ./flights { Flight, Model, Orders, Plan, SpareFuel }
+import ./forecast { Choice }
 import ./panels { Panel }
 import ./player { Player }
+import ./probe { Command }
 import ./site { Site }
 import ./units { Seconds }
 import ./wording
@@ -200,11 +202,41 @@ fn news(model: Model) -> Text {
   "{wording.activity(model.reported(), model.site)}, {flights.ground_words(model.reported())}"
 }
 
+// Whether the command's row would look safe at `sent_at`, with only the model's last report.
+fn looks_safe(model: Model, command: Command, sent_at: Seconds) -> Bool {
+  (place, grounds, arrival) = (model.site, model.possible_grounds(), sent_at + model.site.delay)
+  (smoothest, roughest) = (grounds[0], grounds[grounds.size - 1])
+  var weak = model.reported(), strong = weak, headlong = weak
+  var time = model.report_time(), answered_at = Int.max_value()
+  while time < answered_at and not weak.has_left() {
+    var commands = model.arriving(time)
+    if time <= arrival and (strong.has_left() or commands.has(:retreat)) { return false }
+    if time == arrival { commands.push(command) }
+    weak = weak.after_second(place, commands, place.weakest_pull(), smoothest)
+    strong = strong.after_second(place, commands, place.strongest_pull(), smoothest)
+    headlong = headlong.after_second_headlong(place, commands, place.strongest_pull(), roughest)
+      else return false
+    time += 1
+    if time > arrival and time % 15 == 0 and headlong.is_holding() {
+      answered_at = min(answered_at, time + 2 * place.delay)
+    }
+  }
+
+  time > arrival
+}
+
+fn is_last_chance(model: Model) -> Bool {
+  Command.all.any(command => {
+    looks_safe(model, command, model.now()) and not looks_safe(model, command, model.now() + 1)
+  })
+}
+
 fn next_stop(model: Model) -> Seconds {
   var later = copy model
   for _ in 0..120 {
     later.tick()
     if not later.arriving(later.now()).is_empty() or news(later) != news(model) { break }
+    if is_last_chance(later) { break }
   }
 
   later.now()
@@ -217,8 +249,10 @@ fn check_against_waiting(plan: Plan) {
   var hasty = copy patient.player
   for (wait, keys) in plan.orders + [(at(600, 0), "")] {
     due = patient.model.now() + wait
-    while not patient.is_over() and next_stop(patient.model) <= due {
-      patient.wait_until(next_stop(patient.model))
+    while not patient.is_over() {
+      stop = next_stop(patient.model)
+      if stop > due { break }
+      patient.wait_until(stop)
       patient.player.app.apply(:toggle_pause)
       hasty.press("n")
       expect hasty.frame().runs() == patient.player.frame().runs()
@@ -253,6 +287,46 @@ test "n stops where a model does, and is just like waiting, whatever is sent" (
   orders: Orders,
 ) {
   check_against_waiting(Plan.generated(place, seed, ground, orders))
+}
+
+// The rows that show no ABORT, no "too late" and no mark.
+fn Flight.safe_rows(self) -> List<Command> {
+  :flying(known) = @player.app.scene().subject else panic("it should be in a flight")
+  Command.all.filter(command => {
+    row = Choice.new(known, command)
+    words = [row.weak, row.strong].map(side => wording.prospect(side, known.site).0).join(" / ")
+    not row.is_marked and not words.contains("ABORT") and not words.contains("too late")
+  })
+}
+
+// Whatever the rule, no row that was safe in a skipped second may be unsafe in the next, even if
+// it's a report that changes it.
+test "n never skips the last second in which a row looks safe, even when the fuel is low" (
+  place: Site,
+  seed: u64,
+  ground: Ground,
+  spare: SpareFuel?,
+  orders: Orders,
+) {
+  var plan = Plan.generated(place, seed, ground, orders)
+  if spare is some(fuel) { plan.max_fuel = place.landing_fuel() + fuel }
+  var flight = plan.start()
+  for (wait, keys) in plan.orders {
+    due = flight.model.now() + wait
+    while flight.model.now() < due {
+      if flight.is_over() { return }
+      stop = flight.where_n_stops()
+      var skipped = List<Command>()
+      while flight.model.now() < stop {
+        flight.wait_until(flight.model.now() + 1)
+        safe = flight.safe_rows()
+        expect skipped.all(command => safe.has(command))
+        skipped = safe
+      }
+    }
+
+    flight.send(keys)
+  }
 }
 
 // Whatever the rule, a stop mustn't tell the player anything that the screen wouldn't have.
