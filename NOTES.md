@@ -18,6 +18,7 @@
 12. After `n`, the screen and the rest of the flight are just as if I had waited for that second and paused.
 13. `n` sends no command, and never moves the clock back, or on by more than 2:00.
 14. If I send a hover that looks safe and nothing more, the probe doesn't abort before my answer to the report of its stop could reach it.
+15. `n` never carries me through the last second in which a row looks safe, and where it stops tells me nothing early.
 
 ## Other rules
 - Proceed lets the probe fall, hover brakes it and holds it, and retreat ends the attempt without using up the site.
@@ -43,6 +44,7 @@
 - Where commands share a cell of the lane, the chart or the timeline, its letter is a retreat if there is one, and otherwise the newest. The list under the lane has as many of the newest as fit.
 - The clock runs at 10, 30 or 100 times real time. A flight starts at 30, and a replay at 100.
 - `n` stops for a command in the second that it leaves "Commands in flight", even if it's a repeat or the probe has already left.
+- A row that reads "end the mission" counts as looking safe, so `n` stops for its last chance too. Pressed at a last chance, `n` goes on and gives it up.
 - After a hop the first report already shows the ground, so `n` makes no stop for it.
 - When `n` stops at the outcome, the title bar says `paused`, as at any other stop. If you wait for the outcome it shows the pace, since Space no longer works by then.
 - A touch at up to 8 cm/s collects a site's full sample, which shrinks steadily to a tenth at 30 cm/s. On rough ground it collects half of those grams, rounded down, and only the log adds "on rough ground".

@@ -32,6 +32,7 @@ After each attempt, a replay puts what you knew beside what was really happening
 ## Skipping the waiting
 During a flight, `n` moves the clock at once to the next event, and pauses it there. It stops when:
 - one of your commands reaches the probe;
+- it's your last chance: a row of "If you send now" looks safe, with no ABORT, no "too late" and no `!`, but wouldn't a second later if no report came and you sent nothing. A row that becomes safe again can make another stop;
 - a report arrives that changes what the status line says the probe is doing, as from "braking" to "hovering", or to an outcome;
 - the first report that shows the ground arrives. The camera saw it minutes earlier, but a stop then would tell you before any signal could.
 
@@ -60,7 +61,7 @@ The rules:
 - **The ground.** The camera is never wrong, and sees the ground in the first second under 20 m. Until that report arrives, what you know is the same whether the ground is smooth or rough.
 - **The hop.** A retreat is a hop if the probe has seen rough ground, and never otherwise. After a hop, the next attempt starts in a hover at rest at 10 m, over smooth ground. Any other starts from the top, with the ground unseen.
 - **Commands.** Each command reaches the probe exactly one delay after you send it, in the order sent, and the probe gets no others. Nothing changes or recalls a command, or takes a flight back to an earlier moment.
-- **Skipping.** A skip pauses the clock at the next event, or exactly 2:00 on if there's none by then. Events go only by what you know. A skip sends nothing, keeps the pace, and leaves just the same flight as waiting would. It never passes the news of the outcome, and does nothing after that or outside a flight.
+- **Skipping.** A skip pauses the clock at the next event, or exactly 2:00 on if there's none by then. So it never passes a second in which a row looks safe, but wouldn't a second later with no new report or command. Events go only by what you knew in that second. A skip sends nothing, keeps the pace, and leaves just the same flight as waiting would. It never passes the news of the outcome, and does nothing after that or outside a flight.
 - **The prediction.** On either ground, the real height, speed and fuel stay inside it until a command that you send later reaches the probe, which takes at least one delay. Until then, the probe never aborts before the prediction says that it may. While the probe is sure to be there, the range of heights never narrows as it looks further ahead. Once the probe may have left, the prediction says only that it's gone, or else no higher, no slower and no fuller than under the weakest pull.
 - **"If you send now".** If a row has no ABORT, no "too late" and no `!`, and you send that command and nothing more, the probe doesn't abort before it has touched, stopped or retreated, on either ground. A stop is a hover that has slowed to under 1 cm/s. After such a hover, it doesn't abort before a command that you send on hearing of the stop could reach it. The fuel that's left by then may be too little to land. The row's heights, grams and "save the site" are only tested.
 - **Fuel for an attempt.** The next site is offered if the log shows more fuel than that site needs, and never otherwise. That doesn't mean that it's enough to land.
@@ -72,7 +73,7 @@ The compiler keeps the real flight, the real pull and the real ground from the l
 ## What's only tested
 Tests fly whole attempts by their keys, with planned and generated orders, and read the screen back against a plain model. They fly over both kinds of ground, and after a hop. They cover the gauges, the ground, each dot of the charts, the `!` under each red column, the commands in flight, the "If you send now" panel, and both sides and the timeline of the replay. They also check that the real probe stays on the band that's drawn, as far as the chart's top, that it hasn't aborted where that's blue, and that an abort still to be heard of is marked in red, unless it's in the green cell of the last report. Some of the flights start low on fuel, and check that "save the site" leads to another try. The model shares the game's physics and some of its wording, which have example tests of their own.
 
-Planned and generated flights are also flown side by side, by one player who presses `n` and one who waits. They have to see the same screen at each of the model's stops, and the same replay and log.
+Planned and generated flights are also flown side by side, by one player who presses `n` and one who waits. They have to see the same screen at each of the model's stops, and the same replay and log. Another test checks that no row stops looking safe unless `n` stopped just before, even in a second that brings a report.
 
 Other tests search for the greatest height and the least fuel at which a row looks safe, and fly it under pulls that change. They also check that each site's fuel figure is within 0.1 kg of its cheapest landing by one hover and one proceed under the weakest pull, on smooth ground. A stronger pull or rough ground takes more, so an attempt that's offered may still be impossible to land.
 

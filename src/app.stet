@@ -214,11 +214,11 @@ fn fly_to_next_event(edit flight: Attempt) {
   for _ in 0..longest_skip {
     invariant flight.control.outcome() is none
     invariant every time in (old flight).control.now + 1..=flight.control.now {
-      not flight.control.had_event(time)
+      not was_event(flight.control, time)
     }
 
     flight.tick()
-    if flight.control.has_event() { return }
+    if flight.control.has_event() or forecast.is_last_chance(flight.control) { return }
   }
 }
 

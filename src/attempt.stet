@@ -122,6 +122,9 @@ pub fn Attempt.tick(edit self) {
   claim every time in 0..@control.now { @control.sent[time] == (old @control.sent)[time] }
   claim @control.has_event() == @control.had_event(@control.now)
   claim every time in 0..@control.now { @control.had_event(time) == (old @control).had_event(time) }
+  claim every time in @control.site.delay..@control.now {
+    @control.as_of(time) == (old @control).as_of(time)
+  }
 
   (site, now) = (@control.site, @control.now)
   pull = asteroid.pull_at(site, @seed, now)

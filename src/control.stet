@@ -125,6 +125,8 @@ spec fn reads_differently(before: Probe, after: Probe) -> Bool {
 pub fn Control.as_of(self, time: Size) -> Control {
   require @site.delay <= time <= @now
 
+  claim if time == @now { result == self }
+
   Control {
     site: @site,
     now: time,

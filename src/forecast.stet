@@ -183,6 +183,8 @@ fn Prospect.is_warning(self) -> Bool {
   self is :leaves(:too_fast | :too_rough | :low_fuel) | :too_late
 }
 
+fn Choice.warns(self) -> Bool { @is_marked or @weak.is_warning() or @strong.is_warning() }
+
 // The row shows no ABORT, no "too late" and no mark.
 pub spec fn Choice.looks_safe(self) -> Bool {
   not @is_marked
@@ -198,6 +200,17 @@ pub spec fn is_last_safe_second(known: Control) -> Bool {
       and Choice.new(known.a_second_later(), command) returns _
       and not Choice.new(known.a_second_later(), command).looks_safe()
   }
+}
+
+pub fn is_last_chance(known: Control) -> Bool {
+  claim result == is_last_safe_second(known)
+
+  later = known.a_second_later()
+  for command in Command.all {
+    if Choice.new(later, command).warns() and not Choice.new(known, command).warns() { return true }
+  }
+
+  false
 }
 
 // The prediction if this command is sent now and nothing after it. It starts once the command has

@@ -363,8 +363,9 @@ fn Flight.where_n_stops(self) -> Seconds {
   known.now
 }
 
-fn Flight.news_at(self, time: Seconds) -> Text {
+// What the last report says at that time, and whether its readings make this a last chance.
+fn Flight.news_at(self, time: Seconds) -> (Text, Bool) {
   var later = copy @model
   while later.now() < time { later.tick() }
-  news(later)
+  (news(later), is_last_chance(later))
 }
