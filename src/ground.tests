@@ -219,3 +219,36 @@ test "the attempt after a hop needs the site's usual fuel" {
   flight.player.press("\r\r")
   for words in next_screen { expect flight.shows(words) }
 }
+
+// Hovers over rough ground on the last of the tank, and then hops. Returns after the replay.
+fn hopping_low_on_fuel(time: Seconds, offer: Str) -> Flight {
+  var flight = Flight.after_quick_retreats(32, :rough)
+  flight.wait_until(at(8, 40))
+  flight.send("h")
+  expect flight.choices_at(time)[2] == "r retreat {offer} / {offer}"
+  flight.finish(time, "r")
+  flight.player.press("\r\r")
+  flight
+}
+
+test "a hop that leaves enough to land from 10 m gets its attempt" {
+  var flight = hopping_low_on_fuel(at(14, 15), "hop to smooth")
+  expect flight.panel_shows("Site 1 of 3", "3.9 kg left")
+  expect flight.panel_shows("Site 1 of 3", "more than 4.0 kg, or 3.1 kg after a hop")
+  flight.player.press("\r")
+  rows = Panel(flight.player.frame(), "If you send now").lines()
+  expect flight.shows("T+2:00 ") and rows[0] == "p proceed 79 g at 14 cm/s / 73 g at 15 cm/s"
+  expect rows[1].starts_with("h hover! ")
+  expect rows[2] == "r retreat end the mission / end the mission"
+  flight.player.press("p")
+  flight.player.wait(900)
+  expect flight.shows("T+8:30 ") and flight.shows("touched at 15 cm/s, got 75 g")
+  flight.player.press("\r\r")
+  expect flight.panel_shows("Out of fuel", "Kettle Crater needs more than 5.0 kg.")
+}
+
+test "a hop that leaves too little to land from 10 m ends the mission" {
+  var flight = hopping_low_on_fuel(at(18, 0), "end the mission")
+  expect flight.panel_shows("Mission log", "hopped to smooth ground 2.9 kg left")
+  expect flight.panel_shows("Out of fuel", "Heron Flats needs more than 3.1 kg after a hop.")
+}
