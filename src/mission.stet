@@ -34,11 +34,12 @@ pub fn Mission.first_unused_site(self) -> Site? {
 // Returns none when the mission is over.
 pub fn Mission.next_site(self) -> Site? {
   spec used = @log.count(entry => entry.outcome is not :retreated | :hopped)
+  spec hopped = @log.last()?.outcome == :hopped
 
   // The figures as the briefings announce them.
-  claim (result == :flats) == (used == 0 and @fuel() > 4_000_000)
-  claim (result == :crater) == (used == 1 and @fuel() > 5_000_000)
-  claim (result == :chimney) == (used == 2 and @fuel() > 6_000_000)
+  claim (result == :flats) == (used == 0 and @fuel() > if hopped { 3_100_000 } else { 4_000_000 })
+  claim (result == :crater) == (used == 1 and @fuel() > if hopped { 3_700_000 } else { 5_000_000 })
+  claim (result == :chimney) == (used == 2 and @fuel() > if hopped { 4_300_000 } else { 6_000_000 })
 
   next = try @first_unused_site()
   if next.can_be_tried_on(@fuel()) { next } else { none }

@@ -95,19 +95,51 @@ fn Probe.after_weak_second(self, place: Site, command: Command) -> Probe {
   @after_second(place, [command], place.weakest_pull(), :smooth)
 }
 
-test "a site is offered on about the least fuel that can land there, and no less" {
-  place = each(Site.all)
-  enough = cheapest_landing(place) else panic("a full tank can land anywhere")
-  for fuel_left in [enough - 100_000, enough + 100_000] {
-    log = Site.all[..Int(place) + 1].map(tried => {
-      LogEntry {
-        site: tried,
-        outcome: if tried == place { :retreated } else { :too_fast },
-        fuel_left,
-      }
-    })
+// The same after a hop, by a proceed that's sent as the attempt opens.
+fn cheapest_landing_after_hop(place: Site) -> Milligrams? {
+  var flying = Probe.after_hop(full_tank)
+  for _ in 0..2 * place.delay { flying = flying.after_weak_second(place, :hover) }
+  while not flying.has_left() { flying = flying.after_weak_second(place, :proceed) }
+  if flying.has_aborted() { return none }
+  full_tank - flying.fuel - probe.escape_burn + probe.fuel_reserve
+}
 
-    expect Mission { seed: 1, log }.next_site() == if fuel_left > enough { place } else { none }
+// The earlier sites were lost, and then an attempt at this one ended like this.
+fn Mission.after(place: Site, ending: Outcome, fuel_left: Milligrams) -> Mission {
+  log = Site.all[..Int(place) + 1].map(tried => {
+    LogEntry { site: tried, outcome: if tried == place { ending } else { :too_fast }, fuel_left }
+  })
+
+  Mission { seed: 1, log }
+}
+
+test "a site is offered on about the least fuel that can land there, and no less" {
+  (place, ending) = (each(Site.all), each(Outcome.retreated, Outcome.hopped))
+  cheapest = if ending is :hopped {
+    cheapest_landing_after_hop(place)
+  } else {
+    cheapest_landing(place)
+  }
+
+  enough = cheapest else panic("a full tank can land anywhere")
+  for fuel_left in [enough - 100_000, enough + 100_000] {
+    expect Mission.after(place, ending, fuel_left).next_site()
+      == if fuel_left > enough { place } else { none }
+  }
+}
+
+test "a retreat's column ends the mission on just the fuel that does, to the milligram" {
+  (place, ground) = (each(Site.all), each(Ground.all))
+  hovering = Probe { ..Probe.after_hop(full_tank), ground }
+  var gone = hovering
+  for _ in 0..2 * place.delay { gone = gone.after_weak_second(place, :hover) }
+  gone = gone.after_weak_second(place, :retreat)
+  for figure in 3_000_000..=6_000_000 by 100_000 {
+    for fuel_left in [figure, figure + 1] {
+      known = Control.new(place, Probe { ..hovering, fuel: fuel_left + full_tank - gone.fuel })
+      is_over = Mission.after(place, try gone.outcome(), fuel_left).next_site() is none
+      expect (forecast.prospects(known, :retreat).0 is :retreats_for_good) == is_over
+    }
   }
 }
 

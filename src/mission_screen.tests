@@ -57,16 +57,12 @@ test "the log keeps each attempt's own outcome and fuel" {
   expect lines[1].starts_with("Kettle Crater aborted, too fast")
 }
 
-// What follows the replay, once every site up to this one has been touched.
-fn screen_after_touch(place: Site, fuel: Milligrams) -> Text {
+// What follows the replay of this ending, once every earlier site has been touched.
+fn screen_after(place: Site, ending: Outcome, fuel: Milligrams) -> Text {
   var game = Mission.new(1)
-  for touched in Site.all[..Int(place) + 1] {
-    game.record(Control.new(touched, Probe {
-      height: 0,
-      speed: 0,
-      fuel,
-      mode: :leaving(:touched(1, :smooth)),
-    }))
+  for tried in Site.all[..Int(place) + 1] {
+    outcome: Outcome = if tried == place { ending } else { :touched(1, :smooth) }
+    game.record(Control.new(tried, Probe { height: 0, speed: 0, fuel, mode: :leaving(outcome) }))
   }
 
   screen_of(game)
@@ -86,9 +82,28 @@ test "the mission goes on only with more fuel than the next site needs" {
     (Site.crater, 6_100_000, "Site 3 of 3: The Chimney", ""),
     (Site.chimney, 1_500_000, "Mission complete", ""),
   )
-  screen = screen_after_touch(place, fuel)
+  screen = screen_after(place, :touched(1, :smooth), fuel)
   expect screen.contains(title)
   expect if reason.is_empty() { not screen.contains(" needs ") } else { screen.contains(reason) }
+}
+
+test "another try is offered just when there's more fuel than the screens announce for it" {
+  (place, usual, after_hop) = each(
+    (Site.flats, 4_000_000, 3_100_000),
+    (Site.crater, 5_000_000, 3_700_000),
+    (Site.chimney, 6_000_000, 4_300_000),
+  )
+  both = "more than {kilograms(usual)} kg, or {kilograms(after_hop)} kg after a hop"
+  for (ending, figure, words) in [
+    (Outcome.retreated, usual, "kg."),
+    (Outcome.hopped, after_hop, "kg after a hop."),
+  ] {
+    (refused, offered) =
+      (screen_after(place, ending, figure), screen_after(place, ending, figure + 1))
+    expect refused.contains("Out of fuel")
+    expect refused.contains("{place.title} needs more than {kilograms(figure)} {words}")
+    expect offered.contains("of 3: {place.title}") and offered.contains(both)
+  }
 }
 
 test "the log's longest line fits, even when the log scrolls" {
