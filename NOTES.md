@@ -19,6 +19,7 @@
 13. `n` sends no command, and never moves the clock back, or on by more than 2:00.
 14. If I send a hover that looks safe and nothing more, the probe doesn't abort before my answer to the report of its stop could reach it.
 15. `n` never carries me through the last second in which a row looks safe, and where it stops tells me nothing early.
+16. An attempt is offered exactly when I have more than the figure announced for it.
 
 ## Other rules
 - Proceed lets the probe fall, hover brakes it and holds it, and retreat ends the attempt without using up the site.
@@ -51,8 +52,9 @@
 - A touch's speed is rounded up to a whole cm/s wherever it's shown. Its grams go by the exact speed, and the Speed gauge rounds to the nearest.
 - A hovering probe drifts by up to half a centimeter a second, and drifting onto the ground counts as a touch.
 - The tank holds 45 kg. Leaving burns 1 kg, whatever the reason.
-- An attempt needs more than 4.0 kg at Heron Flats, 5.0 kg at Kettle Crater and 6.0 kg at The Chimney. Otherwise the mission ends "Out of fuel", and the summary gives that site's figure. A mission that has used all three sites is complete whatever is left.
+- An attempt needs more than 4.0 kg at Heron Flats, 5.0 kg at Kettle Crater and 6.0 kg at The Chimney, or just after a hop 3.1, 3.7 and 4.3 kg. Otherwise the mission ends "Out of fuel", and the summary gives the figure that ended it. A mission that has used all three sites is complete whatever is left.
 - That goes by the exact fuel, though the screens round it to the nearest 0.1 kg. So "4.0 kg left" may be just enough for Heron Flats, or just too little.
-- A retreat reads "save the site" or "end the mission" by this site's figure, with "hop to smooth" in place of "save the site" once a report says rough. Each briefing gives the figure for its site and for those still to come.
+- A retreat reads "save the site" or "end the mission" by this site's usual figure. Once a report says rough, it reads "hop to smooth" or "end the mission" by the figure after a hop. So over unseen ground, a retreat that reads "end the mission" may turn out to be a hop that saves it.
+- Each briefing gives both figures for its site, and the usual one for each site still to come.
 - Each attempt meets a different pull, even at the same site.
 - With fewer than 80 columns or 24 rows, every title bar says `ENLARGE TO 80 BY 24` in place of the game's name, as far as it fits. The rest of the bar gives way to it, and the keys and the clock work as ever.

@@ -23,7 +23,7 @@ Touch three sites as softly as you can, on one 45 kg tank of fuel. A softer touc
 | ←, →, Home, End | Move through a replay. |
 | `q` | Quit. Nothing is saved. |
 
-The probe aborts by itself, and the site is lost, if it's over 30 cm/s under 20 m, over 15 cm/s under 5 m above rough ground, or down to 2 kg of fuel. An attempt needs more than 4.0 kg at Heron Flats, 5.0 kg at Kettle Crater and 6.0 kg at The Chimney, or the mission ends.
+The probe aborts by itself, and the site is lost, if it's over 30 cm/s under 20 m, over 15 cm/s under 5 m above rough ground, or down to 2 kg of fuel. An attempt needs more than 4.0 kg at Heron Flats, 5.0 kg at Kettle Crater and 6.0 kg at The Chimney, or the mission ends. One that follows a hop needs less, as "Rough ground" says.
 
 You know the asteroid's pull only roughly, so the prediction is a band between the weakest pull and the strongest. Where the probe may abort, the band is red and the ground line under it has a `!`. The panel at the bottom says what each key would do under those two. A pull that changes can do worse than either, so a command has a `!` if the probe may abort all the same. A hover also has one if the probe may abort before you could hear that it has stopped and get a command back to it. Send a hover that stops low, see where it really stopped, and drop again from there. Each stop costs fuel.
 
@@ -43,7 +43,7 @@ About one attempt in three comes down on rough ground, and neither the pull nor 
 
 Above rough ground the probe aborts if it's over 15 cm/s under 5 m, and a touch collects half the grams, rounded down. Until a report shows the ground, the band and each `!` allow for both kinds. The panel's two columns suppose smooth ground until a report says rough.
 
-A retreat that reaches the probe after it has seen rough ground is a hop, even if you haven't heard yet. It costs the same 1 kg, and the next attempt starts in a hover at 10 m, over smooth ground and under a new pull. That attempt needs the site's usual fuel. Any other retreat starts again from the top, over new ground.
+A retreat that reaches the probe after it has seen rough ground is a hop, even if you haven't heard yet. It costs the same 1 kg, and the next attempt starts in a hover at 10 m, over smooth ground and under a new pull. That attempt needs more than 3.1 kg at Heron Flats, 3.7 kg at Kettle Crater and 4.3 kg at The Chimney. Any other retreat starts again from the top, over new ground.
 
 The replay says when the camera saw the ground, and when you heard.
 
@@ -64,7 +64,7 @@ The rules:
 - **Skipping.** A skip pauses the clock at the next event, or exactly 2:00 on if there's none by then. So it never passes a second in which a row looks safe, but wouldn't a second later with no new report or command. Events go only by what you knew in that second. A skip sends nothing, keeps the pace, and leaves just the same flight as waiting would. It never passes the news of the outcome, and does nothing after that or outside a flight.
 - **The prediction.** On either ground, the real height, speed and fuel stay inside it until a command that you send later reaches the probe, which takes at least one delay. Until then, the probe never aborts before the prediction says that it may. While the probe is sure to be there, the range of heights never narrows as it looks further ahead. Once the probe may have left, the prediction says only that it's gone, or else no higher, no slower and no fuller than under the weakest pull.
 - **"If you send now".** If a row has no ABORT, no "too late" and no `!`, and you send that command and nothing more, the probe doesn't abort before it has touched, stopped or retreated, on either ground. A stop is a hover that has slowed to under 1 cm/s. After such a hover, it doesn't abort before a command that you send on hearing of the stop could reach it. The fuel that's left by then may be too little to land. The row's heights, grams and "save the site" are only tested.
-- **Fuel for an attempt.** The next site is offered if the log shows more fuel than that site needs, and never otherwise. That doesn't mean that it's enough to land.
+- **Fuel for an attempt.** The next site is offered if the log shows more fuel than that site needs, and never otherwise. That's its lower figure just after a hop, and its usual one at any other time. That doesn't mean that it's enough to land.
 - **Safety.** Whatever you send, the probe never goes on past any of the three safety limits, never takes a sample at over 30 cm/s (15 on rough ground), and never runs dry. It leaves only for a retreat, a touch or a limit, and never aborts for ground that's smooth.
 - **The replay.** It opens only once you've heard the outcome, and the clock skips one more delay so that the recording has had time to arrive. It holds the real flight, and just what you knew at the end of each second. Moving through it changes neither.
 
@@ -75,7 +75,7 @@ Tests fly whole attempts by their keys, with planned and generated orders, and r
 
 Planned and generated flights are also flown side by side, by one player who presses `n` and one who waits. They have to see the same screen at each of the model's stops, and the same replay and log. Another test checks that no row stops looking safe unless `n` stopped just before, even in a second that brings a report.
 
-Other tests search for the greatest height and the least fuel at which a row looks safe, and fly it under pulls that change. They also check that each site's fuel figure is within 0.1 kg of its cheapest landing by one hover and one proceed under the weakest pull, on smooth ground. A stronger pull or rough ground takes more, so an attempt that's offered may still be impossible to land.
+Other tests search for the greatest height and the least fuel at which a row looks safe, and fly it under pulls that change. They also check that each site's fuel figure is within 0.1 kg of its cheapest landing by one hover and one proceed under the weakest pull, on smooth ground, and the same of its figure after a hop, by one proceed. The briefing, the summary and the retreat's row are checked against those figures to the milligram. A stronger pull or rough ground takes more, so an attempt that's offered may still be impossible to land.
 
 Also only tested: that the prediction is narrow enough, and red seldom enough, to be useful; that a row has a `!` only if the band would turn red; the briefings and the log; how often the ground is rough, that nothing foretells it, and `--ground`; the half sample; the order of a second's events; that a touch's speed is rounded up; the scoring, the fuel that's carried to the next attempt, the order of the sites and the game's balance. The two cases in "If you send now" are examples and not bounds, so a touch can be softer or harder than both. Under 80 by 24, the tests check only that every screen asks for a larger terminal, that the keys and the clock work, and that the game can be drawn and quit.
 

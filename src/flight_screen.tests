@@ -130,7 +130,8 @@ fn what_comes_of(key: Char, model: Model, pull: Pull) -> Text {
       "{Outcome.touched(speed, ground).sample(model.site)} g at {(speed + 9999) / 10_000} cm/s"
     }
     :leaving(:retreated | :hopped) => {
-      needed = [4_000_000, 5_000_000, 6_000_000][Int(model.site)]
+      (usual, after_hop) = ([4_000_000, 5_000_000, 6_000_000], [3_100_000, 3_700_000, 4_300_000])
+      needed = (if ground is :rough { after_hop } else { usual })[Int(model.site)]
       if end.fuel <= needed { return "end the mission" }
       if ground is :rough { "hop to smooth" } else { "save the site" }
     }
@@ -191,7 +192,7 @@ test "the panels are just as true when the fuel is low" (
   spare: SpareFuel,
   orders: Orders,
 ) {
-  max_fuel = place.landing_fuel() + spare
+  max_fuel = place.landing_fuel(is_after_hop: false) + spare
   _ = Plan { ..Plan.generated(place, seed, ground, orders), max_fuel }.fly(149, check_panels)
 }
 
@@ -245,18 +246,25 @@ test "the site gets another try just when the panel says that a retreat saves it
   retreat_after: Wait,
 ) {
   orders: List<(Int, Text)> = [(hover_after, "h"), (retreat_after, ""), (0, "r")]
-  max_fuel = place.landing_fuel() + spare
-  var offers = List<Text>()
+  max_fuel = place.landing_fuel(is_after_hop: false) + spare
+  var offers = List<Text>(), was_ground_unseen = true
   var flight = Plan { site: place, seed, ground, max_fuel, orders }.fly(9999, (frame, model) => {
     if model.sent.all(order => order.key != 'r') {
       offers = Panel(frame, "If you send now").lines()[2].split('/').map(side => Text(side))
+      was_ground_unseen = model.reported().ground is none
     }
   })
 
   flight.player.press("\r\r")
   has_another_try = flight.player.screen().contains("of 3: {place.title}")
   saves = offers.count(offer => offer.contains("save the site") or offer.contains("hop to smooth"))
-  expect if has_another_try { saves > 0 } else { saves < 2 }
+
+  // Over unseen ground, the columns suppose an ordinary retreat, which needs more than a hop.
+  real = flight.model.real()
+  is_lucky_hop = was_ground_unseen
+    and real.outcome() == :hopped
+    and real.fuel <= place.landing_fuel(is_after_hop: false)
+  expect if has_another_try and not is_lucky_hop { saves > 0 } else { saves < 2 }
 }
 
 test "a drop that may abort is marked before it's sent, though both columns show a sample" {

@@ -152,7 +152,8 @@ fn prospect(known: Control, command: Command, pull: Pull) -> Prospect {
   // A fall ends at the ground, and braking ends in a hold.
   flying = on_arrival.after_second(site, [command], pull, ground)
   loop {
-    if flying.has_retreated() and not site.can_be_tried_on(flying.fuel) {
+    has_hopped = flying.outcome() == :hopped
+    if flying.has_retreated() and not site.can_be_tried_on(flying.fuel, has_hopped) {
       return :retreats_for_good
     }
 

@@ -208,10 +208,11 @@ test "a retreat is a hop if the probe has seen rough ground, though the player h
   expect flight.shows("old: {ending}. The attempt is over.")
 }
 
-test "the attempt after a hop needs the site's usual fuel" {
+test "the attempt after a hop needs less than the site's usual fuel" {
   (minutes, offer, next_screen) = each(
     (140, "hop to smooth", ["Site 1 of 3: Heron Flats", "4.5 kg left", "hovering at 10 m"]),
-    (144, "end the mission", ["Out of fuel", "3.4 kg left", "--seed 7 --ground rough"]),
+    (144, "hop to smooth", ["Site 1 of 3: Heron Flats", "3.4 kg left", "hovering at 10 m"]),
+    (146, "end the mission", ["Out of fuel", "2.8 kg left", "--seed 7 --ground rough"]),
   )
   var flight = hovering_from(at(8, 40), :rough)
   expect flight.choices_at(at(minutes, 0))[2] == "r retreat {offer} / {offer}"
@@ -251,4 +252,15 @@ test "a hop that leaves too little to land from 10 m ends the mission" {
   var flight = hopping_low_on_fuel(at(18, 0), "end the mission")
   expect flight.panel_shows("Mission log", "hopped to smooth ground 2.9 kg left")
   expect flight.panel_shows("Out of fuel", "Heron Flats needs more than 3.1 kg after a hop.")
+}
+
+test "until a report says rough, the retreat's row goes by the usual figure, though it may hop" {
+  var flight = Flight.after_quick_retreats(33, :rough)
+  flight.wait_until(at(8, 20))
+  flight.send("h")
+  expect flight.choices_at(at(12, 30))[2] == "r retreat end the mission / end the mission"
+  expect flight.shows("ground unseen")
+  flight.finish(at(12, 30), "r")
+  flight.player.press("\r\r")
+  expect flight.panel_shows("Site 1 of 3", "hovering at 10 m")
 }

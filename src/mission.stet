@@ -42,7 +42,7 @@ pub fn Mission.next_site(self) -> Site? {
   claim (result == :chimney) == (used == 2 and @fuel() > if hopped { 4_300_000 } else { 6_000_000 })
 
   next = try @first_unused_site()
-  if next.can_be_tried_on(@fuel()) { next } else { none }
+  if next.can_be_tried_on(@fuel(), @has_just_hopped()) { next } else { none }
 }
 
 pub fn Mission.has_just_hopped(self) -> Bool { @log.last()?.outcome == :hopped }

@@ -91,8 +91,8 @@ fn cheapest_landing(place: Site) -> Milligrams? {
   costs.min().map(cost => cost - probe.escape_burn + probe.fuel_reserve)
 }
 
-fn Probe.after_weak_second(self, place: Site, command: Command) -> Probe {
-  @after_second(place, [command], place.weakest_pull(), :smooth)
+fn Probe.after_weak_second(self, place: Site, command: Command, ground: Ground = :smooth) -> Probe {
+  @after_second(place, [command], place.weakest_pull(), ground)
 }
 
 // The same after a hop, by a proceed that's sent as the attempt opens.
@@ -132,8 +132,8 @@ test "a retreat's column ends the mission on just the fuel that does, to the mil
   (place, ground) = (each(Site.all), each(Ground.all))
   hovering = Probe { ..Probe.after_hop(full_tank), ground }
   var gone = hovering
-  for _ in 0..2 * place.delay { gone = gone.after_weak_second(place, :hover) }
-  gone = gone.after_weak_second(place, :retreat)
+  for _ in 0..2 * place.delay { gone = gone.after_weak_second(place, :hover, ground) }
+  gone = gone.after_weak_second(place, :retreat, ground)
   for figure in 3_000_000..=6_000_000 by 100_000 {
     for fuel_left in [figure, figure + 1] {
       known = Control.new(place, Probe { ..hovering, fuel: fuel_left + full_tank - gone.fuel })

@@ -35,8 +35,9 @@ pub fn briefing(game: Mission, site: Site) {
 fn site_facts(game: Mission, site: Site) {
   sample = "{site.full_sample} g at up to {centimeters(gentle_touch)} cm/s, less if harder"
   fuel = "{kilograms(game.fuel())} kg left, and leaving takes {kilograms(escape_burn)} kg"
+  needs = "{need(site, is_after_hop: false)}, or {need(site, is_after_hop: true)}"
   later_needs =
-    Site.all[Int(site) + 1..].map(later => "{later.title} {kilograms(later.landing_fuel())} kg")
+    Site.all[Int(site) + 1..].map(later => "{later.title} {need(later, is_after_hop: false)}")
   if game.has_just_hopped() {
     ui.label("Start     hovering at {hop_height / meter} m, over smooth ground", style: commanded)
   }
@@ -45,8 +46,13 @@ fn site_facts(game: Mission, site: Site) {
   ui.label("Pull      known to within {(100 * site.spread).ceil_div(site.usual_pull)}%")
   ui.label("Sample    {sample}")
   ui.label("Fuel      {fuel}")
-  ui.label("Needs     more than {kilograms(site.landing_fuel())} kg for each attempt here")
+  ui.label("Needs     more than {needs}")
   if not later_needs.is_empty() { ui.label("          {later_needs.join(", ")}") }
+}
+
+fn need(site: Site, is_after_hop: Bool) -> Text {
+  figure = "{kilograms(site.landing_fuel(is_after_hop))} kg"
+  if is_after_hop { "{figure} after a hop" } else { figure }
 }
 
 fn safety_limits() {
@@ -101,7 +107,7 @@ pub fn summary(game: Mission) {
   possible = Site.all.sum(site => site.full_sample)
   ui.panel(title, padding: (1, 1), () => {
     if out_of_reach is some(site) {
-      ui.label("{site.title} needs more than {kilograms(site.landing_fuel())} kg.")
+      ui.label("{site.title} needs more than {need(site, game.has_just_hopped())}.")
     }
 
     ui.label("Magpie brings home {game.collected()} g of a possible {possible} g.", style: Style {

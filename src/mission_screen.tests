@@ -18,11 +18,11 @@ test "each briefing gives its site's figures, and the limits that the probe will
   fuel = kilograms(Flight(Site.all[before], 1).model.track[0].fuel)
   needs: List<Text> = match before {
     0 => [
-      "Needs more than 4.0 kg for each attempt here",
+      "Needs more than 4.0 kg, or 3.1 kg after a hop",
       "Kettle Crater 5.0 kg, The Chimney 6.0 kg",
     ]
-    1 => ["Needs more than 5.0 kg for each attempt here", "The Chimney 6.0 kg"]
-    else => ["Needs more than 6.0 kg for each attempt here"]
+    1 => ["Needs more than 5.0 kg, or 3.7 kg after a hop", "The Chimney 6.0 kg"]
+    else => ["Needs more than 6.0 kg, or 4.3 kg after a hop"]
   }
 
   facts: List<Text> = [

@@ -1,5 +1,5 @@
 // The places to sample, and all that mission control knows about them in advance.
-import ./units { Grams, Micrometers, Milligrams, Pull, Seconds, kilogram, meter }
+import ./units { Grams, Micrometers, Milligrams, Pull, Seconds, gram, kilogram, meter }
 
 // `delay` is how long a signal takes each way. The real pull is never further than `spread` from
 // `usual_pull`.
@@ -20,15 +20,17 @@ pub fn Site.start_height(self) -> Micrometers {
 }
 
 // An attempt needs more fuel than this, which is about the cheapest landing under the weakest pull.
-pub fn Site.landing_fuel(self) -> Milligrams {
+pub fn Site.landing_fuel(self, is_after_hop: Bool) -> Milligrams {
   match self {
-    :flats => 4 * kilogram
-    :crater => 5 * kilogram
-    :chimney => 6 * kilogram
+    :flats => if is_after_hop { 3100 * gram } else { 4 * kilogram }
+    :crater => if is_after_hop { 3700 * gram } else { 5 * kilogram }
+    :chimney => if is_after_hop { 4300 * gram } else { 6 * kilogram }
   }
 }
 
-pub fn Site.can_be_tried_on(self, fuel: Milligrams) -> Bool { fuel > @landing_fuel() }
+pub fn Site.can_be_tried_on(self, fuel: Milligrams, is_after_hop: Bool) -> Bool {
+  fuel > @landing_fuel(is_after_hop)
+}
 
 pub fn Site.weakest_pull(self) -> Pull { @usual_pull - @spread }
 

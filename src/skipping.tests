@@ -309,7 +309,10 @@ test "n never skips the last second in which a row looks safe, even when the fue
   orders: Orders,
 ) {
   var plan = Plan.generated(place, seed, ground, orders)
-  if spare is some(fuel) { plan.max_fuel = place.landing_fuel() + fuel }
+  if spare is some(fuel) {
+    plan.max_fuel = place.landing_fuel(is_after_hop: false) + fuel
+  }
+
   var flight = plan.start()
   for (wait, keys) in plan.orders {
     due = flight.model.now() + wait

@@ -14,6 +14,7 @@ pub type Grams = Int
 
 pub const meter = 1_000_000
 pub const cm_per_second = 10_000
+pub const gram = 1000
 pub const kilogram = 1_000_000
 
 pub fn clock(time: Seconds) -> Text {
