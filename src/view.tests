@@ -278,3 +278,27 @@ test "a narrow terminal shows as much of the notice as fits" {
   columns = each(2..=20)
   check_title_bars((columns, 24), " ENLARGE TO 80 BY 24".first_bytes(columns).trim_end())
 }
+
+fn Player.reversed_title_cells(edit self) -> Int {
+  @frame().runs()[0].filter(run => run.style.reverse).sum(run => run.text.char_count())
+}
+
+test "the title bar is one reversed bar on the briefing, the flight, the replay and the summary" {
+  (size, name) = each(
+    ((80, 24), "MINUTES OLD TELEMETRY"),
+    ((70, 24), "ENLARGE TO 80 BY 24"),
+    ((120, 40), "MINUTES OLD TELEMETRY"),
+  )
+  var player = Player.new(7, size)
+  to_the_end = "n".repeat(20)
+  for (keys, words) in [
+    ("", "Briefing"),
+    ("\r", "Heron Flats, 2:00 each way T+2:00 ×30"),
+    ("{to_the_end}\r", "Replay of Heron Flats T+2:00 ×100"),
+    ("\r\r{to_the_end}\r\r\r{to_the_end}\r\r", "Homeward bound"),
+  ] {
+    player.press(keys)
+    expect player.screen().lines()[0].words().list().join(" ") == "{name} {words}"
+    expect player.reversed_title_cells() == size.0
+  }
+}
