@@ -1,6 +1,7 @@
 import ./flights { Flight }
 import ./panels { Cell, Panel }
 import ./player { Player }
+import ./site { Site }
 
 test "the briefing announces the delay and the safety limits, and fits the screen" {
   var player = Player.new()
@@ -301,4 +302,25 @@ test "the title bar is one reversed bar on the briefing, the flight, the replay 
     expect player.screen().lines()[0].words().list().join(" ") == "{name} {words}"
     expect player.reversed_title_cells() == size.0
   }
+}
+
+// Looks at every briefing and replay, at the summary, and at each flight as it goes on.
+fn check_bar_is_unbroken(size: (Int, Int)) {
+  var player = Player.new(7, size)
+  for _ in Site.all {
+    for keys in ["", "\r", "h", "nnnp", "n".repeat(30), "\r", "\r"] {
+      player.press(keys)
+      expect player.reversed_title_cells() == size.0
+    }
+  }
+
+  expect player.mission().next_site() is none
+}
+
+test "the title bar is unbroken on every screen, at any size" (columns: Columns, rows: Rows) {
+  check_bar_is_unbroken((columns, rows))
+}
+
+test "the title bar is unbroken where it's cut short, or the panels have no room" {
+  check_bar_is_unbroken((each(1, 2, 3, 21, 23, 26, 40, 80), each(1, 2, 3, 6, 24)))
 }
