@@ -57,4 +57,5 @@
 - A retreat reads "save the site" or "end the mission" by this site's usual figure. Once a report says rough, it reads "hop to smooth" or "end the mission" by the figure after a hop. So over unseen ground, a retreat that reads "end the mission" may turn out to be a hop that saves it.
 - Each briefing gives both figures for its site, and the usual one for each site still to come.
 - Each attempt meets a different pull, even at the same site.
+- The top row is one unbroken bar in reverse video, on every screen and at every size.
 - With fewer than 80 columns or 24 rows, every title bar says `ENLARGE TO 80 BY 24` in place of the game's name, as far as it fits. The rest of the bar gives way to it, and the keys and the clock work as ever.

@@ -77,7 +77,7 @@ Planned and generated flights are also flown side by side, by one player who pre
 
 Other tests search for the greatest height and the least fuel at which a row looks safe, and fly it under pulls that change. They also check that each site's fuel figure is within 0.1 kg of its cheapest landing by one hover and one proceed under the weakest pull, on smooth ground, and the same of its figure after a hop, by one proceed. The briefing, the summary and the retreat's row are checked against those figures to the milligram. A stronger pull or rough ground takes more, so an attempt that's offered may still be impossible to land.
 
-Also only tested: that the prediction is narrow enough, and red seldom enough, to be useful; that a row has a `!` only if the band would turn red; the briefings and the log; how often the ground is rough, that nothing foretells it, and `--ground`; the half sample; the order of a second's events; that a touch's speed is rounded up; the scoring, the fuel that's carried to the next attempt, the order of the sites and the game's balance. The two cases in "If you send now" are examples and not bounds, so a touch can be softer or harder than both. Under 80 by 24, the tests check only that every screen asks for a larger terminal, that the keys and the clock work, and that the game can be drawn and quit.
+Also only tested: that the prediction is narrow enough, and red seldom enough, to be useful; that a row has a `!` only if the band would turn red; the briefings and the log; how often the ground is rough, that nothing foretells it, and `--ground`; the half sample; the order of a second's events; that a touch's speed is rounded up; the scoring, the fuel that's carried to the next attempt, the order of the sites and the game's balance. The two cases in "If you send now" are examples and not bounds, so a touch can be softer or harder than both. Under 80 by 24, the tests check only that every screen asks for a larger terminal, that the title bar is unbroken, that the keys and the clock work, and that the game can be drawn and quit.
 
 ## What's checked at run time
 Overflow and indexes, and that an attempt starts with fuel to spare and is logged and replayed only once it's over. The proofs cover the calls that pass those checks.

@@ -14,7 +14,7 @@ import ./units { Seconds, clock }
 import ./wording
 
 const game_name = "MINUTES OLD TELEMETRY"
-const name_style = Style { reverse: true, bold: true }
+const bar_style = Style { reverse: true }
 const replay_step: Seconds = 15
 
 // A smaller terminal loses readings.
@@ -25,14 +25,16 @@ const min_rows = 24
 pub fn show(scene: Scene) -> List<Action> {
   var actions = List<Action>()
   ui.with_size((columns, rows) => {
+    ui.label("")  // This keeps the top row for the title bar.
     match scene.subject {
       :between_attempts(game) => between_attempts(game, edit actions)
-      :flying(known) => flying(scene, known, edit actions)
-      :replaying(tape) => replaying(scene, tape, edit actions)
+      :flying(known) => flying(known, edit actions)
+      :replaying(tape) => replaying(tape, edit actions)
     }
 
     if ui.is_pressed(:char('q'), help: "quit") { ui.quit() }
     ui.key_help()
+    title_bar(scene, columns)
     if columns < min_columns or rows < min_rows { size_notice(columns) }
   })
 
@@ -41,17 +43,14 @@ pub fn show(scene: Scene) -> List<Action> {
 
 fn between_attempts(game: Mission, edit actions: List<Action>) {
   if game.next_site() is some(site) {
-    title_bar("Briefing", "")
     mission_screen.briefing(game, site)
     if ui.is_pressed(:enter, help: "begin") { actions.push(:advance) }
   } else {
-    title_bar("Homeward bound", "")
     mission_screen.summary(game)
   }
 }
 
-fn flying(scene: Scene, known: Control, edit actions: List<Action>) {
-  title_bar("{known.site.title}, {clock(known.site.delay)} each way", clock_text(scene, known.now))
+fn flying(known: Control, edit actions: List<Action>) {
   flight_screen.show(known)
   if known.outcome() is none {
     command_keys(edit actions)
@@ -62,8 +61,7 @@ fn flying(scene: Scene, known: Control, edit actions: List<Action>) {
   }
 }
 
-fn replaying(scene: Scene, tape: Replay, edit actions: List<Action>) {
-  title_bar("Replay of {tape.at_end.site.title}", clock_text(scene, tape.time))
+fn replaying(tape: Replay, edit actions: List<Action>) {
   replay_screen.show(tape)
   if ui.is_pressed(:enter, help: "continue") { actions.push(:advance) }
   clock_keys(edit actions)
@@ -73,19 +71,34 @@ fn replaying(scene: Scene, tape: Replay, edit actions: List<Action>) {
   if ui.is_pressed(:end) { actions.push(:move_replay(tape.at_end.now)) }
 }
 
-fn title_bar(subject: Str, detail: Str) {
-  style = Style { reverse: true }
-  ui.row(gap: 2, padding: (1, 0), style: style, () => {
-    ui.label(game_name, style: name_style, width: :fixed(game_name.size))
-    ui.label(subject, style: style, width: :fill)
-    ui.label(detail, style: style)
+// It's drawn over everything else, since panels that have no room would spill into its row.
+fn title_bar(scene: Scene, columns: Size) {
+  (subject, detail) = titles(scene)
+  ui.overlay(:top_left, width: :fixed(columns), () => {
+    // The labels inherit the row's reverse video, and would cancel it if they asked for it too.
+    ui.row(gap: 2, padding: (1, 0), style: bar_style, () => {
+      ui.label(game_name, style: Style { bold: true }, width: :fixed(game_name.size))
+      ui.label(subject, width: :fill)
+      ui.label(detail)
+    })
   })
+}
+
+fn titles(scene: Scene) -> (Text, Text) {
+  match scene.subject {
+    :between_attempts(game) =>
+      (if game.next_site() is none { "Homeward bound" } else { "Briefing" }, "")
+    :flying(known) =>
+      ("{known.site.title}, {clock(known.site.delay)} each way", clock_text(scene, known.now))
+    :replaying(tape) => ("Replay of {tape.at_end.site.title}", clock_text(scene, tape.time))
+  }
 }
 
 // Covers the game's name. In the title bar's own row, it would lose its end to that row's ellipsis.
 fn size_notice(columns: Size) {
   notice = " ENLARGE TO {min_columns} BY {min_rows}".pad_end(1 + game_name.size)
-  ui.overlay(:top_left, () => ui.label(notice.first_bytes(columns), style: name_style))
+  style = Style { ..bar_style, bold: true }
+  ui.overlay(:top_left, () => ui.label(notice.first_bytes(columns), style: style))
 }
 
 fn clock_text(scene: Scene, now: Seconds) -> Text {

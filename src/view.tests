@@ -308,8 +308,17 @@ test "the title bar is one reversed bar on the briefing, the flight, the replay 
 fn check_bar_is_unbroken(size: (Int, Int)) {
   var player = Player.new(7, size)
   for _ in Site.all {
-    for keys in ["", "\r", "h", "nnnp", "n".repeat(30), "\r", "\r"] {
+    for (keys, seconds) in [
+      ("", 0),
+      ("\r", 0),
+      ("h", 360),
+      ("p", 0),
+      ("", 2400),
+      ("\r", 0),
+      ("\r", 0),
+    ] {
       player.press(keys)
+      player.wait(seconds)
       expect player.reversed_title_cells() == size.0
     }
   }
