@@ -82,3 +82,29 @@ test "any other ground is refused" {
   Env.trusts_arguments = true
   expect main() == 2 and Log.lines[0].contains("--ground")
 }
+
+// What's left on the ordinary screen once the program has given the terminal back.
+fn parting_words() -> Text {
+  var pane = tui.Pane.new(80, 24, 0)
+  _ = pane.push(Stdout.out)
+  pane.frame(0).text().trim()
+}
+
+test "q in a flight says how to fly the asteroid again" {
+  run_as_written()
+  Env.arguments = ["--seed", "7"]
+  Env.trusts_arguments = true
+  Stdin.after(1s, "\r")
+  Stdin.after(2s, "q")
+  expect main() == 0
+  expect parting_words() == "To fly this asteroid again, start the game with --seed 7"
+}
+
+test "Ctrl-C in the first briefing says so too, with the ground" {
+  run_as_written()
+  Env.arguments = ["--seed", "7", "--ground", "rough"]
+  Env.trusts_arguments = true
+  Stdin.after(1s, "\x03")
+  expect main() == 130
+  expect parting_words() == "To fly this asteroid again, use --seed 7 --ground rough"
+}
