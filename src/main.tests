@@ -30,11 +30,13 @@ test "the terminal is put back after SIGTERM" {
   Signals.after(1s, :term)
   _ = main()
   expect Terminal.mode is :normal and Signals.exit_signal == :term
+  expect not has_offered_seed()
 }
 
 test "it says so if there's no terminal" {
   Terminal.attached = false
   expect main() == 1 and Log.lines.any(line => line.contains("can't use the terminal"))
+  expect not has_offered_seed()
 }
 
 // What a terminal shows just before the program gives it back.
@@ -81,6 +83,7 @@ test "any other ground is refused" {
   Env.arguments = ["--ground", each("rocky", "", "ROUGH", "unseen")]
   Env.trusts_arguments = true
   expect main() == 2 and Log.lines[0].contains("--ground")
+  expect not has_offered_seed()
 }
 
 // What's left on the ordinary screen once the program has given the terminal back.
@@ -88,6 +91,10 @@ fn parting_words() -> Text {
   var pane = tui.Pane.new(80, 24, 0)
   _ = pane.push(Stdout.out)
   pane.frame(0).text().trim()
+}
+
+fn has_offered_seed() -> Bool {
+  Stdout.out.contains("To fly this") or Log.lines.any(line => line.contains("To fly this"))
 }
 
 test "q in a flight says how to fly the asteroid again" {
@@ -107,4 +114,36 @@ test "Ctrl-C in the first briefing says so too, with the ground" {
   Stdin.after(1s, "\x03")
   expect main() == 130
   expect parting_words() == "To fly this asteroid again, use --seed 7 --ground rough"
+}
+
+// Runs a game of its own, in which the keys are typed at once. Returns its exit code.
+fn play(keys: Str, quit_key: Str) -> u8 {
+  Stdout.out = []
+  Stdin.after(1s, keys)
+  Stdin.after(2s, quit_key)
+  main()
+}
+
+test "however and wherever I quit a new asteroid, the seed that's printed flies it again" {
+  run_as_written()
+  (quit_key, exit_code) = each(("q", 0), ("\x03", 130))
+  (retreat, abort) = ("\rrnnn", "\r{"n".repeat(20)}\r\r")
+  (keys, words) = each(
+    (Text("x"), "How to fly"),
+    (Text("\rnnn"), "Commands in flight"),
+    (Text(retreat), "The attempt is over"),
+    ("{retreat}\r \x1b[F", "Replay of"),
+    (abort, "Site 2 of 3"),
+    (abort.repeat(3), "Mission complete"),
+  )
+  expect play(keys, quit_key) == exit_code and Terminal.mode is :normal
+  first = last_screen().text()
+  expect first.contains(words)
+
+  line = parting_words()
+  seed = try line.strip_prefix("To fly this asteroid again, start the game with --seed ")
+  Env.arguments = ["--seed", seed]
+  Env.trusts_arguments = true
+  expect play(keys, quit_key) == exit_code
+  expect last_screen().text() == first and parting_words() == line
 }
