@@ -24,7 +24,7 @@
 ## Other rules
 - Proceed lets the probe fall, hover brakes it and holds it, and retreat ends the attempt without using up the site.
 - The probe can't be lost. Its safety limits always save it, and what the player can lose is a site, its sample and fuel.
-- About one attempt in three is over rough ground, by the seed and apart from the pull and earlier ground. `--ground` fixes it and leaves the pulls alone. Only the summary shows the option, which it does even if no ground was ever seen.
+- About one attempt in three is over rough ground, by the seed and apart from the pull and earlier ground. `--ground` fixes it and leaves the pulls alone. Only the summary and the line that's printed on quitting show the option, which they do even if no ground was ever seen.
 - The camera sees the ground in the first second that ends under 20 m, even if the probe aborts in that second. The Descent panel's title says `ground unseen`, `ground smooth` or `ground ROUGH`, by the last report.
 - If several things happen in one second, the 30 cm/s limit comes first, then the rough ground's limit, then a touch, then fuel.
 - Until a report shows the ground, the band, the gauges' ranges and each `!` allow for both kinds. The two columns of "If you send now" suppose smooth ground until a report says rough, even for "too late".
@@ -59,3 +59,4 @@
 - Each attempt meets a different pull, even at the same site.
 - The top row is one unbroken bar in reverse video, on every screen and at every size.
 - With fewer than 80 columns or 24 rows, every title bar says `ENLARGE TO 80 BY 24` in place of the game's name, as far as it fits. The rest of the bar gives way to it, and the keys and the clock work as ever.
+- On `q` or Ctrl-C, the summary's "To fly this asteroid again" line goes to standard output once the terminal has been put back. They exit with 0 and 130. A signal, a bad option or a missing terminal prints no such line.

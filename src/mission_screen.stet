@@ -116,18 +116,10 @@ pub fn summary(game: Mission) {
 
     ui.label(verdict(game.collected()))
     ui.label("")
-    ui.label(how_to_fly_again(game), style: muted)
+    ui.label(wording.how_to_fly_again(game.seed, game.fixed_ground), style: muted)
   })
 
   log(game)
-}
-
-// With both options, only the shorter words leave room for any seed in 80 columns.
-fn how_to_fly_again(game: Mission) -> Text {
-  match game.fixed_ground {
-    none => "To fly this asteroid again, start the game with --seed {game.seed}"
-    some(ground) => "To fly this asteroid again, use --seed {game.seed} --ground {ground.name}"
-  }
 }
 
 fn log(game: Mission) {

@@ -97,6 +97,14 @@ pub fn prospect(expected: Prospect, site: Site) -> (Text, Style) {
   }
 }
 
+// With both options, only the shorter words leave room for any seed in 80 columns.
+pub fn how_to_fly_again(seed: u64, fixed_ground: Ground?) -> Text {
+  match fixed_ground {
+    none => "To fly this asteroid again, start the game with --seed {seed}"
+    some(ground) => "To fly this asteroid again, use --seed {seed} --ground {ground.name}"
+  }
+}
+
 pub table Gauge | title: Str | unit: Str {
   height        | "Height"   | "m"
   speed         | "Speed"    | "cm/s"

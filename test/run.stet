@@ -48,6 +48,9 @@ fn main() {
   terminal.add("q".bytes)
 
   // Read to the end, since it can't end while the terminal's buffer is full.
-  while tasks.limit_waits(10s, () => terminal.next()) is not none {}
+  while tasks.limit_waits(10s, () => terminal.next()) is some(output) { _ = screen.push(output) }
   if not exec.wait_for_end(child) is :exited(0) { panic("it didn't end cleanly") }
+  if not screen.frame(0).text().starts_with("To fly this asteroid again") {
+    panic("it left no seed on the ordinary screen")
+  }
 }
