@@ -1,7 +1,7 @@
 # Notes
 
 ## Open questions
-- The ticket for `n` has it stop when "the camera sees the ground". A stop in that very second would tell you that the probe is under 20 m at least one delay before any signal could, which breaks rule 1. So `n` stops when the report of the ground arrives. Is that what you meant?
+- Until a report shows the ground, the retreat's row supposes smooth ground, and so goes by the usual fuel figure. It can read "end the mission" twice, though the retreat turns out to be a hop that leaves enough. With `--seed 7 --ground rough`, retreat at once 33 times, and then hover at T+8:20 and retreat at T+12:30. Should the row say that it may be a hop?
 
 ## Rules that must always hold
 1. I never see anything before its signal could have reached me.
@@ -54,7 +54,7 @@
 - The tank holds 45 kg. Leaving burns 1 kg, whatever the reason.
 - An attempt needs more than 4.0 kg at Heron Flats, 5.0 kg at Kettle Crater and 6.0 kg at The Chimney, or just after a hop 3.1, 3.7 and 4.3 kg. Otherwise the mission ends "Out of fuel", and the summary gives the figure that ended it. A mission that has used all three sites is complete whatever is left.
 - That goes by the exact fuel, though the screens round it to the nearest 0.1 kg. So "4.0 kg left" may be just enough for Heron Flats, or just too little.
-- A retreat reads "save the site" or "end the mission" by this site's usual figure. Once a report says rough, it reads "hop to smooth" or "end the mission" by the figure after a hop. So over unseen ground, a retreat that reads "end the mission" may turn out to be a hop that saves it.
+- A retreat reads "save the site" or "end the mission" by this site's usual figure. Once a report says rough, it reads "hop to smooth" or "end the mission" by the figure after a hop.
 - Each briefing gives both figures for its site, and the usual one for each site still to come.
 - Each attempt meets a different pull, even at the same site.
 - The top row is one unbroken bar in reverse video, on every screen and at every size.

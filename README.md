@@ -21,7 +21,10 @@ Touch three sites as softly as you can, on one 45 kg tank of fuel. A softer touc
 | Space, `+`, `-` | Pause, hurry or slow the clock. |
 | Enter | Go on to the next screen. |
 | ←, →, Home, End | Move through a replay. |
+| Page Up, Page Down | Scroll the mission log. |
 | `q`, Ctrl-C | Quit. Nothing is saved, but the game prints how to fly the same asteroid again. |
+
+The clock runs on while a terminal is frozen, and keys wait until it takes output again, even Space.
 
 The probe aborts by itself, and the site is lost, if it's over 30 cm/s under 20 m, over 15 cm/s under 5 m above rough ground, or down to 2 kg of fuel. An attempt needs more than 4.0 kg at Heron Flats, 5.0 kg at Kettle Crater and 6.0 kg at The Chimney, or the mission ends. One that follows a hop needs less, as "Rough ground" says.
 

@@ -119,3 +119,20 @@ test "the log's longest line fits, even when the log scrolls" {
 
   expect screen_of(game).contains("touched at 15 cm/s, got 125 g on rough ground  12.3 kg left")
 }
+
+test "Page Up and Page Down scroll a long log, in a briefing and in the summary" {
+  (aborts, title) = each((0, "Briefing"), (2, "Homeward bound"))
+  var player = Player.new(7)
+  player.let_it_abort()
+  for _ in 0..16 { player.retreat_at_once() }
+  for _ in 0..aborts { player.let_it_abort() }
+  expect player.screen().contains(title)
+  for (keys, first) in [
+    ("", "Kettle Crater"),
+    ("\x1b[5~", "Heron Flats"),
+    ("\x1b[6~", "Kettle Crater"),
+  ] {
+    player.press(keys)
+    expect Panel(player.frame(), "Mission log").lines()[0].starts_with(first)
+  }
+}
