@@ -64,7 +64,7 @@ The rules:
 - **The ground.** The camera is never wrong, and sees the ground in the first second under 20 m. Until that report arrives, what you know is the same whether the ground is smooth or rough.
 - **The hop.** A retreat is a hop if the probe has seen rough ground, and never otherwise. After a hop, the next attempt starts in a hover at rest at 10 m, over smooth ground. Any other starts from the top, with the ground unseen.
 - **Commands.** Each command reaches the probe exactly one delay after you send it, in the order sent, and the probe gets no others. Nothing changes or recalls a command, or takes a flight back to an earlier moment.
-- **Skipping.** A skip pauses the clock at the next event, or exactly 2:00 on if there's none by then. So it never passes a second in which a row looks safe, but wouldn't a second later with no new report or command. Events go only by what you knew in that second. A skip sends nothing, keeps the pace, and leaves just the same flight as waiting would. It never passes the news of the outcome, and does nothing after that or outside a flight.
+- **Skipping.** A skip pauses the clock at the next event, or exactly 2:00 on if there's none by then. So it never skips a second in which a row looks safe, but wouldn't a second later with no new report or command. Events go only by what you knew in that second. A skip sends nothing, keeps the pace, and leaves just the same flight as waiting would. It never passes the news of the outcome, and does nothing after that or outside a flight.
 - **The prediction.** On either ground, the real height, speed and fuel stay inside it until a command that you send later reaches the probe, which takes at least one delay. Until then, the probe never aborts before the prediction says that it may. While the probe is sure to be there, the range of heights never narrows as it looks further ahead. Once the probe may have left, the prediction says only that it's gone, or else no higher, no slower and no fuller than under the weakest pull.
 - **"If you send now".** If a row has no ABORT, no "too late" and no `!`, and you send that command and nothing more, the probe doesn't abort before it has touched, stopped or retreated, on either ground. A stop is a hover that has slowed to under 1 cm/s. After such a hover, it doesn't abort before a command that you send on hearing of the stop could reach it. The fuel that's left by then may be too little to land. The row's heights, grams and "save the site" are only tested.
 - **Fuel for an attempt.** The next site is offered if the log shows more fuel than that site needs, and never otherwise. That's its lower figure just after a hop, and its usual one at any other time. That doesn't mean that it's enough to land.
@@ -80,7 +80,7 @@ Planned and generated flights are also flown side by side, by one player who pre
 
 Other tests search for the greatest height and the least fuel at which a row looks safe, and fly it under pulls that change. They also check that each site's fuel figure is within 0.1 kg of its cheapest landing by one hover and one proceed under the weakest pull, on smooth ground, and the same of its figure after a hop, by one proceed. The briefing, the summary and the retreat's row are checked against those figures to the milligram. A stronger pull or rough ground takes more, so an attempt that's offered may still be impossible to land.
 
-Also only tested: that the prediction is narrow enough, and red seldom enough, to be useful; that a row has a `!` only if the band would turn red; the briefings and the log; how often the ground is rough, that nothing foretells it, and `--ground`; the half sample; the order of a second's events; that a touch's speed is rounded up; the scoring, the fuel that's carried to the next attempt, the order of the sites and the game's balance. The two cases in "If you send now" are examples and not bounds, so a touch can be softer or harder than both. Under 80 by 24, the tests check only that every screen asks for a larger terminal, that the title bar is unbroken, that the keys and the clock work, and that the game can be drawn and quit.
+Also only tested: that the prediction is narrow enough, and red seldom enough, to be useful; that a row has a `!` only if the band would turn red; the briefings and the log; the line that's printed on quitting; how often the ground is rough, that nothing foretells it, and `--ground`; the half sample; the order of a second's events; that a touch's speed is rounded up; the scoring, the fuel that's carried to the next attempt, the order of the sites and the game's balance. The two cases in "If you send now" are examples and not bounds, so a touch can be softer or harder than both. Under 80 by 24, the tests check only that every screen asks for a larger terminal, that the title bar is unbroken, that the keys and the clock work, and that the game can be drawn and quit.
 
 ## What's checked at run time
 Overflow and indexes, and that an attempt starts with fuel to spare and is logged and replayed only once it's over. The proofs cover the calls that pass those checks.
