@@ -3,6 +3,7 @@ import ./charts
 import ./flights { Flight, Model, Orders, Plan, SpareFuel, Wait }
 import ./forecast { Estimate }
 import ./panels { Panel }
+import ./player { at }
 import ./probe { Outcome }
 import ./site { Site }
 import ./units { Pull, centimeters, kilograms, meters }
@@ -256,7 +257,7 @@ test "the site gets another try just when the panel says that a retreat saves it
   })
 
   flight.player.press("\r\r")
-  has_another_try = flight.player.screen().contains("of 3: {place.title}")
+  has_another_try = flight.player.shows("of 3: {place.title}")
   saves = offers.count(offer => offer.contains("save the site") or offer.contains("hop to smooth"))
 
   // Over unseen ground, the columns suppose an ordinary retreat, which needs more than a hop.
@@ -269,14 +270,14 @@ test "the site gets another try just when the panel says that a retreat saves it
 
 test "a drop that may abort is marked before it's sent, though both columns show a sample" {
   var flight = Flight(:chimney, 30)
-  flight.wait_until(10 * 60 + 10)
+  flight.wait_until(at(10, 10))
   flight.send("h")
-  flight.wait_until(19 * 60 + 20)
+  flight.wait_until(at(19, 20))
   offer = flight.player.frame()
   check_panels(offer, flight.model)
   flight.send("p")
   flight.wait_for_outcome()
-  expect flight.player.screen().contains("aborted, too fast")
+  expect flight.player.shows("aborted, too fast")
 
   panel = Panel(offer, "If you send now")
   expect panel.lines() == [
@@ -289,31 +290,27 @@ test "a drop that may abort is marked before it's sent, though both columns show
 }
 
 test "a drop that can't abort isn't marked" {
-  var flight = Flight(:flats, 7)
-  flight.wait_until(8 * 60 + 40)
-  flight.send("h")
-  flight.wait_until(16 * 60)
-  expect Panel(flight.player.frame(), "If you send now").lines().all(line => not line.has('!'))
-  expect not flight.player.screen().contains("may abort")
+  var flight = Flight.after_orders([(at(8, 40), "h")])
+  flight.wait_until(at(16, 0))
+  expect flight.player.choices().all(line => not line.has('!'))
+  expect not flight.player.shows("may abort")
 }
 
 test "a hover is marked if the fuel may run out before an answer to its stop could arrive" {
   var flight = Flight.after_quick_retreats(36, :smooth)
-  flight.wait_until(4 * 60)
-  expect Panel(flight.player.frame(), "If you send now").lines()[1]
-    == "h hover! stop at 176 m / stop at 160 m"
-  expect flight.player.screen().contains("! may abort")
+  flight.wait_until(at(4, 0))
+  expect flight.player.choices()[1] == "h hover! stop at 176 m / stop at 160 m"
+  expect flight.player.shows("! may abort")
 }
 
 test "a hover isn't marked if the fuel leaves time to answer its stop" {
   var flight = Flight.after_quick_retreats(35, :smooth)
-  flight.wait_until(4 * 60)
-  expect Panel(flight.player.frame(), "If you send now").lines()[1]
-    == "h hover stop at 172 m / stop at 155 m"
+  flight.wait_until(at(4, 0))
+  expect flight.player.choices()[1] == "h hover stop at 172 m / stop at 155 m"
   flight.send("h")
-  flight.wait_until(9 * 60 + 44)
-  expect flight.player.screen().contains("old: braking")
-  flight.wait_until(9 * 60 + 45)
-  expect flight.player.screen().contains("old: hovering")
-  expect not flight.player.screen().contains("too late")
+  flight.wait_until(at(9, 44))
+  expect flight.player.shows("old: braking")
+  flight.wait_until(at(9, 45))
+  expect flight.player.shows("old: hovering")
+  expect not flight.player.shows("too late")
 }

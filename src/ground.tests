@@ -1,46 +1,17 @@
 // Rough ground as the player meets it, from the first report to the log.
 import ./asteroid { Ground }
 import ./flights { Flight, Orders, Plan }
-import ./panels { Panel }
-import ./player { Player }
+import ./player { Player, at }
 import ./site { Site }
 import ./units { Seconds }
 
-fn at(minutes: Int, seconds: Int) -> Seconds { 60 * minutes + seconds }
-
-// The first attempt of seed 7.
-fn hovering_from(time: Seconds, ground: Ground) -> Flight {
-  var flight = Flight(:flats, 7, ground)
-  flight.wait_until(time)
-  flight.send("h")
-  flight
-}
-
-fn Flight.shows(edit self, words: Str) -> Bool { @player.screen().contains(words) }
-
-// Sends the keys at this time, and waits to hear the outcome.
-fn Flight.finish(edit self, time: Seconds, keys: Str) {
-  @wait_until(time)
-  @send(keys)
-  @wait_for_outcome()
-}
-
-fn Flight.panel_shows(edit self, title: Str, words: Str) -> Bool {
-  Panel(@player.frame(), title).lines().any(line => line.contains(words))
-}
-
-fn Flight.choices_at(edit self, time: Seconds) -> List<Text> {
-  @wait_until(time)
-  Panel(@player.frame(), "If you send now").lines()
-}
-
 test "the ground shows when its report arrives" {
   (ground, words) = each((Ground.smooth, "ground smooth"), (Ground.rough, "ground ROUGH"))
-  var flight = hovering_from(at(8, 40), ground)
+  var flight = Flight.after_orders([(at(8, 40), "h")], ground)
   flight.wait_until(at(14, 14))
-  expect flight.shows("ground unseen")
+  expect flight.player.shows("ground unseen")
   flight.wait_until(at(14, 15))
-  expect flight.shows(words)
+  expect flight.player.shows(words)
 }
 
 test "both grounds look the same until their report arrives, whatever is sent" (
@@ -75,24 +46,24 @@ test "the summary repeats the option, even after the longest seed" {
   ground = each(Ground.all)
   var player = Player.new(u64.max_value(), ground: ground)
   for _ in Site.all { player.let_it_abort() }
-  expect player.screen().contains("--seed 18446744073709551615 --ground {ground.name} ")
+  expect player.shows("--seed 18446744073709551615 --ground {ground.name} ")
 }
 
 test "the replay shows that the probe saw the ground before the player heard" {
-  var flight = hovering_from(at(8, 20), :rough)
-  flight.finish(at(16, 0), "p")
+  var flight = Flight.after_orders([(at(8, 20), "h"), (at(16, 0), "p")], :rough)
+  flight.wait_for_outcome()
   flight.player.press("\r")
-  expect flight.shows("It saw rough ground at T+19:56. You heard at T+22:00.")
+  expect flight.player.shows("It saw rough ground at T+19:56. You heard at T+22:00.")
   flight.player.app.apply(:move_replay(at(18, 0)))
-  expect flight.shows("T+20:00") and not flight.shows("…")
-  expect flight.panel_shows("What you knew", "ground unseen")
-  expect flight.panel_shows("What was really happening", "ground ROUGH")
+  expect flight.player.shows("T+20:00") and not flight.player.shows("…")
+  expect flight.player.panel_shows("What you knew", "ground unseen")
+  expect flight.player.panel_shows("What was really happening", "ground ROUGH")
 }
 
 test "the replay keeps quiet about ground that the camera never saw" {
-  var flight = hovering_from(at(8, 40), :rough)
-  flight.finish(at(10, 0), "r")
-  expect flight.shows("retreated. The attempt is over.")
+  var flight = Flight.after_orders([(at(8, 40), "h"), (at(10, 0), "r")], :rough)
+  flight.wait_for_outcome()
+  expect flight.player.shows("retreated. The attempt is over.")
   flight.player.press("\r")
   for _ in 0..flight.model.now() by 15 {
     screen = flight.player.screen()
@@ -102,19 +73,22 @@ test "the replay keeps quiet about ground that the camera never saw" {
 }
 
 test "once a report says smooth, a drop that rough ground would refuse isn't marked" {
-  var flight = hovering_from(at(8, 40), :smooth)
-  expect flight.choices_at(at(16, 0))[0] == "p proceed 75 g at 15 cm/s / 69 g at 16 cm/s"
-  expect not flight.shows("!")
-  flight.finish(at(16, 0), "p")
+  var flight = Flight.after_orders([(at(8, 40), "h")], :smooth)
+  flight.wait_until(at(16, 0))
+  expect flight.player.choices()[0] == "p proceed 75 g at 15 cm/s / 69 g at 16 cm/s"
+  expect not flight.player.shows("!")
+  flight.send("p")
+  flight.wait_for_outcome()
   flight.player.press("\r\r")
-  expect flight.panel_shows("Mission log", "touched at 15 cm/s, got 74 g 39.3 kg left")
+  expect flight.player.panel_shows("Mission log", "touched at 15 cm/s, got 74 g 39.3 kg left")
 }
 
 test "a drop to unseen ground is marked, and only its report tells the two kinds apart" {
-  var both = Ground.all.map(ground => hovering_from(at(8, 20), ground))
+  var both = Ground.all.map(ground => Flight.after_orders([(at(8, 20), "h")], ground))
   for edit flight in both {
-    rows = flight.choices_at(at(16, 0))
-    expect flight.shows("ground unseen")
+    flight.wait_until(at(16, 0))
+    rows = flight.player.choices()
+    expect flight.player.shows("ground unseen")
     expect rows[0] == "p proceed! 47 g at 22 cm/s / 35 g at 25 cm/s"
     expect rows.count(row => row.has('!')) == 1
     flight.send("p")
@@ -132,30 +106,37 @@ test "that drop gets a sample from smooth ground, and loses the site on rough" {
     (Ground.smooth, "it touched at 23 cm/s, got 43 g."),
     (Ground.rough, "At T+21:37 it aborted, rough ground. You heard at T+23:45."),
   )
-  var flight = hovering_from(at(8, 20), ground)
-  flight.finish(at(16, 0), "p")
+  var flight = Flight.after_orders([(at(8, 20), "h"), (at(16, 0), "p")], ground)
+  flight.wait_for_outcome()
   flight.player.press("\r")
-  expect flight.shows(ending)
+  expect flight.player.shows(ending)
   flight.player.press("\r")
-  expect flight.shows("Site 2 of 3: Kettle Crater")
+  expect flight.player.shows("Site 2 of 3: Kettle Crater")
 }
 
 test "once a report says rough, the columns halve the sample or abort, and the log says why" {
-  var flight = hovering_from(at(8, 40), :rough)
-  expect flight.choices_at(at(16, 0))[0] == "p proceed 37 g at 15 cm/s / ABORT, rough"
-  flight.finish(at(16, 0), "p")
-  expect flight.shows("touched at 15 cm/s, got 37 g. The attempt is over.")
+  var flight = Flight.after_orders([(at(8, 40), "h")], :rough)
+  flight.wait_until(at(16, 0))
+  expect flight.player.choices()[0] == "p proceed 37 g at 15 cm/s / ABORT, rough"
+  flight.send("p")
+  flight.wait_for_outcome()
+  expect flight.player.shows("touched at 15 cm/s, got 37 g. The attempt is over.")
   flight.player.press("\r\r")
-  expect flight.panel_shows("Mission log: 37 g", "touched at 15 cm/s, got 37 g on rough ground")
+  expect flight.player.panel_shows(
+    "Mission log: 37 g",
+    "touched at 15 cm/s, got 37 g on rough ground",
+  )
 }
 
 // Returns at the next briefing.
 fn after_a_hop() -> Flight {
-  var flight = hovering_from(at(8, 40), :rough)
-  expect flight.choices_at(at(16, 0))[2] == "r retreat hop to smooth / hop to smooth"
-  flight.finish(at(16, 0), "r")
+  var flight = Flight.after_orders([(at(8, 40), "h")], :rough)
+  flight.wait_until(at(16, 0))
+  expect flight.player.choices()[2] == "r retreat hop to smooth / hop to smooth"
+  flight.send("r")
+  flight.wait_for_outcome()
   for _ in 0..2 {
-    expect flight.shows("hopped to smooth ground")
+    expect flight.player.shows("hopped to smooth ground")
     flight.player.press("\r")
   }
 
@@ -164,33 +145,36 @@ fn after_a_hop() -> Flight {
 
 test "a hop saves the site, and the next attempt starts in a hover over smooth ground" {
   var flight = after_a_hop()
-  expect flight.panel_shows("Site 1 of 3: Heron Flats", "hovering at 10 m, over smooth ground")
-  expect flight.panel_shows("Mission log", "hopped to smooth ground 39.4 kg left")
+  expect flight.player.panel_shows(
+    "Site 1 of 3: Heron Flats",
+    "hovering at 10 m, over smooth ground",
+  )
+  expect flight.player.panel_shows("Mission log", "hopped to smooth ground 39.4 kg left")
   flight.player.press("\r")
   for words in ["T+2:00 ", "old: hovering", "ago  10.0 m", "ago  0 cm/s", "ground smooth"] {
-    expect flight.shows(words)
+    expect flight.player.shows(words)
   }
 
-  expect flight.panel_shows("If you send now", "p proceed 79 g at 14 cm/s / 73 g at 15 cm/s")
-  expect flight.panel_shows("If you send now", "r retreat save the site / save the site")
+  expect flight.player.panel_shows("If you send now", "p proceed 79 g at 14 cm/s / 73 g at 15 cm/s")
+  expect flight.player.panel_shows("If you send now", "r retreat save the site / save the site")
   flight.player.press("p")
   flight.player.wait(900)
   flight.player.press("\r\r")
-  expect flight.panel_shows("Mission log", "touched at 15 cm/s, got 73 g 37.1 kg left")
-  expect flight.shows("Kettle Crater") and not flight.shows("hovering")
+  expect flight.player.panel_shows("Mission log", "touched at 15 cm/s, got 73 g 37.1 kg left")
+  expect flight.player.shows("Kettle Crater") and not flight.player.shows("hovering")
 }
 
 test "a retreat after a hop starts again from the top" {
   var flight = after_a_hop()
   flight.player.press("\rr")
   flight.player.wait(900)
-  expect flight.shows("retreated. The attempt is over.")
+  expect flight.player.shows("retreated. The attempt is over.")
   flight.player.press("\r\r")
-  expect flight.shows("Site 1 of 3") and not flight.shows("hovering")
+  expect flight.player.shows("Site 1 of 3") and not flight.player.shows("hovering")
   flight.player.press("\r")
-  for words in ["old: falling", "ago  250 m", "ground unseen"] { expect flight.shows(words) }
+  for words in ["old: falling", "ago  250 m", "ground unseen"] { expect flight.player.shows(words) }
   flight.player.wait(1500)
-  expect flight.shows("ground ROUGH")
+  expect flight.player.shows("ground ROUGH")
 }
 
 test "a retreat is a hop if the probe has seen rough ground, though the player hasn't heard" {
@@ -199,13 +183,15 @@ test "a retreat is a hop if the probe has seen rough ground, though the player h
     (at(10, 1), Ground.rough, "hopped to smooth ground"),
     (at(10, 1), Ground.smooth, "retreated"),
   )
-  var flight = hovering_from(at(8, 40), ground)
+  var flight = Flight.after_orders([(at(8, 40), "h")], ground)
+  flight.wait_until(time)
 
   // Under the strongest pull, it would reach 20 m too fast.
-  expect flight.choices_at(time)[2] == "r retreat save the site / too late"
-  expect flight.shows("ground unseen")
-  flight.finish(time, "r")
-  expect flight.shows("old: {ending}. The attempt is over.")
+  expect flight.player.choices()[2] == "r retreat save the site / too late"
+  expect flight.player.shows("ground unseen")
+  flight.send("r")
+  flight.wait_for_outcome()
+  expect flight.player.shows("old: {ending}. The attempt is over.")
 }
 
 test "the attempt after a hop needs less than the site's usual fuel" {
@@ -214,11 +200,13 @@ test "the attempt after a hop needs less than the site's usual fuel" {
     (144, "hop to smooth", ["Site 1 of 3: Heron Flats", "3.4 kg left", "hovering at 10 m"]),
     (146, "end the mission", ["Out of fuel", "2.8 kg left", "--seed 7 --ground rough"]),
   )
-  var flight = hovering_from(at(8, 40), :rough)
-  expect flight.choices_at(at(minutes, 0))[2] == "r retreat {offer} / {offer}"
-  flight.finish(at(minutes, 0), "r")
+  var flight = Flight.after_orders([(at(8, 40), "h")], :rough)
+  flight.wait_until(at(minutes, 0))
+  expect flight.player.choices()[2] == "r retreat {offer} / {offer}"
+  flight.send("r")
+  flight.wait_for_outcome()
   flight.player.press("\r\r")
-  for words in next_screen { expect flight.shows(words) }
+  for words in next_screen { expect flight.player.shows(words) }
 }
 
 // Hovers over rough ground on the last of the tank, and then hops. Returns after the replay.
@@ -226,41 +214,45 @@ fn hopping_low_on_fuel(time: Seconds, offer: Str) -> Flight {
   var flight = Flight.after_quick_retreats(32, :rough)
   flight.wait_until(at(8, 40))
   flight.send("h")
-  expect flight.choices_at(time)[2] == "r retreat {offer} / {offer}"
-  flight.finish(time, "r")
+  flight.wait_until(time)
+  expect flight.player.choices()[2] == "r retreat {offer} / {offer}"
+  flight.send("r")
+  flight.wait_for_outcome()
   flight.player.press("\r\r")
   flight
 }
 
 test "a hop that leaves enough to land from 10 m gets its attempt" {
   var flight = hopping_low_on_fuel(at(14, 15), "hop to smooth")
-  expect flight.panel_shows("Site 1 of 3", "3.9 kg left")
-  expect flight.panel_shows("Site 1 of 3", "more than 4.0 kg, or 3.1 kg after a hop")
+  expect flight.player.panel_shows("Site 1 of 3", "3.9 kg left")
+  expect flight.player.panel_shows("Site 1 of 3", "more than 4.0 kg, or 3.1 kg after a hop")
   flight.player.press("\r")
-  rows = Panel(flight.player.frame(), "If you send now").lines()
-  expect flight.shows("T+2:00 ") and rows[0] == "p proceed 79 g at 14 cm/s / 73 g at 15 cm/s"
+  rows = flight.player.choices()
+  expect flight.player.shows("T+2:00 ") and rows[0] == "p proceed 79 g at 14 cm/s / 73 g at 15 cm/s"
   expect rows[1].starts_with("h hover! ")
   expect rows[2] == "r retreat end the mission / end the mission"
   flight.player.press("p")
   flight.player.wait(900)
-  expect flight.shows("T+8:30 ") and flight.shows("touched at 15 cm/s, got 75 g")
+  expect flight.player.shows("T+8:30 ") and flight.player.shows("touched at 15 cm/s, got 75 g")
   flight.player.press("\r\r")
-  expect flight.panel_shows("Out of fuel", "Kettle Crater needs more than 5.0 kg.")
+  expect flight.player.panel_shows("Out of fuel", "Kettle Crater needs more than 5.0 kg.")
 }
 
 test "a hop that leaves too little to land from 10 m ends the mission" {
   var flight = hopping_low_on_fuel(at(18, 0), "end the mission")
-  expect flight.panel_shows("Mission log", "hopped to smooth ground 2.9 kg left")
-  expect flight.panel_shows("Out of fuel", "Heron Flats needs more than 3.1 kg after a hop.")
+  expect flight.player.panel_shows("Mission log", "hopped to smooth ground 2.9 kg left")
+  expect flight.player.panel_shows("Out of fuel", "Heron Flats needs more than 3.1 kg after a hop.")
 }
 
 test "until a report says rough, the retreat's row goes by the usual figure, though it may hop" {
   var flight = Flight.after_quick_retreats(33, :rough)
   flight.wait_until(at(8, 20))
   flight.send("h")
-  expect flight.choices_at(at(12, 30))[2] == "r retreat end the mission / end the mission"
-  expect flight.shows("ground unseen")
-  flight.finish(at(12, 30), "r")
+  flight.wait_until(at(12, 30))
+  expect flight.player.choices()[2] == "r retreat end the mission / end the mission"
+  expect flight.player.shows("ground unseen")
+  flight.send("r")
+  flight.wait_for_outcome()
   flight.player.press("\r\r")
-  expect flight.panel_shows("Site 1 of 3", "hovering at 10 m")
+  expect flight.player.panel_shows("Site 1 of 3", "hovering at 10 m")
 }

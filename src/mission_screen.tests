@@ -43,7 +43,7 @@ test "each briefing gives its site's figures, and the limits that the probe will
   left = Panel { rows: rows.map(row => copy row[..52]) }.lines()
   expect left.filter(line => not line.is_empty()) == facts + needs
   expect Panel { rows: rows.map(row => copy row[52..]) }.lines() == limits
-  expect not player.screen().contains("…")
+  expect not player.shows("…")
 }
 
 test "the log keeps each attempt's own outcome and fuel" {
@@ -126,7 +126,7 @@ test "Page Up and Page Down scroll a long log, in a briefing and in the summary"
   player.let_it_abort()
   for _ in 0..16 { player.retreat_at_once() }
   for _ in 0..aborts { player.let_it_abort() }
-  expect player.screen().contains(title)
+  expect player.shows(title)
   for (keys, first) in [
     ("", "Kettle Crater"),
     ("\x1b[5~", "Heron Flats"),

@@ -5,7 +5,11 @@ import ./app { App }
 import ./asteroid { Ground }
 import ./game_loop
 import ./mission { Mission }
+import ./panels { Panel }
 import ./units { Seconds }
+
+// A time on the mission's clock, so that T+8:40 is `at(8, 40)`.
+pub fn at(minutes: Int, seconds: Int) -> Seconds { 60 * minutes + seconds }
 
 pub data Player { app: App, session: ui.Session }
 
@@ -20,6 +24,15 @@ pub fn Player.frame(edit self) -> Frame {
 }
 
 pub fn Player.screen(edit self) -> Text { @frame().text() }
+
+pub fn Player.shows(edit self, words: Str) -> Bool { @screen().contains(words) }
+
+pub fn Player.panel_shows(edit self, title: Str, words: Str) -> Bool {
+  Panel(@frame(), title).lines().any(line => line.contains(words))
+}
+
+// The rows of "If you send now", which are proceed, hover and retreat.
+pub fn Player.choices(edit self) -> List<Text> { Panel(@frame(), "If you send now").lines() }
 
 pub fn Player.press(edit self, keys: Str) {
   @session.send_keys(keys)

@@ -2,27 +2,11 @@
 import ./asteroid { Ground }
 import ./flights { Flight, Model, Orders, Plan, SpareFuel }
 import ./forecast { Choice }
-import ./panels { Panel }
-import ./player { Player }
+import ./player { Player, at }
 import ./probe { Command }
 import ./site { Site }
 import ./units { Seconds }
 import ./wording
-
-fn at(minutes: Int, seconds: Int) -> Seconds { 60 * minutes + seconds }
-
-// The first attempt of seed 7, with each order sent at its time.
-fn after_orders(orders: [(Seconds, Str)], ground: Ground = :smooth) -> Flight {
-  var flight = Flight(:flats, 7, ground)
-  for (time, keys) in orders {
-    flight.wait_until(time)
-    flight.send(keys)
-  }
-
-  flight
-}
-
-fn Player.shows(edit self, words: Str) -> Bool { @screen().contains(words) }
 
 // Presses `n` once for each stop, which is a time and some words that the screen has then.
 fn Player.check_stops(edit self, stops: [(Str, Str)]) {
@@ -50,7 +34,7 @@ test "with no event ahead, n moves two minutes, just as waiting does" {
 }
 
 test "n stops as a hover arrives, and at each report that changes the status line" {
-  var player = after_orders([(at(4, 0), "h"), (at(4, 30), "")]).player
+  var player = Flight.after_orders([(at(4, 0), "h"), (at(4, 30), "")]).player
   player.press(" ")
   player.check_stops([
     ("6:00", "Commands in flight: 0"),
@@ -63,7 +47,7 @@ test "n stops as a hover arrives, and at each report that changes the status lin
 }
 
 test "commands that arrive in one second make one stop" {
-  var player = after_orders([(at(2, 0), "h"), (at(2, 30), "pp")]).player
+  var player = Flight.after_orders([(at(2, 0), "h"), (at(2, 30), "pp")]).player
   player.check_stops([
     ("4:00", "Commands in flight: 2"),
     ("4:30", "Commands in flight: 0"),
@@ -73,7 +57,7 @@ test "commands that arrive in one second make one stop" {
 }
 
 test "n stops at the outcome, and then does nothing there, in the replay or in a briefing" {
-  var player = after_orders([(at(2, 10), "r")]).player
+  var player = Flight.after_orders([(at(2, 10), "r")]).player
   player.check_stops([
     ("4:10", "Commands in flight: 0"),
     ("6:10", "old: falling"),
@@ -118,7 +102,8 @@ test "n pauses a running clock, and keeps its pace" {
 }
 
 test "a burst of keys acts in order" {
-  var player = Player.in_flight(7), patient = after_orders([(at(4, 0), "h"), (at(6, 0), "")]).player
+  var player = Player.in_flight(7)
+  var patient = Flight.after_orders([(at(4, 0), "h"), (at(6, 0), "")]).player
   player.press(" nhn")
   expect player.shows("T+6:00  paused") and player.shows("Commands in flight: 0")
   patient.press(" ")
@@ -133,7 +118,7 @@ test "the rest of a burst sends nothing once n has reached the outcome" {
 }
 
 test "n flies the attempt after a hop to its touch" {
-  var flight = after_orders([(at(8, 40), "h"), (at(16, 0), "r")], :rough)
+  var flight = Flight.after_orders([(at(8, 40), "h"), (at(16, 0), "r")], :rough)
   flight.wait_for_outcome()
   edit player = flight.player
   expect player.shows("hopped to smooth ground")
@@ -166,7 +151,7 @@ test "n moves two minutes at most, even where the delay is longer" {
 
 test "n stops when the report of the ground arrives, and not when the camera sees it" {
   (ground, words) = each((Ground.smooth, "ground smooth"), (Ground.rough, "ground ROUGH"))
-  var flight = after_orders([(at(8, 40), "h"), (at(12, 0), "")], ground)
+  var flight = Flight.after_orders([(at(8, 40), "h"), (at(12, 0), "")], ground)
   expect flight.model.real().ground is none
   flight.model.tick()
   expect flight.model.real().ground == ground
@@ -175,23 +160,21 @@ test "n stops when the report of the ground arrives, and not when the camera see
 }
 
 test "n stops for a command though the probe has left, since the player can't know that yet" {
-  var flight = after_orders([(at(11, 0), "h")])
+  var flight = Flight.after_orders([(at(11, 0), "h")])
   flight.wait_until(at(11, 50))
   expect flight.model.real().has_aborted()
   flight.player.check_stops([("13:00", "old: falling")])
 }
 
-fn Player.rows(edit self) -> List<Text> { Panel(@frame(), "If you send now").lines() }
-
 test "n stops at the last chance to hover, and at the last chance to retreat" {
   var player = Player.in_flight(7)
   player.check_stops([("4:00", ""), ("6:00", ""), ("8:00", ""), ("8:18", "")])
-  expect player.rows()[1] == "h hover stop at 32 m / stop at 9.0 m"
-  var late = after_orders([(at(8, 19), "")]).player
-  expect late.rows()[1].ends_with("/ ABORT, too fast")
+  expect player.choices()[1] == "h hover stop at 32 m / stop at 9.0 m"
+  var late = Flight.after_orders([(at(8, 19), "")]).player
+  expect late.choices()[1].ends_with("/ ABORT, too fast")
 
   player.check_stops([("9:23", "")])
-  expect player.rows()[2] == "r retreat save the site / save the site"
+  expect player.choices()[2] == "r retreat save the site / save the site"
   player.check_stops([("11:23", ""), ("13:23", ""), ("13:45", "aborted, too fast")])
   player.press("\r\r\r")
   player.check_stops([("5:00", "Kettle Crater"), ("7:00", ""), ("8:33", ""), ("10:12", "")])

@@ -1,6 +1,6 @@
 import ./flights { Flight }
 import ./panels { Cell, Panel }
-import ./player { Player }
+import ./player { Player, at }
 import ./site { Site }
 
 test "the briefing announces the delay and the safety limits, and fits the screen" {
@@ -56,15 +56,15 @@ test "a command is in flight, then unconfirmed, and then seen in a report" {
   player.press("h")
   player.wait(30)
   player.press("p")
-  expect player.screen().contains("proceed arrives in 2:00   hover arrives in 1:30")
+  expect player.shows("proceed arrives in 2:00   hover arrives in 1:30")
   player.wait(90)
-  expect player.screen().contains("Commands in flight: 1")
-  expect player.screen().contains("proceed arrives in 0:30   hover not yet confirmed")
+  expect player.shows("Commands in flight: 1")
+  expect player.shows("proceed arrives in 0:30   hover not yet confirmed")
   player.wait(132)
-  expect player.screen().contains("2:12 old: falling")
+  expect player.shows("2:12 old: falling")
   player.wait(3)
-  expect player.screen().contains("2:00 old: braking")
-  expect not player.screen().contains("hover not yet")
+  expect player.shows("2:00 old: braking")
+  expect not player.shows("hover not yet")
 }
 
 test "the clock runs at 30 times real time, and can be paused, hurried or slowed" {
@@ -77,7 +77,7 @@ test "the clock runs at 30 times real time, and can be paused, hurried or slowed
   var player = Player.in_flight()
   player.press(keys)
   player.session.advance(100ms)
-  expect player.screen().contains(shown)
+  expect player.shows(shown)
 }
 
 // The two real probes differ from their first second, and the report of second 15 arrives at 2:15.
@@ -102,18 +102,18 @@ test "Enter doesn't skip a flight" {
 test "a mission goes through every site to its summary" {
   var player = Player.new()
   for title in ["1 of 3: Heron Flats", "2 of 3: Kettle Crater", "3 of 3: The Chimney"] {
-    expect player.screen().contains(title)
+    expect player.shows(title)
     player.press("\r")
     player.wait(1200)
-    expect player.screen().contains("aborted, too fast. The attempt is over.")
+    expect player.shows("aborted, too fast. The attempt is over.")
     player.press("\r")
-    expect player.screen().contains("What was really happening")
+    expect player.shows("What was really happening")
     player.press("\r")
   }
 
-  expect player.screen().contains("Mission complete")
-  expect player.screen().contains("brings home 0 g of a possible 600 g")
-  expect player.screen().contains("--seed 1")
+  expect player.shows("Mission complete")
+  expect player.shows("brings home 0 g of a possible 600 g")
+  expect player.shows("--seed 1")
 }
 
 test "the replay shows a probe that has aborted beside a player who still sees it falling" {
@@ -130,9 +130,9 @@ test "the replay plays by itself, and Home starts it again" {
   player.wait(1200)
   player.press("\r")
   player.session.advance(100ms)
-  expect player.screen().contains("T+2:10")
+  expect player.shows("T+2:10")
   player.press("\x1b[H")
-  expect player.screen().contains("T+2:00")
+  expect player.shows("T+2:00")
 }
 
 type Columns = Int where 1 <= it <= 200
@@ -166,9 +166,9 @@ test "a retreat that would end the mission isn't offered as saving the site" {
   offer = player.screen()
   player.press("r")
   player.wait(300)
-  expect player.screen().contains("retreated. The attempt is over.")
+  expect player.shows("retreated. The attempt is over.")
   player.press("\r\r")
-  expect player.screen().contains("Out of fuel")
+  expect player.shows("Out of fuel")
   expect not offer.contains("save the site")
   expect offer.contains("r retreat  end the mission  / end the mission")
 }
@@ -180,35 +180,32 @@ test "a retreat saves the site only if it leaves enough to land there" {
   )
   var flight = Flight(:flats, 1)
   flight.send("h")
-  flight.wait_until(minutes * 60)
-  expect Panel(flight.player.frame(), "If you send now").lines()[2] == "r retreat {offer} / {offer}"
+  flight.wait_until(at(minutes, 0))
+  expect flight.player.choices()[2] == "r retreat {offer} / {offer}"
   flight.send("r")
   flight.wait_for_outcome()
   flight.player.press("\r\r")
-  for words in next_screen { expect flight.player.screen().contains(words) }
+  for words in next_screen { expect flight.player.shows(words) }
 }
 
 test "a retreat still shows after the player tries to take it back" {
   var player = Player.in_flight()
   player.press("rhhhh")
-  expect player.screen().contains("Earth r·") and player.screen().contains("▀r▀")
+  expect player.shows("Earth r·") and player.shows("▀r▀")
   player.wait(300)
   player.press("\r")
   expect player.screen().lines().any(line => line.starts_with("│ You ") and line.contains("·r·"))
 }
 
 test "the panel, the status line, the replay and the log all round a touch's speed up" {
-  var flight = Flight(:flats, 7)
-  flight.wait_until(8 * 60 + 40)
-  flight.send("h")
-  flight.wait_until(16 * 60)
-  expect Panel(flight.player.frame(), "If you send now").lines()[0]
-    == "p proceed 75 g at 15 cm/s / 69 g at 16 cm/s"
+  var flight = Flight.after_orders([(at(8, 40), "h")])
+  flight.wait_until(at(16, 0))
+  expect flight.player.choices()[0] == "p proceed 75 g at 15 cm/s / 69 g at 16 cm/s"
   flight.send("p")
   flight.wait_for_outcome()
   for screen in ["The attempt is over", "Replay of Heron Flats", "Mission log"] {
-    expect flight.player.screen().contains(screen)
-    expect flight.player.screen().contains("touched at 15 cm/s, got 74 g")
+    expect flight.player.shows(screen)
+    expect flight.player.shows("touched at 15 cm/s, got 74 g")
     flight.player.press("\r")
   }
 }
@@ -223,13 +220,13 @@ fn is_dots(cell: Cell) -> Bool { cell.glyph is '⠁'..='⣿' }
 test "the ground line has a mark under just the band's red, live and in the replay" {
   var flight = Flight(:flats, 7)
   expect not flight.player.screen().has('!')
-  flight.wait_until(7 * 60)
+  flight.wait_until(at(7, 0))
   live = Panel(flight.player.frame(), "Descent")
   expect columns_with(live, cell => cell.glyph == '!') == columns_with(live, is_dots).last_items(4)
 
   flight.wait_for_outcome()
   flight.player.press("\r")
-  flight.player.app.apply(:move_replay(5 * 60))
+  flight.player.app.apply(:move_replay(at(5, 0)))
   for panel in [live, Panel(flight.player.frame(), "What you knew")] {
     red = columns_with(panel, cell => is_dots(cell) and cell.style == wording.alarming)
     expect not red.is_empty() and columns_with(panel, cell => cell.glyph == '!') == red
