@@ -3,6 +3,7 @@ import ./charts
 import ./flights { Flight, Model, Orders, Plan, SpareFuel, Wait }
 import ./forecast { Estimate }
 import ./panels { Panel }
+import ./plans
 import ./player { at }
 import ./probe { Outcome }
 import ./site { Site }
@@ -151,7 +152,7 @@ fn check_panels(frame: Frame, model: Model) {
 }
 
 test "the planned flights reach every outcome, and one lasts over an hour" {
-  ends = flights.plans().map(plan => plan.fly(9999, (_, _) => {}).model)
+  ends = plans.all.map(plan => plan.fly_to_outcome().model)
   expect ends.map(model => model.real().outcome()) is [
     some(:too_fast),
     some(:touched(_, :smooth)),
@@ -167,7 +168,7 @@ test "the planned flights reach every outcome, and one lasts over an hour" {
 
 // An interval of 29 seconds meets every age that a report can have.
 test "the panels show what a model knows, from the release to the outcome" {
-  _ = flights.plans()[each(0..flights.plans().size)].fly(29, check_panels)
+  _ = plans.all[each(0..plans.all.size)].fly(check_panels, interval: 29)
 }
 
 test "the panels show what a model knows, whatever is sent" (
@@ -176,13 +177,13 @@ test "the panels show what a model knows, whatever is sent" (
   ground: Ground,
   orders: Orders,
 ) {
-  _ = Plan.generated(place, seed, ground, orders).fly(149, check_panels)
+  _ = Plan.generated(place, seed, ground, orders).fly(check_panels, interval: 149)
 }
 
 test "the panels are just as true after a hop" (place: Site, seed: u64, orders: Orders) {
   _ = Plan { ..Plan.generated(place, seed, :rough, orders), hops_first: true }.fly(
-    149,
     check_panels,
+    interval: 149,
   )
 }
 
@@ -194,7 +195,10 @@ test "the panels are just as true when the fuel is low" (
   orders: Orders,
 ) {
   max_fuel = place.landing_fuel(is_after_hop: false) + spare
-  _ = Plan { ..Plan.generated(place, seed, ground, orders), max_fuel }.fly(149, check_panels)
+  _ = Plan { ..Plan.generated(place, seed, ground, orders), max_fuel }.fly(
+    check_panels,
+    interval: 149,
+  )
 }
 
 test "the panels are just as true when the fuel runs out in a hold, in braking or in a fall" {
@@ -203,17 +207,17 @@ test "the panels are just as true when the fuel runs out in a hold, in braking o
     (Plan { site: :flats, orders: [(0, "h"), (100, "p"), (250, "h")] }, "braking"),
     (Plan { site: :flats, orders: [(0, "h"), (280, "p")] }, "falling"),
   )
-  flight = Plan { ..plan, max_fuel: 5_000_000 }.fly(29, check_panels)
+  flight = Plan { ..plan, max_fuel: 5_000_000 }.fly(check_panels, interval: 29)
   last = try flight.model.track.last_where(state => not state.has_left())
   expect flight.model.real().outcome() == :low_fuel and wording.activity(last, :flats) == activity
 }
 
 test "a speed of three digits fits its gauge" {
-  _ = Plan { site: :chimney, seed: 250, orders: [] }.fly(29, check_panels)
+  _ = Plan { site: :chimney, seed: 250, orders: [] }.fly(check_panels, interval: 29)
 }
 
 test "the panels are just as true on a larger screen" {
-  _ = flights.plans()[1].fly(149, check_panels, size: each((101, 31), (200, 60)))
+  _ = plans.smooth_touch.fly(check_panels, interval: 149, size: each((101, 31), (200, 60)))
 }
 
 test "keys pressed while paused are sent, in order" {
@@ -227,12 +231,15 @@ test "keys pressed while paused are sent, in order" {
 // The strongest pull would touch down while braking, but this probe stops short and then falls too
 // fast.
 test "the band warns of an abort even where the strongest pull would have touched" {
-  flight = Plan { site: :chimney, seed: 3, orders: [(370, "h"), (330, "p")] }.fly(149, check_panels)
+  flight = Plan { site: :chimney, seed: 3, orders: [(370, "h"), (330, "p")] }.fly(
+    check_panels,
+    interval: 149,
+  )
   expect flight.model.real().outcome() == :too_fast
 }
 
 test "nothing is sent once the outcome has been heard" {
-  var flight = flights.plans()[0].fly(9999, (_, _) => {})
+  var flight = plans.too_fast.fly_to_outcome()
   flight.player.press("hpr")
   check_panels(flight.player.frame(), flight.model)
 }
@@ -249,7 +256,7 @@ test "the site gets another try just when the panel says that a retreat saves it
   orders: List<(Int, Text)> = [(hover_after, "h"), (retreat_after, ""), (0, "r")]
   max_fuel = place.landing_fuel(is_after_hop: false) + spare
   var offers = List<Text>(), was_ground_unseen = true
-  var flight = Plan { site: place, seed, ground, max_fuel, orders }.fly(9999, (frame, model) => {
+  var flight = Plan { site: place, seed, ground, max_fuel, orders }.fly((frame, model) => {
     if model.sent.all(order => order.key != 'r') {
       offers = Panel(frame, "If you send now").lines()[2].split('/').map(side => Text(side))
       was_ground_unseen = model.reported().ground is none

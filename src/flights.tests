@@ -104,20 +104,6 @@ pub data Plan {
   orders: List<(Seconds, Text)>,
 }
 
-// Between them, these reach every site and every outcome, and one lasts until the tank is empty.
-pub fn plans() -> List<Plan> {
-  [
-    Plan { site: :flats, orders: [(270, "h"), (150, "p")] },
-    Plan { site: :flats, orders: [(340, "h"), (420, "p"), (150, "h"), (400, "p")] },
-    Plan { site: :crater, orders: [(0, "hp"), (31, "ph"), (7, "hh"), (200, "p"), (90, "rp")] },
-    Plan { site: :chimney, orders: [(300, "h")] },
-    Plan { site: :flats, seed: 7, ground: :rough, orders: [(380, "h"), (460, "p")] },
-    Plan { site: :flats, seed: 7, ground: :rough, orders: [(400, "h"), (440, "p")] },
-    Plan { site: :flats, seed: 7, ground: :rough, orders: [(400, "h"), (81, "r")] },
-    Plan { site: :crater, ground: :rough, hops_first: true, orders: [(30, "p")] },
-  ]
-}
-
 pub type Keys = proceed | hover | hover_and_proceed | retreat | retreat_and_hover
 pub type Wait = Int where 0 <= it <= 400
 pub type Orders = List<(Wait, Keys)> where it.size <= 6
@@ -241,11 +227,11 @@ pub fn Plan.start(self, size: (Int, Int) = (80, 24)) -> Flight {
 }
 
 // Flies until the outcome is heard. Calls `look` at the start, at the end, and after each order and
-// each `interval`.
+// each `interval`, if there is one.
 pub fn Plan.fly(
   self,
-  interval: Seconds,
   look: fn(Frame, Model),
+  interval: Seconds? = none,
   size: (Int, Int) = (80, 24),
 ) -> Flight {
   var flight = @start(size)
@@ -258,11 +244,17 @@ pub fn Plan.fly(
         return flight
       }
 
-      if flight.model.now() % interval == 0 { look(flight.player.frame(), flight.model) }
+      if interval is some(seconds) and flight.model.now() % seconds == 0 {
+        look(flight.player.frame(), flight.model)
+      }
     }
 
     flight.send(keys)
   }
 
   panic("every flight ends")
+}
+
+pub fn Plan.fly_to_outcome(self, size: (Int, Int) = (80, 24)) -> Flight {
+  @fly((_, _) => {}, size: size)
 }

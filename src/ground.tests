@@ -158,7 +158,7 @@ test "a hop saves the site, and the next attempt starts in a hover over smooth g
   expect flight.player.panel_shows("If you send now", "p proceed 79 g at 14 cm/s / 73 g at 15 cm/s")
   expect flight.player.panel_shows("If you send now", "r retreat save the site / save the site")
   flight.player.press("p")
-  flight.player.wait(900)
+  flight.player.wait_for_outcome()
   flight.player.press("\r\r")
   expect flight.player.panel_shows("Mission log", "touched at 15 cm/s, got 73 g 37.1 kg left")
   expect flight.player.shows("Kettle Crater") and not flight.player.shows("hovering")
@@ -167,13 +167,13 @@ test "a hop saves the site, and the next attempt starts in a hover over smooth g
 test "a retreat after a hop starts again from the top" {
   var flight = after_a_hop()
   flight.player.press("\rr")
-  flight.player.wait(900)
+  flight.player.wait_for_outcome()
   expect flight.player.shows("retreated. The attempt is over.")
   flight.player.press("\r\r")
   expect flight.player.shows("Site 1 of 3") and not flight.player.shows("hovering")
   flight.player.press("\r")
   for words in ["old: falling", "ago  250 m", "ground unseen"] { expect flight.player.shows(words) }
-  flight.player.wait(1500)
+  flight.player.wait_for_outcome()
   expect flight.player.shows("ground ROUGH")
 }
 
@@ -232,7 +232,7 @@ test "a hop that leaves enough to land from 10 m gets its attempt" {
   expect rows[1].starts_with("h hover! ")
   expect rows[2] == "r retreat end the mission / end the mission"
   flight.player.press("p")
-  flight.player.wait(900)
+  flight.player.wait_for_outcome()
   expect flight.player.shows("T+8:30 ") and flight.player.shows("touched at 15 cm/s, got 75 g")
   flight.player.press("\r\r")
   expect flight.player.panel_shows("Out of fuel", "Kettle Crater needs more than 5.0 kg.")

@@ -2,6 +2,7 @@ import ./app { Scene }
 import ./control { Control }
 import ./flights { Flight }
 import ./panels { Panel }
+import ./plans
 import ./player { Player }
 import ./probe { Outcome, Probe }
 import ./units { Milligrams }
@@ -47,7 +48,7 @@ test "each briefing gives its site's figures, and the limits that the probe will
 }
 
 test "the log keeps each attempt's own outcome and fuel" {
-  var flight = flights.plans()[1].fly(9999, (_, _) => {})
+  var flight = plans.smooth_touch.fly_to_outcome()
   flight.player.press("\r\r")
   flight.player.let_it_abort()
   real = flight.model.real()

@@ -3,6 +3,7 @@ import extra/term_ui as ui
 import extra/tui { Frame }
 import ./app { App }
 import ./asteroid { Ground }
+import ./control { Control }
 import ./game_loop
 import ./mission { Mission }
 import ./panels { Panel }
@@ -16,6 +17,12 @@ pub data Player { app: App, session: ui.Session }
 pub fn Player.new(seed: u64 = 1, size: (Int, Int) = (80, 24), ground: Ground? = none) -> Player {
   var player = Player { app: App.new(seed, ground), session: ui.Session.new(size) }
   _ = player.screen()
+  player
+}
+
+pub fn Player.in_flight(seed: u64 = 1) -> Player {
+  var player = Player.new(seed)
+  player.press("\r")
   player
 }
 
@@ -44,16 +51,16 @@ pub fn Player.wait(edit self, seconds: Seconds) {
   for _ in 0..seconds / 3 { @app.apply(:beat) }
 }
 
-pub fn Player.in_flight(seed: u64 = 1) -> Player {
-  var player = Player.new(seed)
-  player.press("\r")
-  player
+pub fn Player.wait_for_outcome(edit self) {
+  require not @app.scene().is_paused
+
+  while @known().outcome() is none { @app.apply(:beat) }
 }
 
 // Goes from one briefing to the next without sending anything.
 pub fn Player.let_it_abort(edit self) {
   @press("\r")
-  @wait(1500)
+  @wait_for_outcome()
   @press("\r\r")
 }
 
@@ -61,11 +68,16 @@ pub fn Player.let_it_abort(edit self) {
 pub fn Player.retreat_at_once(edit self) {
   @app.apply(:advance)
   @app.apply(:send(:retreat))
-  @wait(900)
+  @wait_for_outcome()
   for _ in 0..2 { @app.apply(:advance) }
 }
 
 pub fn Player.mission(self) -> Mission {
   :between_attempts(game) = @app.scene().subject else panic("it should be between attempts")
   game
+}
+
+pub fn Player.known(self) -> read Control {
+  :flying(known) = @app.scene().subject else panic("it should be in a flight")
+  known
 }

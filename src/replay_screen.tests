@@ -4,6 +4,7 @@ import ./charts
 import ./flights { Flight, Model, Orders, Plan }
 import ./forecast { Estimate }
 import ./panels { Panel }
+import ./plans
 import ./probe { Probe }
 import ./site { Site }
 import ./units { centimeters, kilograms, meters }
@@ -88,7 +89,7 @@ fn check_moment(frame: Frame, time: Seconds, at_end: Model) {
 
 // Flies the plan, and then looks at its replay after each `interval` and at its end.
 fn check_replay(plan: Plan, interval: Seconds, size: (Int, Int) = (80, 24)) {
-  var flight = plan.fly(9999, (_, _) => {}, size)
+  var flight = plan.fly_to_outcome(size)
   flight.player.press("\r")
   for time in plan.site.delay..flight.model.now() by interval {
     check_moment(flight.player.frame(), time, flight.model)
@@ -99,11 +100,11 @@ fn check_replay(plan: Plan, interval: Seconds, size: (Int, Int) = (80, 24)) {
 }
 
 test "the replay shows what the model knew beside what it really did" {
-  check_replay(flights.plans()[each(0..flights.plans().size)], 59)
+  check_replay(plans.all[each(0..plans.all.size)], 59)
 }
 
 test "the replay is just as true on a larger screen" {
-  check_replay(flights.plans()[1], 149, each((101, 31), (200, 60)))
+  check_replay(plans.smooth_touch, 149, each((101, 31), (200, 60)))
 }
 
 test "the replay is true whatever was sent" (
@@ -117,7 +118,7 @@ test "the replay is true whatever was sent" (
 
 // This plan sends a proceed at second 418.
 test "a command is in the replay from the second that it was sent" {
-  var flight = flights.plans()[2].fly(9999, (_, _) => {})
+  var flight = plans.retreat.fly_to_outcome()
   flight.player.press("\r")
   time = each(417, 418, 419)
   flight.player.app.apply(:move_replay(time - 180))
@@ -125,7 +126,7 @@ test "a command is in the replay from the second that it was sent" {
 }
 
 test "the arrows step by 15 seconds, and Home and End jump" {
-  var flight = flights.plans()[2].fly(9999, (_, _) => {})
+  var flight = plans.retreat.fly_to_outcome()
   (keys, time) =
     each(("\x1b[C", 195), ("\x1b[F", 870), ("\x1b[F\x1b[D", 855), ("\x1b[C\x1b[H", 180))
   flight.player.press("\r{keys}")

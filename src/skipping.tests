@@ -2,6 +2,7 @@
 import ./asteroid { Ground }
 import ./flights { Flight, Model, Orders, Plan, SpareFuel }
 import ./forecast { Choice }
+import ./plans
 import ./player { Player, at }
 import ./probe { Command }
 import ./site { Site }
@@ -72,7 +73,7 @@ test "n stops at the outcome, and then does nothing there, in the replay or in a
 
 test "n does nothing after an outcome that was waited for, or in the summary" {
   var player = Player.in_flight(7)
-  player.wait(1500)
+  player.wait_for_outcome()
   player.check_n_does_nothing()
   player.press("\r\r")
   for _ in 0..2 { player.let_it_abort() }
@@ -260,7 +261,8 @@ fn check_against_waiting(plan: Plan) {
 }
 
 test "n stops where a model does, and is just like waiting, on the way to every outcome" {
-  check_against_waiting(flights.plans()[each(0..flights.plans().size)])
+  set_time_limit(120s)
+  check_against_waiting(plans.all[each(0..plans.all.size)])
 }
 
 test "n stops where a model does, and is just like waiting, whatever is sent" (
@@ -274,7 +276,7 @@ test "n stops where a model does, and is just like waiting, whatever is sent" (
 
 // The rows that show no ABORT, no "too late" and no mark.
 fn Flight.safe_rows(self) -> List<Command> {
-  :flying(known) = @player.app.scene().subject else panic("it should be in a flight")
+  known = @player.known()
   Command.all.filter(command => {
     row = Choice.new(known, command)
     words = [row.weak, row.strong].map(side => wording.prospect(side, known.site).0).join(" / ")

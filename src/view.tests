@@ -104,7 +104,7 @@ test "a mission goes through every site to its summary" {
   for title in ["1 of 3: Heron Flats", "2 of 3: Kettle Crater", "3 of 3: The Chimney"] {
     expect player.shows(title)
     player.press("\r")
-    player.wait(1200)
+    player.wait_for_outcome()
     expect player.shows("aborted, too fast. The attempt is over.")
     player.press("\r")
     expect player.shows("What was really happening")
@@ -118,7 +118,7 @@ test "a mission goes through every site to its summary" {
 
 test "the replay shows a probe that has aborted beside a player who still sees it falling" {
   var player = Player.in_flight()
-  player.wait(1200)
+  player.wait_for_outcome()
   player.press("\r\x1b[F\x1b[D")  // Enter, End and Left
   screen = player.screen()
   expect screen.lines().any(line => line.starts_with("│ falling") and line.contains("││ aborted"))
@@ -127,7 +127,7 @@ test "the replay shows a probe that has aborted beside a player who still sees i
 
 test "the replay plays by itself, and Home starts it again" {
   var player = Player.in_flight()
-  player.wait(1200)
+  player.wait_for_outcome()
   player.press("\r")
   player.session.advance(100ms)
   expect player.shows("T+2:10")
@@ -165,7 +165,7 @@ test "a retreat that would end the mission isn't offered as saving the site" {
   player.wait(8790)
   offer = player.screen()
   player.press("r")
-  player.wait(300)
+  player.wait_for_outcome()
   expect player.shows("retreated. The attempt is over.")
   player.press("\r\r")
   expect player.shows("Out of fuel")
@@ -192,7 +192,7 @@ test "a retreat still shows after the player tries to take it back" {
   var player = Player.in_flight()
   player.press("rhhhh")
   expect player.shows("Earth r·") and player.shows("▀r▀")
-  player.wait(300)
+  player.wait_for_outcome()
   player.press("\r")
   expect player.screen().lines().any(line => line.starts_with("│ You ") and line.contains("·r·"))
 }
@@ -256,7 +256,7 @@ fn check_title_bars(size: (Int, Int), start: Str) {
   var player = Player.new(1, size)
   for _ in 0..10 {
     expect player.screen().lines()[0].starts_with(start)
-    player.wait(1500)
+    if player.app.scene().subject is :flying(_) { player.wait_for_outcome() }
     player.press("\r")
   }
 
