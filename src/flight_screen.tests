@@ -304,14 +304,14 @@ test "a drop that can't abort isn't marked" {
 }
 
 test "a hover is marked if the fuel may run out before an answer to its stop could arrive" {
-  var flight = Flight.after_quick_retreats(36, :smooth)
+  var flight = Flight(:flats, 7, max_fuel: 4_680_000)
   flight.wait_until(at(4, 0))
   expect flight.player.choices()[1] == "h hover! stop at 176 m / stop at 160 m"
   expect flight.player.shows("! may abort")
 }
 
 test "a hover isn't marked if the fuel leaves time to answer its stop" {
-  var flight = Flight.after_quick_retreats(35, :smooth)
+  var flight = Flight(:flats, 7, max_fuel: 5_800_000)
   flight.wait_until(at(4, 0))
   expect flight.player.choices()[1] == "h hover stop at 172 m / stop at 155 m"
   flight.send("h")

@@ -137,24 +137,19 @@ pub fn Flight.new(
   Flight { player, model }
 }
 
-// The first attempt of seed 7, just after the last of these keys, each sent at its time.
-pub fn Flight.after_orders(orders: [(Seconds, Str)], ground: Ground = :smooth) -> Flight {
-  var flight = Flight(:flats, 7, ground)
+// An attempt at Heron Flats with seed 7, just after the last of these keys, each sent at its time.
+pub fn Flight.after_orders(
+  orders: [(Seconds, Str)],
+  ground: Ground = :smooth,
+  max_fuel: Milligrams = full_tank,
+) -> Flight {
+  var flight = Flight(:flats, 7, ground, max_fuel: max_fuel)
   for (time, keys) in orders {
     flight.wait_until(time)
     flight.send(keys)
   }
 
   flight
-}
-
-// The attempt of seed 7 that follows this many retreats, each sent as its attempt opened.
-pub fn Flight.after_quick_retreats(count: Int, ground: Ground) -> Flight {
-  var player = Player.new(7, ground: ground)
-  for _ in 0..count { player.press("\rrnnn\r\r") }
-  start = Probe.released(:flats, player.mission().fuel())
-  model = begin(edit player, :flats, ground, start)
-  Flight { player, model }
 }
 
 // Goes from a briefing to its flight.

@@ -211,9 +211,7 @@ test "the attempt after a hop needs less than the site's usual fuel" {
 
 // Hovers over rough ground on the last of the tank, and then hops. Returns after the replay.
 fn hopping_low_on_fuel(time: Seconds, offer: Str) -> Flight {
-  var flight = Flight.after_quick_retreats(32, :rough)
-  flight.wait_until(at(8, 40))
-  flight.send("h")
+  var flight = Flight.after_orders([(at(8, 40), "h")], :rough, max_fuel: 9_160_000)
   flight.wait_until(time)
   expect flight.player.choices()[2] == "r retreat {offer} / {offer}"
   flight.send("r")
@@ -245,9 +243,7 @@ test "a hop that leaves too little to land from 10 m ends the mission" {
 }
 
 test "until a report says rough, the retreat's row goes by the usual figure, though it may hop" {
-  var flight = Flight.after_quick_retreats(33, :rough)
-  flight.wait_until(at(8, 20))
-  flight.send("h")
+  var flight = Flight.after_orders([(at(8, 20), "h")], :rough, max_fuel: 8_040_000)
   flight.wait_until(at(12, 30))
   expect flight.player.choices()[2] == "r retreat end the mission / end the mission"
   expect flight.player.shows("ground unseen")

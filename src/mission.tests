@@ -1,4 +1,5 @@
 import ./forecast
+import ./logs
 import ./probe { Command, Probe }
 import ./units { meter }
 
@@ -104,15 +105,6 @@ fn cheapest_landing_after_hop(place: Site) -> Milligrams? {
   full_tank - flying.fuel - probe.escape_burn + probe.fuel_reserve
 }
 
-// The earlier sites were lost, and then an attempt at this one ended like this.
-fn Mission.after(place: Site, ending: Outcome, fuel_left: Milligrams) -> Mission {
-  log = Site.all[..Int(place) + 1].map(tried => {
-    LogEntry { site: tried, outcome: if tried == place { ending } else { :too_fast }, fuel_left }
-  })
-
-  Mission { seed: 1, log }
-}
-
 test "a site is offered on about the least fuel that can land there, and no less" {
   (place, ending) = (each(Site.all), each(Outcome.retreated, Outcome.hopped))
   cheapest = if ending is :hopped {
@@ -123,7 +115,7 @@ test "a site is offered on about the least fuel that can land there, and no less
 
   enough = cheapest else panic("a full tank can land anywhere")
   for fuel_left in [enough - 100_000, enough + 100_000] {
-    expect Mission.after(place, ending, fuel_left).next_site()
+    expect logs.mission_after(place, ending, fuel_left).next_site()
       == if fuel_left > enough { place } else { none }
   }
 }
@@ -137,7 +129,7 @@ test "a retreat's column ends the mission on just the fuel that does, to the mil
   for figure in 3_000_000..=6_000_000 by 100_000 {
     for fuel_left in [figure, figure + 1] {
       known = Control.new(place, Probe { ..hovering, fuel: fuel_left + full_tank - gone.fuel })
-      is_over = Mission.after(place, try gone.outcome(), fuel_left).next_site() is none
+      is_over = logs.mission_after(place, try gone.outcome(), fuel_left).next_site() is none
       expect (forecast.prospects(known, :retreat).0 is :retreats_for_good) == is_over
     }
   }

@@ -1,11 +1,11 @@
 import ./app { Scene }
-import ./control { Control }
 import ./flights { Flight }
+import ./logs
+import ./mission { LogEntry }
 import ./panels { Panel }
 import ./plans
 import ./player { Player }
-import ./probe { Outcome, Probe }
-import ./units { Milligrams }
+import ./probe { Outcome }
 import ./view
 
 test "each briefing gives its site's figures, and the limits that the probe will keep" {
@@ -58,16 +58,7 @@ test "the log keeps each attempt's own outcome and fuel" {
   expect lines[1].starts_with("Kettle Crater aborted, too fast")
 }
 
-// What follows the replay of this ending, once every earlier site has been touched.
-fn screen_after(place: Site, ending: Outcome, fuel: Milligrams) -> Text {
-  var game = Mission.new(1)
-  for tried in Site.all[..Int(place) + 1] {
-    outcome: Outcome = if tried == place { ending } else { :touched(1, :smooth) }
-    game.record(Control.new(tried, Probe { height: 0, speed: 0, fuel, mode: :leaving(outcome) }))
-  }
-
-  screen_of(game)
-}
+const touch = Outcome.touched(1, :smooth)
 
 fn screen_of(game: Mission) -> Text {
   var session = ui.Session.new((80, 24))
@@ -83,7 +74,7 @@ test "the mission goes on only with more fuel than the next site needs" {
     (Site.crater, 6_100_000, "Site 3 of 3: The Chimney", ""),
     (Site.chimney, 1_500_000, "Mission complete", ""),
   )
-  screen = screen_after(place, :touched(1, :smooth), fuel)
+  screen = screen_of(logs.mission_after(place, touch, fuel, earlier_endings: touch))
   expect screen.contains(title)
   expect if reason.is_empty() { not screen.contains(" needs ") } else { screen.contains(reason) }
 }
@@ -99,8 +90,8 @@ test "another try is offered just when there's more fuel than the screens announ
     (Outcome.retreated, usual, "kg."),
     (Outcome.hopped, after_hop, "kg after a hop."),
   ] {
-    (refused, offered) =
-      (screen_after(place, ending, figure), screen_after(place, ending, figure + 1))
+    refused = screen_of(logs.mission_after(place, ending, figure, earlier_endings: touch))
+    offered = screen_of(logs.mission_after(place, ending, figure + 1, earlier_endings: touch))
     expect refused.contains("Out of fuel")
     expect refused.contains("{place.title} needs more than {kilograms(figure)} {words}")
     expect offered.contains("of 3: {place.title}") and offered.contains(both)
@@ -108,16 +99,9 @@ test "another try is offered just when there's more fuel than the screens announ
 }
 
 test "the log's longest line fits, even when the log scrolls" {
-  var game = Mission.new(1)
-  for outcome in List.filled(20, Outcome.retreated) + [Outcome.touched(150_000, :rough)] {
-    game.record(Control.new(:chimney, Probe {
-      height: 0,
-      speed: 0,
-      fuel: 12_300_000,
-      mode: :leaving(outcome),
-    }))
-  }
-
+  outcomes = List.filled(20, Outcome.retreated) + [Outcome.touched(150_000, :rough)]
+  log = outcomes.map(outcome => LogEntry { site: :chimney, outcome, fuel_left: 12_300_000 })
+  game = logs.mission_with(log)
   expect screen_of(game).contains("touched at 15 cm/s, got 125 g on rough ground  12.3 kg left")
 }
 

@@ -112,6 +112,15 @@ test "a burst of keys acts in order" {
   player.check_stops([("8:00", "old: falling"), ("8:15", "old: braking")])
 }
 
+test "one burst of keys makes a whole retreat, from a briefing to the next" {
+  var player = Player.new(7, ground: each(Ground.all)), patient = copy player
+  while player.mission().next_site() is not none {
+    player.press("\rrnnn\r\r")
+    patient.retreat_at_once()
+    expect player.mission().log == patient.mission().log
+  }
+}
+
 test "the rest of a burst sends nothing once n has reached the outcome" {
   var player = Player.in_flight(7)
   player.press("rnnnhn")
