@@ -1,3 +1,6 @@
+import ./flights { Flight }
+import ./panels { Cell, Panel }
+import ./player { at }
 import ./probe { Command, Probe }
 import ./site { Site }
 import ./units { kilogram }
@@ -67,4 +70,27 @@ test "it zooms in only once the report is a tenth below the new top" {
   )
   known = Control.new(:chimney, Probe { ..Probe.released(:chimney, 9 * kilogram), height })
   expect drawn(known).text().starts_with(scale)
+}
+
+fn columns_with(panel: Panel, matches: fn(Cell) -> Bool) -> List<Int> {
+  columns = List.filled_by(panel.rows[0].size, column => Int(column))
+  columns.filter(column => panel.rows.any(row => matches(row[column])))
+}
+
+fn is_dots(cell: Cell) -> Bool { cell.glyph is '⠁'..='⣿' }
+
+test "the ground line has a mark under just the band's red, live and in the replay" {
+  var flight = Flight(:flats, 7)
+  expect not flight.player.screen().has('!')
+  flight.wait_until(at(7, 0))
+  live = Panel(flight.player.frame(), "Descent")
+  expect columns_with(live, cell => cell.glyph == '!') == columns_with(live, is_dots).last_items(4)
+
+  flight.wait_for_outcome()
+  flight.player.press("\r")
+  flight.player.app.apply(:move_replay(at(5, 0)))
+  for panel in [live, Panel(flight.player.frame(), "What you knew")] {
+    red = columns_with(panel, cell => is_dots(cell) and cell.style == wording.alarming)
+    expect not red.is_empty() and columns_with(panel, cell => cell.glyph == '!') == red
+  }
 }

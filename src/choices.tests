@@ -1,12 +1,14 @@
-// Holds "If you send now" to its word. A broken promise is rare in a whole flight, so these tests
-// search for the very edge of what a row offers, and try many pulls there.
+// Holds "If you send now" to its word. A broken promise is rare in a whole flight, so most of these
+// tests search for the very edge of what a row offers, and try many pulls there.
 import extra/term_ui as ui
 import ./asteroid { Ground }
 import ./control { Control }
 import ./flight_screen
+import ./flights { Flight }
 import ./forecast { Forecast }
 import ./mission { full_tank }
 import ./panels { Panel }
+import ./player { Player, at }
 import ./probe { Command, Mode, Probe }
 import ./site { Site }
 import ./units { Pull, Seconds, cm_per_second, meter }
@@ -154,4 +156,34 @@ test "the least fuel on which a drop from a hover looks safe is enough" {
   check_edge(each(Site.all), :proceed, full_tank, 2_000_001, fuel => {
     Probe { height: 10 * meter, speed: 0, fuel, mode: :hovering, ground: :smooth }
   })
+}
+
+// After nearly two and a half hours of hovering, a retreat would leave under 2 kg.
+test "a retreat that would end the mission isn't offered as saving the site" {
+  var player = Player.in_flight()
+  player.press("h")
+  player.wait(8790)
+  offer = player.screen()
+  player.press("r")
+  player.wait_for_outcome()
+  expect player.shows("retreated. The attempt is over.")
+  player.press("\r\r")
+  expect player.shows("Out of fuel")
+  expect not offer.contains("save the site")
+  expect offer.contains("r retreat  end the mission  / end the mission")
+}
+
+test "a retreat saves the site only if it leaves enough to land there" {
+  (minutes, offer, next_screen) = each(
+    (142, "end the mission", ["Out of fuel", "Heron Flats needs more than 4.0 kg.", "3.5 kg left"]),
+    (138, "save the site", ["Briefing", "Site 1 of 3: Heron Flats", "4.6 kg left"]),
+  )
+  var flight = Flight(:flats, 1)
+  flight.send("h")
+  flight.wait_until(at(minutes, 0))
+  expect flight.player.choices()[2] == "r retreat {offer} / {offer}"
+  flight.send("r")
+  flight.wait_for_outcome()
+  flight.player.press("\r\r")
+  for words in next_screen { expect flight.player.shows(words) }
 }

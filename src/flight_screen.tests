@@ -4,10 +4,66 @@ import ./flights { Flight, Model, Orders, Plan, SpareFuel, Wait }
 import ./forecast { Estimate }
 import ./panels { Panel }
 import ./plans
-import ./player { at }
+import ./player { Player, at }
 import ./probe { Outcome }
 import ./site { Site }
 import ./units { Pull, centimeters, kilograms, meters }
+
+test "the panels show the last report, the prediction and the safety limits" {
+  var player = Player.in_flight()
+  screen = player.screen()
+  expect screen.contains(
+    each(
+      "2:00 ago  250 m",
+      "now  242 to 244 m",
+      "2:00 ago  0 cm/s",
+      "now  10 to 14 cm/s",
+      "2:00 ago  45.0 kg",
+      "over 30 cm/s under 20 m",
+      "down to 2.0 kg of fuel",
+      "over 15 cm/s under 5 m",
+      "above rough ground",
+    )
+  )
+  expect not screen.contains("…")
+}
+
+test "a command is in flight, then unconfirmed, and then seen in a report" {
+  var player = Player.in_flight()
+  player.press("h")
+  player.wait(30)
+  player.press("p")
+  expect player.shows("proceed arrives in 2:00   hover arrives in 1:30")
+  player.wait(90)
+  expect player.shows("Commands in flight: 1")
+  expect player.shows("proceed arrives in 0:30   hover not yet confirmed")
+  player.wait(132)
+  expect player.shows("2:12 old: falling")
+  player.wait(3)
+  expect player.shows("2:00 old: braking")
+  expect not player.shows("hover not yet")
+}
+
+test "a retreat still shows after the player tries to take it back" {
+  var player = Player.in_flight()
+  player.press("rhhhh")
+  expect player.shows("Earth r·") and player.shows("▀r▀")
+  player.wait_for_outcome()
+  player.press("\r")
+  expect player.screen().lines().any(line => line.starts_with("│ You ") and line.contains("·r·"))
+}
+
+// The two real probes differ from their first second, and the report of second 15 arrives at 2:15.
+test "two different asteroids look the same until a signal could tell them apart" {
+  var one = Player.in_flight(seed: 1), other = Player.in_flight(seed: 3)
+  for key in ["h", "p", "", "r"] {
+    one.press(key)
+    other.press(key)
+    one.wait(3)
+    other.wait(3)
+    expect one.screen() == other.screen()
+  }
+}
 
 fn check_reports(frame: Frame, model: Model) {
   (age, report) = (clock(model.now() - model.report_time()), model.reported())

@@ -8,6 +8,35 @@ import ./player { Player }
 import ./probe { Outcome }
 import ./view
 
+test "the briefing announces the delay and the safety limits, and fits the screen" {
+  var player = Player.new()
+  screen = player.screen()
+  expect screen.contains(
+    each("Heron Flats", "2:00 each way", "over 30 cm/s under 20 m", "down to 2.0 kg")
+  )
+  expect not screen.contains("…")
+}
+
+test "the instructions explain the mark on the ground line" {
+  var player = Player.new()
+  expect Panel(player.frame(), "How to fly")
+    .lines()
+    .has("Where it may abort, that band turns red, with ! on the ground line below.")
+}
+
+test "the instructions explain the camera, the third limit, the half sample and the hop" {
+  var player = Player.new()
+  words = Panel(player.frame(), "How to fly").lines().join(" ")
+  expect words.contains(
+    each(
+      "the camera sees under 20 m",
+      "aborts over 15 cm/s under 5 m",
+      "halves the sample",
+      "a retreat is a hop: the next attempt starts in a hover at 10 m, over smooth ground.",
+    )
+  )
+}
+
 test "each briefing gives its site's figures, and the limits that the probe will keep" {
   (before, title, delay, spread, sample) = each(
     (0, "Site 1 of 3: Heron Flats", "2:00", 15, 100),

@@ -5,6 +5,7 @@ import ./flights { Flight, Model, Orders, Plan }
 import ./forecast { Estimate }
 import ./panels { Panel }
 import ./plans
+import ./player { Player }
 import ./probe { Probe }
 import ./site { Site }
 import ./units { centimeters, kilograms, meters }
@@ -131,4 +132,13 @@ test "the arrows step by 15 seconds, and Home and End jump" {
     each(("\x1b[C", 195), ("\x1b[F", 870), ("\x1b[F\x1b[D", 855), ("\x1b[C\x1b[H", 180))
   flight.player.press("\r{keys}")
   check_moment(flight.player.frame(), time, flight.model)
+}
+
+test "the replay shows a probe that has aborted beside a player who still sees it falling" {
+  var player = Player.in_flight()
+  player.wait_for_outcome()
+  player.press("\r\x1b[F\x1b[D")  // Enter, End and Left
+  screen = player.screen()
+  expect screen.lines().any(line => line.starts_with("│ falling") and line.contains("││ aborted"))
+  expect screen.contains("paused") and not screen.contains("…")
 }

@@ -1,71 +1,6 @@
-import ./flights { Flight }
-import ./panels { Cell, Panel }
-import ./player { Player, at }
+// The keys, the order of the screens, and the title bar.
+import ./player { Player }
 import ./site { Site }
-
-test "the briefing announces the delay and the safety limits, and fits the screen" {
-  var player = Player.new()
-  screen = player.screen()
-  expect screen.contains(
-    each("Heron Flats", "2:00 each way", "over 30 cm/s under 20 m", "down to 2.0 kg")
-  )
-  expect not screen.contains("…")
-}
-
-test "the instructions explain the mark on the ground line" {
-  var player = Player.new()
-  expect Panel(player.frame(), "How to fly")
-    .lines()
-    .has("Where it may abort, that band turns red, with ! on the ground line below.")
-}
-
-test "the instructions explain the camera, the third limit, the half sample and the hop" {
-  var player = Player.new()
-  words = Panel(player.frame(), "How to fly").lines().join(" ")
-  expect words.contains(
-    each(
-      "the camera sees under 20 m",
-      "aborts over 15 cm/s under 5 m",
-      "halves the sample",
-      "a retreat is a hop: the next attempt starts in a hover at 10 m, over smooth ground.",
-    )
-  )
-}
-
-test "the panels show the last report, the prediction and the safety limits" {
-  var player = Player.in_flight()
-  screen = player.screen()
-  expect screen.contains(
-    each(
-      "2:00 ago  250 m",
-      "now  242 to 244 m",
-      "2:00 ago  0 cm/s",
-      "now  10 to 14 cm/s",
-      "2:00 ago  45.0 kg",
-      "over 30 cm/s under 20 m",
-      "down to 2.0 kg of fuel",
-      "over 15 cm/s under 5 m",
-      "above rough ground",
-    )
-  )
-  expect not screen.contains("…")
-}
-
-test "a command is in flight, then unconfirmed, and then seen in a report" {
-  var player = Player.in_flight()
-  player.press("h")
-  player.wait(30)
-  player.press("p")
-  expect player.shows("proceed arrives in 2:00   hover arrives in 1:30")
-  player.wait(90)
-  expect player.shows("Commands in flight: 1")
-  expect player.shows("proceed arrives in 0:30   hover not yet confirmed")
-  player.wait(132)
-  expect player.shows("2:12 old: falling")
-  player.wait(3)
-  expect player.shows("2:00 old: braking")
-  expect not player.shows("hover not yet")
-}
 
 test "the clock runs at 30 times real time, and can be paused, hurried or slowed" {
   (keys, shown) = each(
@@ -78,18 +13,6 @@ test "the clock runs at 30 times real time, and can be paused, hurried or slowed
   player.press(keys)
   player.session.advance(100ms)
   expect player.shows(shown)
-}
-
-// The two real probes differ from their first second, and the report of second 15 arrives at 2:15.
-test "two different asteroids look the same until a signal could tell them apart" {
-  var one = Player.in_flight(seed: 1), other = Player.in_flight(seed: 3)
-  for key in ["h", "p", "", "r"] {
-    one.press(key)
-    other.press(key)
-    one.wait(3)
-    other.wait(3)
-    expect one.screen() == other.screen()
-  }
 }
 
 test "Enter doesn't skip a flight" {
@@ -114,15 +37,6 @@ test "a mission goes through every site to its summary" {
   expect player.shows("Mission complete")
   expect player.shows("brings home 0 g of a possible 600 g")
   expect player.shows("--seed 1")
-}
-
-test "the replay shows a probe that has aborted beside a player who still sees it falling" {
-  var player = Player.in_flight()
-  player.wait_for_outcome()
-  player.press("\r\x1b[F\x1b[D")  // Enter, End and Left
-  screen = player.screen()
-  expect screen.lines().any(line => line.starts_with("│ falling") and line.contains("││ aborted"))
-  expect screen.contains("paused") and not screen.contains("…")
 }
 
 test "the replay plays by itself, and Home starts it again" {
@@ -156,81 +70,6 @@ test "any keys at any size leave a screen that can be drawn and quit" (
 
   player.press("q")
   expect player.session.has_quit()
-}
-
-// After nearly two and a half hours of hovering, a retreat would leave under 2 kg.
-test "a retreat that would end the mission isn't offered as saving the site" {
-  var player = Player.in_flight()
-  player.press("h")
-  player.wait(8790)
-  offer = player.screen()
-  player.press("r")
-  player.wait_for_outcome()
-  expect player.shows("retreated. The attempt is over.")
-  player.press("\r\r")
-  expect player.shows("Out of fuel")
-  expect not offer.contains("save the site")
-  expect offer.contains("r retreat  end the mission  / end the mission")
-}
-
-test "a retreat saves the site only if it leaves enough to land there" {
-  (minutes, offer, next_screen) = each(
-    (142, "end the mission", ["Out of fuel", "Heron Flats needs more than 4.0 kg.", "3.5 kg left"]),
-    (138, "save the site", ["Briefing", "Site 1 of 3: Heron Flats", "4.6 kg left"]),
-  )
-  var flight = Flight(:flats, 1)
-  flight.send("h")
-  flight.wait_until(at(minutes, 0))
-  expect flight.player.choices()[2] == "r retreat {offer} / {offer}"
-  flight.send("r")
-  flight.wait_for_outcome()
-  flight.player.press("\r\r")
-  for words in next_screen { expect flight.player.shows(words) }
-}
-
-test "a retreat still shows after the player tries to take it back" {
-  var player = Player.in_flight()
-  player.press("rhhhh")
-  expect player.shows("Earth r·") and player.shows("▀r▀")
-  player.wait_for_outcome()
-  player.press("\r")
-  expect player.screen().lines().any(line => line.starts_with("│ You ") and line.contains("·r·"))
-}
-
-test "the panel, the status line, the replay and the log all round a touch's speed up" {
-  var flight = Flight.after_orders([(at(8, 40), "h")])
-  flight.wait_until(at(16, 0))
-  expect flight.player.choices()[0] == "p proceed 75 g at 15 cm/s / 69 g at 16 cm/s"
-  flight.send("p")
-  flight.wait_for_outcome()
-  for screen in ["The attempt is over", "Replay of Heron Flats", "Mission log"] {
-    expect flight.player.shows(screen)
-    expect flight.player.shows("touched at 15 cm/s, got 74 g")
-    flight.player.press("\r")
-  }
-}
-
-fn columns_with(panel: Panel, matches: fn(Cell) -> Bool) -> List<Int> {
-  columns = List.filled_by(panel.rows[0].size, column => Int(column))
-  columns.filter(column => panel.rows.any(row => matches(row[column])))
-}
-
-fn is_dots(cell: Cell) -> Bool { cell.glyph is '⠁'..='⣿' }
-
-test "the ground line has a mark under just the band's red, live and in the replay" {
-  var flight = Flight(:flats, 7)
-  expect not flight.player.screen().has('!')
-  flight.wait_until(at(7, 0))
-  live = Panel(flight.player.frame(), "Descent")
-  expect columns_with(live, cell => cell.glyph == '!') == columns_with(live, is_dots).last_items(4)
-
-  flight.wait_for_outcome()
-  flight.player.press("\r")
-  flight.player.app.apply(:move_replay(at(5, 0)))
-  for panel in [live, Panel(flight.player.frame(), "What you knew")] {
-    red = columns_with(panel, cell => is_dots(cell) and cell.style == wording.alarming)
-    expect not red.is_empty() and columns_with(panel, cell => cell.glyph == '!') == red
-  }
 }
 
 test "a flight in a small terminal asks for a larger one, and goes on" {

@@ -1,3 +1,5 @@
+import ./flights { Flight }
+import ./player { at }
 import ./probe { Mode }
 
 const high = Probe { height: 30_000_000, speed: 120_000, fuel: 9_500_000, mode: :falling }
@@ -37,6 +39,19 @@ test "a touch's speed is rounded up" {
     (300_000, "touched at 30 cm/s, got 35 g"),
   )
   expect outcome(:touched(speed, :smooth), :chimney) == words
+}
+
+test "the panel, the status line, the replay and the log all round a touch's speed up" {
+  var flight = Flight.after_orders([(at(8, 40), "h")])
+  flight.wait_until(at(16, 0))
+  expect flight.player.choices()[0] == "p proceed 75 g at 15 cm/s / 69 g at 16 cm/s"
+  flight.send("p")
+  flight.wait_for_outcome()
+  for screen in ["The attempt is over", "Replay of Heron Flats", "Mission log"] {
+    expect flight.player.shows(screen)
+    expect flight.player.shows("touched at 15 cm/s, got 74 g")
+    flight.player.press("\r")
+  }
 }
 
 type TouchSpeed = Int where 1 <= it <= 300_000
