@@ -90,82 +90,60 @@ test "a flight in a small terminal asks for a larger one, and goes on" {
   }
 }
 
-// Goes through every briefing, flight and replay, to the summary.
-fn check_title_bars(size: (Int, Int), start: Str) {
-  var player = Player.new(1, size)
-  for _ in 0..10 {
-    expect player.screen().lines()[0].starts_with(start)
-    if player.app.scene().subject is :flying(_) { player.wait_for_outcome() }
+// `words` are what follows the game's name, which all fit from 70 columns up.
+fn Player.check_title_bar(edit self, size: (Int, Int), words: Str) {
+  (columns, rows) = size
+  frame = @frame()
+  name = if columns >= 80 and rows >= 24 { "MINUTES OLD TELEMETRY" } else { "ENLARGE TO 80 BY 24" }
+  bar = frame.text().cut('\n').0
+  expect bar.starts_with(" {name}".first_bytes(columns).trim_end())
+  if columns >= 70 { expect bar.words().list().join(" ") == "{name} {words}" }
+
+  reversed = frame.runs()[0].filter(run => run.style.reverse)
+  expect reversed.sum(run => run.text.char_count()) == columns
+}
+
+// Looks at every briefing and replay, at each flight as it goes on, and at the summary.
+fn check_title_bars(size: (Int, Int)) {
+  var player = Player.new(7, size)
+  for place in Site.all {
+    player.check_title_bar(size, "Briefing")
+    subject = "{place.title}, {clock(place.delay)} each way"
+    var now = place.delay
+    for (keys, seconds) in [("\r", 0), ("h", 360), ("p", 0)] {
+      player.press(keys)
+      player.wait(seconds)
+      now += seconds
+      player.check_title_bar(size, "{subject} T+{clock(now)} ×30")
+    }
+
+    player.wait_for_outcome()
+    player.check_title_bar(size, "{subject} T+{clock(player.known().now)} ×30")
+    player.press("\r")
+    player.check_title_bar(size, "Replay of {place.title} T+{clock(place.delay)} ×100")
     player.press("\r")
   }
 
   expect player.mission().next_site() is none
+  player.check_title_bar(size, "Homeward bound")
+}
+
+test "the title bar is one reversed bar that names the briefing, flight, replay or summary" {
+  check_title_bars(each((80, 24), (70, 24), (120, 40)))
 }
 
 test "every screen asks for a larger terminal just when either side is too small" {
-  (columns, rows) = (each(21, 40, 79, 80, 81, 200), each(1, 2, 10, 23, 24, 25, 60))
-  is_enough = columns >= 80 and rows >= 24
-  check_title_bars(
-    (columns, rows),
-    if is_enough { " MINUTES OLD TELEMETRY" } else { " ENLARGE TO 80 BY 24" },
-  )
+  check_title_bars((each(21, 40, 79, 80, 81, 200), each(1, 2, 10, 23, 24, 25, 60)))
 }
 
 test "a narrow terminal shows as much of the notice as fits" {
-  columns = each(2..=20)
-  check_title_bars((columns, 24), " ENLARGE TO 80 BY 24".first_bytes(columns).trim_end())
-}
-
-fn Player.reversed_title_cells(edit self) -> Int {
-  @frame().runs()[0].filter(run => run.style.reverse).sum(run => run.text.char_count())
-}
-
-test "the title bar is one reversed bar on the briefing, the flight, the replay and the summary" {
-  (size, name) = each(
-    ((80, 24), "MINUTES OLD TELEMETRY"),
-    ((70, 24), "ENLARGE TO 80 BY 24"),
-    ((120, 40), "MINUTES OLD TELEMETRY"),
-  )
-  var player = Player.new(7, size)
-  to_the_end = "n".repeat(20)
-  for (keys, words) in [
-    ("", "Briefing"),
-    ("\r", "Heron Flats, 2:00 each way T+2:00 ×30"),
-    ("{to_the_end}\r", "Replay of Heron Flats T+2:00 ×100"),
-    ("\r\r{to_the_end}\r\r\r{to_the_end}\r\r", "Homeward bound"),
-  ] {
-    player.press(keys)
-    expect player.screen().lines()[0].words().list().join(" ") == "{name} {words}"
-    expect player.reversed_title_cells() == size.0
-  }
-}
-
-// Looks at every briefing and replay, at the summary, and at each flight as it goes on.
-fn check_bar_is_unbroken(size: (Int, Int)) {
-  var player = Player.new(7, size)
-  for _ in Site.all {
-    for (keys, seconds) in [
-      ("", 0),
-      ("\r", 0),
-      ("h", 360),
-      ("p", 0),
-      ("", 2400),
-      ("\r", 0),
-      ("\r", 0),
-    ] {
-      player.press(keys)
-      player.wait(seconds)
-      expect player.reversed_title_cells() == size.0
-    }
-  }
-
-  expect player.mission().next_site() is none
-}
-
-test "the title bar is unbroken on every screen, at any size" (columns: Columns, rows: Rows) {
-  check_bar_is_unbroken((columns, rows))
+  check_title_bars((each(2..=20), 24))
 }
 
 test "the title bar is unbroken where it's cut short, or the panels have no room" {
-  check_bar_is_unbroken((each(1, 2, 3, 21, 23, 26, 40, 80), each(1, 2, 3, 6, 24)))
+  check_title_bars((each(1, 2, 3, 21, 23, 26, 40, 80), each(1, 2, 3, 6, 24)))
+}
+
+test "the title bar is unbroken on every screen, at any size" (columns: Columns, rows: Rows) {
+  check_title_bars((columns, rows))
 }
