@@ -3,6 +3,7 @@ import sockets { FakeSignals }
 import system { FakeEnv, FakeLog, FakeStdin, FakeStdout }
 import unix { FakeTerminal }
 import extra/tui
+import ./keyboard
 
 with Env = FakeEnv.new(),
   Log = FakeLog.new(),
@@ -10,6 +11,11 @@ with Env = FakeEnv.new(),
   Stdin = FakeStdin { input: [], stays_open: true },
   Stdout, Console = FakeStdout.new(),
   Terminal = FakeTerminal.new()
+
+fn set_arguments(take arguments: List<Text>) {
+  Env.arguments = arguments
+  Env.trusts_arguments = true
+}
 
 test "q quits, and the terminal is put back" {
   // If the q were lost, the program would rightly keep running.
@@ -48,8 +54,7 @@ fn last_screen() -> tui.Frame {
 
 test "the band's warning shows without color" {
   run_as_written()
-  Env.arguments = ["--seed", "7"]
-  Env.trusts_arguments = true
+  set_arguments(["--seed", "7"])
   Env.vars["NO_COLOR"] = "1"
   Stdin.after(1s, "\r")
   Stdin.after(11050ms, "q")
@@ -72,16 +77,14 @@ test "a terminal that shrinks is asked to grow, without a key being pressed" {
 test "--ground fixes the ground" {
   run_as_written()
   (word, shown) = each(("smooth", "ground smooth"), ("rough", "ground ROUGH"))
-  Env.arguments = ["--seed", "7", "--ground", word]
-  Env.trusts_arguments = true
+  set_arguments(["--seed", "7", "--ground", word])
   Stdin.after(1s, "\r+")
   Stdin.after(10s, "q")
   expect main() == 0 and last_screen().text().contains(shown)
 }
 
 test "any other ground is refused" {
-  Env.arguments = ["--ground", each("rocky", "", "ROUGH", "unseen")]
-  Env.trusts_arguments = true
+  set_arguments(["--ground", each("rocky", "", "ROUGH", "unseen")])
   expect main() == 2 and Log.lines[0].contains("--ground")
   expect not has_offered_seed()
 }
@@ -99,8 +102,7 @@ fn has_offered_seed() -> Bool {
 
 test "q in a flight says how to fly the asteroid again" {
   run_as_written()
-  Env.arguments = ["--seed", "7"]
-  Env.trusts_arguments = true
+  set_arguments(["--seed", "7"])
   Stdin.after(1s, "\r")
   Stdin.after(2s, "q")
   expect main() == 0
@@ -109,8 +111,7 @@ test "q in a flight says how to fly the asteroid again" {
 
 test "Ctrl-C in the first briefing says so too, with the ground" {
   run_as_written()
-  Env.arguments = ["--seed", "7", "--ground", "rough"]
-  Env.trusts_arguments = true
+  set_arguments(["--seed", "7", "--ground", "rough"])
   Stdin.after(1s, "\x03")
   expect main() == 130
   expect parting_words() == "To fly this asteroid again, use --seed 7 --ground rough"
@@ -132,7 +133,7 @@ test "however and wherever I quit a new asteroid, the seed that's printed flies 
     (Text("x"), "How to fly"),
     (Text("\rnnn"), "Commands in flight"),
     (Text(retreat), "The attempt is over"),
-    ("{retreat}\r \x1b[F", "Replay of"),
+    ("{retreat}\r {keyboard.end}", "Replay of"),
     (abort, "Site 2 of 3"),
     (abort.repeat(3), "Mission complete"),
   )
@@ -142,8 +143,7 @@ test "however and wherever I quit a new asteroid, the seed that's printed flies 
 
   line = parting_words()
   seed = try line.strip_prefix("To fly this asteroid again, start the game with --seed ")
-  Env.arguments = ["--seed", seed]
-  Env.trusts_arguments = true
+  set_arguments(["--seed", seed])
   expect play(keys, quit_key) == exit_code
   expect last_screen().text() == first and parting_words() == line
 }

@@ -1,5 +1,6 @@
 import ./app { Scene }
 import ./flights { Flight }
+import ./keyboard
 import ./logs
 import ./mission { LogEntry }
 import ./panels { Panel }
@@ -143,8 +144,8 @@ test "Page Up and Page Down scroll a long log, in a briefing and in the summary"
   expect player.shows(title)
   for (keys, first) in [
     ("", "Kettle Crater"),
-    ("\x1b[5~", "Heron Flats"),
-    ("\x1b[6~", "Kettle Crater"),
+    (keyboard.page_up, "Heron Flats"),
+    (keyboard.page_down, "Kettle Crater"),
   ] {
     player.press(keys)
     expect Panel(player.frame(), "Mission log").lines()[0].starts_with(first)

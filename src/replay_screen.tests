@@ -3,6 +3,7 @@ import ./asteroid { Ground }
 import ./charts
 import ./flights { Flight, Model, Orders, Plan }
 import ./forecast { Estimate }
+import ./keyboard
 import ./panels { Panel }
 import ./plans
 import ./player { Player }
@@ -128,8 +129,12 @@ test "a command is in the replay from the second that it was sent" {
 
 test "the arrows step by 15 seconds, and Home and End jump" {
   var flight = plans.retreat.fly_to_outcome()
-  (keys, time) =
-    each(("\x1b[C", 195), ("\x1b[F", 870), ("\x1b[F\x1b[D", 855), ("\x1b[C\x1b[H", 180))
+  (keys, time) = each(
+    (Text(keyboard.right), 195),
+    (Text(keyboard.end), 870),
+    (keyboard.end + keyboard.left, 855),
+    (keyboard.right + keyboard.home, 180),
+  )
   flight.player.press("\r{keys}")
   check_moment(flight.player.frame(), time, flight.model)
 }
@@ -137,7 +142,7 @@ test "the arrows step by 15 seconds, and Home and End jump" {
 test "the replay shows a probe that has aborted beside a player who still sees it falling" {
   var player = Player.in_flight()
   player.wait_for_outcome()
-  player.press("\r\x1b[F\x1b[D")  // Enter, End and Left
+  player.press("\r{keyboard.end}{keyboard.left}")
   screen = player.screen()
   expect screen.lines().any(line => line.starts_with("│ falling") and line.contains("││ aborted"))
   expect screen.contains("paused") and not screen.contains("…")

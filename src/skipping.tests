@@ -2,6 +2,7 @@
 import ./asteroid { Ground }
 import ./flights { Flight, Model, Orders, Plan, SpareFuel }
 import ./forecast { Choice }
+import ./keyboard
 import ./plans
 import ./player { Player, at }
 import ./probe { Command }
@@ -262,7 +263,7 @@ fn check_against_waiting(plan: Plan) {
 
   // The replay has the real flight, and the log has what came of it.
   expect hasty.shows("The attempt is over")
-  for keys in ["\r", "\x1b[F", "\r"] {
+  for keys in ["\r", keyboard.end, "\r"] {
     patient.player.press(keys)
     hasty.press(keys)
     expect hasty.frame().runs() == patient.player.frame().runs()

@@ -1,4 +1,5 @@
 // The keys, the order of the screens, and the title bar.
+import ./keyboard
 import ./player { Player }
 import ./site { Site }
 
@@ -15,11 +16,54 @@ test "the clock runs at 30 times real time, and can be paused, hurried or slowed
   expect player.shows(shown)
 }
 
+test "= hurries the clock as + does" {
+  var player = Player.in_flight()
+  for (keys, pace) in [("=", "×100"), ("--", "×10"), ("=", "×30")] {
+    player.press(keys)
+    expect player.screen().lines()[0].words().last() == pace
+  }
+}
+
+fn Player.check_ignores(edit self, keys: [Str]) {
+  before = @frame().runs()
+  for key in keys {
+    @press(key)
+    expect @frame().runs() == before
+  }
+}
+
+test "a flight's keys do nothing in a briefing, or to the flight that follows" {
+  var player = Player.new(7), untouched = Player.in_flight(7)
+  player.check_ignores(["p", "h", "r", " ", "+", "-"])
+  player.press("\r")
+  expect player.shows("Commands in flight: 0") and player.screen() == untouched.screen()
+}
+
+test "capitals and the replay's keys do nothing in a flight" {
+  var player = Player.in_flight(7)
+  player.press(" ")
+  player.check_ignores(["P", "H", "R", "N"])
+  player.check_ignores([keyboard.left, keyboard.right, keyboard.home, keyboard.end])
+}
+
+test "commands do nothing in a replay" {
+  var player = Player.in_flight(7)
+  player.wait_for_outcome()
+  player.press("\r ")
+  expect player.shows("Replay of Heron Flats") and player.shows("paused")
+  player.check_ignores(["p", "h", "r"])
+}
+
+test "Enter does nothing in the summary" {
+  var player = Player.new(7)
+  for _ in Site.all { player.let_it_abort() }
+  expect player.shows("Mission complete")
+  player.check_ignores(["\r"])
+}
+
 test "Enter doesn't skip a flight" {
   var player = Player.in_flight()
-  before = player.screen()
-  player.press("\r")
-  expect player.screen() == before
+  player.check_ignores(["\r"])
 }
 
 test "a mission goes through every site to its summary" {
@@ -45,8 +89,22 @@ test "the replay plays by itself, and Home starts it again" {
   player.press("\r")
   player.session.advance(100ms)
   expect player.shows("T+2:10")
-  player.press("\x1b[H")
+  player.press(keyboard.home)
   expect player.shows("T+2:00")
+}
+
+test "the arrows pause the replay and stop at its ends, and Home and End leave its pace alone" {
+  var player = Player.in_flight(7)
+  player.press("rnnn\r")
+  for (key, shown) in [
+    (keyboard.end, "T+6:15  ×100"),
+    (keyboard.right, "T+6:15  paused"),
+    (keyboard.home, "T+2:00  paused"),
+    (keyboard.left, "T+2:00  paused"),
+  ] {
+    player.press(key)
+    expect player.shows(shown)
+  }
 }
 
 type Columns = Int where 1 <= it <= 200

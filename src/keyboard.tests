@@ -1,0 +1,7 @@
+// Shared by the tests of the screens: what a terminal sends for the keys that have no letter.
+pub const left = "\x1b[D"
+pub const right = "\x1b[C"
+pub const home = "\x1b[H"
+pub const end = "\x1b[F"
+pub const page_up = "\x1b[5~"
+pub const page_down = "\x1b[6~"
