@@ -162,6 +162,14 @@ fn begin(edit player: Player, site: Site, ground: Ground, start: Probe) -> Model
   model
 }
 
+// Goes past the replay, and begins the next attempt from the top, unless the mission is over.
+pub fn Flight.go_on(edit self) {
+  @player.press("\r\r")
+  site = @player.mission().next_site() else return
+  start = Probe.released(site, @player.mission().fuel())
+  @model = begin(edit @player, site, @model.ground, start)
+}
+
 // Lets the clock run on to this second, without drawing anything.
 pub fn Flight.wait_until(edit self, time: Seconds) {
   while @model.now() < time { @tick() }
