@@ -12,7 +12,7 @@ const zoomed_tops = [10, 25, 50, 100, 150, 250, 400].map(top => top * meter)
 // The window scrolls with the clock, and zooms in as the reports come from lower down.
 fn window_for(known: Control) -> Window {
   height = known.last_report().probe.height
-  highest = known.site.start_height()
+  highest = known.site.start_height
   Window {
     from: known.now - 2 * known.site.delay,
     to: known.now + 3 * known.site.delay,

@@ -250,7 +250,7 @@ test "the panels are just as true when the fuel is low" (
   spare: SpareFuel,
   orders: Orders,
 ) {
-  max_fuel = place.landing_fuel(is_after_hop: false) + spare
+  max_fuel = place.fuel_from_top + spare
   _ = Plan { ..Plan.generated(place, seed, ground, orders), max_fuel }.fly(
     check_panels,
     interval: 149,
@@ -310,7 +310,7 @@ test "the site gets another try just when the panel says that a retreat saves it
   retreat_after: Wait,
 ) {
   orders: List<(Int, Text)> = [(hover_after, "h"), (retreat_after, ""), (0, "r")]
-  max_fuel = place.landing_fuel(is_after_hop: false) + spare
+  max_fuel = place.fuel_from_top + spare
   var offers = List<Text>(), was_ground_unseen = true
   var flight = Plan { site: place, seed, ground, max_fuel, orders }.fly((frame, model) => {
     if model.sent.all(order => order.key != 'r') {
@@ -325,9 +325,8 @@ test "the site gets another try just when the panel says that a retreat saves it
 
   // Over unseen ground, the columns suppose an ordinary retreat, which needs more than a hop.
   real = flight.model.real()
-  is_lucky_hop = was_ground_unseen
-    and real.outcome() == :hopped
-    and real.fuel <= place.landing_fuel(is_after_hop: false)
+  is_lucky_hop =
+    was_ground_unseen and real.outcome() == :hopped and real.fuel <= place.fuel_from_top
   expect if has_another_try and not is_lucky_hop { saves > 0 } else { saves < 2 }
 }
 

@@ -152,12 +152,15 @@ fn prospect(known: Control, command: Command, pull: Pull) -> Prospect {
   // A fall ends at the ground, and braking ends in a hold.
   flying = on_arrival.after_second(site, [command], pull, ground)
   loop {
-    has_hopped = flying.outcome() == :hopped
-    if flying.has_retreated() and not site.can_be_tried_on(flying.fuel, has_hopped) {
-      return :retreats_for_good
+    if flying.outcome() is some(outcome) {
+      has_fuel = site.can_be_tried_on(flying.fuel, outcome.next_start())
+      return if outcome.is_retreat() and not has_fuel {
+        :retreats_for_good
+      } else {
+        :leaves(outcome)
+      }
     }
 
-    if flying.outcome() is some(outcome) { return :leaves(outcome) }
     if flying.is_holding() { return :holds(flying.height) }
     flying = flying.after_second(site, [], pull, ground)
   }

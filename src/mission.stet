@@ -4,7 +4,7 @@ import ./asteroid { Ground }
 import ./attempt { Attempt }
 import ./control { Control }
 import ./probe { Outcome }
-import ./site { Site }
+import ./site { Site, Start }
 import ./units { Grams, Milligrams, kilogram }
 
 pub const full_tank = 45 * kilogram
@@ -42,10 +42,10 @@ pub fn Mission.next_site(self) -> Site? {
   claim (result == :chimney) == (used == 2 and @fuel() > if hopped { 4_300_000 } else { 6_000_000 })
 
   next = try @first_unused_site()
-  if next.can_be_tried_on(@fuel(), @has_just_hopped()) { next } else { none }
+  if next.can_be_tried_on(@fuel(), @next_start()) { next } else { none }
 }
 
-pub fn Mission.has_just_hopped(self) -> Bool { @log.last()?.outcome == :hopped }
+pub fn Mission.next_start(self) -> Start { @log.last()?.outcome.next_start() else :from_top }
 
 // Each attempt meets a new pull and new ground, so a replay gives away nothing about the next.
 pub fn Mission.next_attempt(self) -> Attempt? {
@@ -61,14 +61,14 @@ pub fn Mission.next_attempt(self) -> Attempt? {
       and if @log.last()?.outcome == :hopped {
         start.height == 10_000_000 and start.mode is :hovering and start.ground == :smooth
       } else {
-        start.height == flight.control.site.start_height() and start.ground is none
+        start.height == flight.control.site.start_height and start.ground is none
       }
   }
 
   place = try @next_site()
   var seeds = random.stream(@seed, @log.size)
   pull_seed = seeds.next()
-  if @has_just_hopped() { return Attempt.after_hop(place, @fuel(), pull_seed) }
+  if @next_start() is :after_hop { return Attempt.after_hop(place, @fuel(), pull_seed) }
 
   ground = @fixed_ground else asteroid.ground_for(seeds.next())
   Attempt.new(place, @fuel(), pull_seed, ground)

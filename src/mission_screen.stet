@@ -3,7 +3,7 @@ import extra/term_ui as ui
 import extra/tui { Style }
 import ./mission { Mission }
 import ./probe { Command, camera_range, escape_burn, gentle_touch, hop_height }
-import ./site { Site }
+import ./site { Site, Start }
 import ./units { Grams, centimeters, clock, kilograms, meter, meters }
 import ./wording { abort_mark, commanded, muted, predicted, reported }
 
@@ -35,10 +35,10 @@ pub fn briefing(game: Mission, site: Site) {
 fn site_facts(game: Mission, site: Site) {
   sample = "{site.full_sample} g at up to {centimeters(gentle_touch)} cm/s, less if harder"
   fuel = "{kilograms(game.fuel())} kg left, and leaving takes {kilograms(escape_burn)} kg"
-  needs = "{need(site, is_after_hop: false)}, or {need(site, is_after_hop: true)}"
+  needs = "{fuel_figure(site, :from_top)}, or {fuel_figure(site, :after_hop)}"
   later_needs =
-    Site.all[Int(site) + 1..].map(later => "{later.title} {need(later, is_after_hop: false)}")
-  if game.has_just_hopped() {
+    Site.all[Int(site) + 1..].map(later => "{later.title} {fuel_figure(later, :from_top)}")
+  if game.next_start() is :after_hop {
     ui.label("Start     hovering at {hop_height / meter} m, over smooth ground", style: commanded)
   }
 
@@ -50,9 +50,12 @@ fn site_facts(game: Mission, site: Site) {
   if not later_needs.is_empty() { ui.label("          {later_needs.join(", ")}") }
 }
 
-fn need(site: Site, is_after_hop: Bool) -> Text {
-  figure = "{kilograms(site.landing_fuel(is_after_hop))} kg"
-  if is_after_hop { "{figure} after a hop" } else { figure }
+fn fuel_figure(site: Site, start: Start) -> Text {
+  figure = kilograms(site.landing_fuel(start))
+  match start {
+    :from_top => "{figure} kg"
+    :after_hop => "{figure} kg after a hop"
+  }
 }
 
 fn safety_limits() {
@@ -63,7 +66,7 @@ fn safety_limits() {
 }
 
 fn instructions(site: Site) {
-  height = meters(site.start_height())
+  height = meters(site.start_height)
   ui.panel("How to fly", height: :fill, padding: (1, 0), () => {
     ui.label("Magpie is falling from {height} m above the asteroid Tarry. Touch down softly.")
     ui.row(gap: 1, () => {
@@ -107,7 +110,7 @@ pub fn summary(game: Mission) {
   possible = Site.all.sum(site => site.full_sample)
   ui.panel(title, padding: (1, 1), () => {
     if out_of_reach is some(site) {
-      ui.label("{site.title} needs more than {need(site, game.has_just_hopped())}.")
+      ui.label("{site.title} needs more than {fuel_figure(site, game.next_start())}.")
     }
 
     ui.label("Magpie brings home {game.collected()} g of a possible {possible} g.", style: Style {

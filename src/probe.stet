@@ -1,6 +1,6 @@
 // The probe: how it moves, how it obeys commands, and the safety limits that it keeps by itself.
 import ./asteroid { Ground }
-import ./site { Site }
+import ./site { Site, Start }
 import ./units { Grams, Micrometers, Milligrams, Pull, Speed, cm_per_second, kilogram, meter }
 
 // The announced safety limits. The probe aborts if it's over `speed_limit` while it's under
@@ -43,6 +43,10 @@ pub type Outcome = touched(Speed, Ground) | retreated | hopped | too_fast | too_
 
 pub fn Outcome.is_retreat(self) -> Bool { self is :retreated | :hopped }
 
+pub fn Outcome.next_start(self) -> Start {
+  if self is :hopped { :after_hop } else { :from_top }
+}
+
 pub type Mode = falling | hovering | leaving(Outcome)
 
 pub data Probe {
@@ -55,7 +59,7 @@ pub data Probe {
 }
 
 pub fn Probe.released(site: Site, fuel: Milligrams) -> Probe {
-  Probe { height: site.start_height(), speed: 0, fuel, mode: :falling }
+  Probe { height: site.start_height, speed: 0, fuel, mode: :falling }
 }
 
 pub fn Probe.after_hop(fuel: Milligrams) -> Probe {

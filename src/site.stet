@@ -1,35 +1,28 @@
 // The places to sample, and all that mission control knows about them in advance.
-import ./units { Grams, Micrometers, Milligrams, Pull, Seconds, gram, kilogram, meter }
+import ./units { Grams, Micrometers, Milligrams, Pull, Seconds, gram, meter }
 
-// `delay` is how long a signal takes each way. The real pull is never further than `spread` from
-// `usual_pull`.
-pub table Site | title: Str | delay: Seconds | usual_pull: Pull | spread: Pull
-    | full_sample: Grams {
-  flats   | "Heron Flats"   | 120 | 1000 | 150 | 100
-  crater  | "Kettle Crater" | 180 | 1100 | 220 | 150
-  chimney | "The Chimney"   | 240 | 1200 | 300 | 350
+// `delay` is how long a signal takes each way. A longer one needs a greater `start_height`, or the
+// first hover would already be too late. The real pull is never further than `spread` from
+// `usual_pull`. Each fuel figure is about the cheapest landing under the weakest pull.
+pub table Site | title: Str | delay: Seconds | start_height: Micrometers | usual_pull: Pull
+    | spread: Pull | full_sample: Grams | fuel_from_top: Milligrams | fuel_after_hop: Milligrams {
+  flats   | "Heron Flats"   | 120 | 250 * meter | 1000 | 150 | 100 | 4000 * gram | 3100 * gram
+  crater  | "Kettle Crater" | 180 | 400 * meter | 1100 | 220 | 150 | 5000 * gram | 3700 * gram
+  chimney | "The Chimney"   | 240 | 600 * meter | 1200 | 300 | 350 | 6000 * gram | 4300 * gram
 }
 
-// A longer delay needs a higher start, or the first hover would already be too late.
-pub fn Site.start_height(self) -> Micrometers {
-  match self {
-    :flats => 250 * meter
-    :crater => 400 * meter
-    :chimney => 600 * meter
+// How an attempt begins.
+pub type Start = from_top | after_hop
+
+pub fn Site.landing_fuel(self, start: Start) -> Milligrams {
+  match start {
+    :from_top => @fuel_from_top
+    :after_hop => @fuel_after_hop
   }
 }
 
-// An attempt needs more fuel than this, which is about the cheapest landing under the weakest pull.
-pub fn Site.landing_fuel(self, is_after_hop: Bool) -> Milligrams {
-  match self {
-    :flats => if is_after_hop { 3100 * gram } else { 4 * kilogram }
-    :crater => if is_after_hop { 3700 * gram } else { 5 * kilogram }
-    :chimney => if is_after_hop { 4300 * gram } else { 6 * kilogram }
-  }
-}
-
-pub fn Site.can_be_tried_on(self, fuel: Milligrams, is_after_hop: Bool) -> Bool {
-  fuel > @landing_fuel(is_after_hop)
+pub fn Site.can_be_tried_on(self, fuel: Milligrams, start: Start) -> Bool {
+  fuel > @landing_fuel(start)
 }
 
 pub fn Site.weakest_pull(self) -> Pull { @usual_pull - @spread }

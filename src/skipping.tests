@@ -304,9 +304,7 @@ test "n never skips the last second in which a row looks safe, even when the fue
   orders: Orders,
 ) {
   var plan = Plan.generated(place, seed, ground, orders)
-  if spare is some(fuel) {
-    plan.max_fuel = place.landing_fuel(is_after_hop: false) + fuel
-  }
+  if spare is some(fuel) { plan.max_fuel = place.fuel_from_top + fuel }
 
   var flight = plan.start()
   for (wait, keys) in plan.orders {
