@@ -6,7 +6,9 @@ import ./control { Control, Transmission }
 import ./forecast { Choice, Forecast }
 import ./probe { Command }
 import ./units { clock }
-import ./wording { Gauge, abort_mark, alarming, commanded, muted, predicted, reported }
+import ./wording {
+  Gauge, abort_mark, alarming, command_badge, commanded, muted, predicted, reported,
+}
 
 pub fn show(known: Control) {
   status_line(known)
@@ -80,10 +82,7 @@ fn draw_lane(edit frame: Frame, known: Control, in_flight: [Transmission]) {
   for signal in wording.in_drawing_order(in_flight) {
     traveled = known.site.delay - (signal.arrives_at - known.now)
     column = near.size + traveled * length / known.site.delay
-    frame.put(column, 0, "{wording.command_key(signal.command)}", Style {
-      ..commanded,
-      reverse: true,
-    })
+    frame.put(column, 0, "{wording.command_key(signal.command)}", command_badge)
   }
 }
 
@@ -128,10 +127,12 @@ fn prospect_label(prospect: forecast.Prospect, known: Control) {
 }
 
 fn safety_limits() {
+  lines = wording.safety_limits()
+  last = lines.size - 1
   ui.panel("Safety limits: aborts if", width: :fixed(29), padding: (1, 0), () => {
-    for limit in wording.safety_limits() { ui.label("• {limit}") }
+    for line in lines[..last] { ui.label(line) }
 
-    // This goes over the border too.
-    ui.overlay(:below, () => ui.label("  {wording.rough_limit_ending} "))
+    // The last line goes over the border too.
+    ui.overlay(:below, () => ui.label("{lines[last]} "))
   })
 }

@@ -61,8 +61,7 @@ fn fuel_figure(site: Site, start: Start) -> Text {
 fn safety_limits() {
   ui.label("The probe aborts, and the")
   ui.label("site is lost, if it's")
-  for limit in wording.safety_limits() { ui.label("• {limit}") }
-  ui.label("  {wording.rough_limit_ending}")
+  for line in wording.safety_limits() { ui.label(line) }
 }
 
 fn instructions(site: Site) {

@@ -31,20 +31,19 @@ pub fn in_drawing_order(oldest_first: [Transmission]) -> List<Transmission> {
   oldest_first.sorted_by(signal => signal.command is :retreat)
 }
 
-// The last one needs `rough_limit_ending` on the line below it.
-pub fn safety_limits() -> List<Text> {
+// The three limits, as a list of four lines.
+pub fn safety_limits() -> [Text; 4] {
   [
-    "over {centimeters(speed_limit)} cm/s under {meters(slow_zone)} m",
-    "down to {kilograms(fuel_reserve)} kg of fuel",
-    rough_limit(),
+    "• over {centimeters(speed_limit)} cm/s under {meters(slow_zone)} m",
+    "• down to {kilograms(fuel_reserve)} kg of fuel",
+    "• {rough_limit()}",
+    "  above rough ground",
   ]
 }
 
 pub fn rough_limit() -> Text {
   "over {centimeters(rough_speed_limit)} cm/s under {rough_zone / meter} m"
 }
-
-pub const rough_limit_ending = "above rough ground"
 
 pub table camera(seen: Ground?) -> Str {
   none          => "ground unseen"
