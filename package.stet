@@ -16,4 +16,4 @@ limits src/main.stet
   // Nor may one make up a report or a command.
   only src/attempt may use src/control.Control.new, src/control.Control.tick
   only src/attempt may use src/control.Control.receive, src/control.Control.send
-  only src/forecast may use src/control.Control.a_second_later
+  only src/events may use src/control.Control.a_second_later

@@ -2,7 +2,7 @@
 import ./asteroid { Ground }
 import ./attempt { Attempt }
 import ./control { Control }
-import ./forecast
+import ./events
 import ./mission { Mission }
 import ./probe { Command }
 import ./replay { Replay }
@@ -156,9 +156,7 @@ spec fn is_at_next_event(start: Int, known: Control) -> Bool {
 // A last chance goes by what was known in that very second.
 spec fn was_event(known: Control, time: Int) -> Bool {
   known.had_event(time)
-    or (time >= 0
-      and known.as_of(time) returns _
-      and forecast.is_last_safe_second(known.as_of(time)))
+    or (time >= 0 and known.as_of(time) returns _ and events.is_last_safe_second(known.as_of(time)))
 }
 
 // Goes on to the next stage, if this one is over.
@@ -218,7 +216,7 @@ fn fly_to_next_event(edit flight: Attempt) {
     }
 
     flight.tick()
-    if flight.control.has_event() or forecast.is_last_chance(flight.control) { return }
+    if flight.control.has_event() or events.is_last_chance(flight.control) { return }
   }
 }
 

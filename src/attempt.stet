@@ -1,8 +1,9 @@
 // One sampling attempt: the real probe, mission control, and the slow link between them. The real
 // flight is private to this module, and leaves it only as signals that have had time to arrive.
 import ./asteroid { Ground }
+import ./choices { Choice, forecast_if_sent }
 import ./control { Control, Report }
-import ./forecast { Choice, Forecast }
+import ./forecast { Forecast }
 import ./probe { Command, Probe, fuel_reserve, seconds_between_reports }
 import ./site { Site }
 import ./units { Milligrams, Pull }
@@ -327,7 +328,7 @@ proof fn forecast_if_sent_comes_true(
   command: Command,
   time: Size,
 ) {
-  spec ahead = Forecast.if_sent(earlier.control, command)
+  spec ahead = forecast_if_sent(earlier.control, command)
 
   require later.has_sent_only(command, earlier), not ahead.last().may_have_aborted()
   require ahead.start <= time <= later.control.now

@@ -3,6 +3,7 @@
 import extra/term_ui as ui
 import ./asteroid { Ground }
 import ./control { Control }
+import ./controls { control_at }
 import ./flight_screen
 import ./flights { Flight }
 import ./forecast { Forecast }
@@ -11,7 +12,28 @@ import ./panels { Panel }
 import ./player { Player, at }
 import ./probe { Command, Mode, Probe }
 import ./site { Site }
-import ./units { Pull, Seconds, cm_per_second, meter }
+import ./units { Pull, Seconds, cm_per_second, kilogram, meter }
+
+test "a hover stops lower the later it's sent, until it can't stop at all" {
+  (:holds(high), :holds(low)) = prospects(control_at(400), :hover) else panic("it should stop")
+  expect (high / meter, low / meter) == (111, 48)
+  expect prospects(control_at(480), :hover) is (:holds(_), :leaves(:too_fast))
+  expect prospects(control_at(480), :retreat) is (:leaves(:retreated), :leaves(:retreated))
+  expect prospects(control_at(700), :retreat) is (:too_late, :too_late)
+}
+
+test "nothing can follow a retreat, even one sent in this second" {
+  var known = control_at(120)
+  known.send(:retreat)
+  expect prospects(known, each(Command.all)) is (:too_late, :too_late)
+}
+
+test "every site leaves three minutes in which a hover is sure to stop" {
+  place = each(Site.all)
+  var known = Control.new(place, Probe.released(place, 10 * kilogram))
+  for _ in 0..180 { known.tick() }
+  expect prospects(known, :hover) is (:holds(_), :holds(_))
+}
 
 // The command's row, when this is the only report and nothing has been sent.
 fn row(place: Site, reported: Probe, command: Command) -> Text {
@@ -146,7 +168,7 @@ test "the least fuel on which a hover looks safe is enough, where it may touch w
     ground: :smooth,
   }
 
-  (weak, strong) = forecast.prospects(Control.new(:flats, reported), :hover)
+  (weak, strong) = prospects(Control.new(:flats, reported), :hover)
   expect weak is :holds(_) and strong is :leaves(:touched(_, _))
   check_edge(:flats, :hover, full_tank, 2_000_001, fuel => Probe { ..reported, fuel })
 }

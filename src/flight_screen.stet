@@ -2,8 +2,9 @@
 import extra/term_ui as ui
 import extra/tui { Frame, Run, Style }
 import ./chart
+import ./choices { Choice, Prospect }
 import ./control { Control, Transmission }
-import ./forecast { Choice, Forecast }
+import ./forecast { Forecast }
 import ./probe { Command }
 import ./units { clock }
 import ./wording {
@@ -21,7 +22,7 @@ pub fn show(known: Control) {
 
   uplink(known)
   ui.row(() => {
-    choices(known)
+    if_you_send_now(known)
     safety_limits()
   })
 }
@@ -95,7 +96,7 @@ fn progress(signal: Transmission, known: Control) -> Run {
   }
 }
 
-fn choices(known: Control) {
+fn if_you_send_now(known: Control) {
   rows = Command.all.map(command => Choice.new(known, command))
   ui.panel("If you send now (weakest pull / strongest)", width: :fill, padding: (1, 0), () => {
     for choice in rows {
@@ -121,7 +122,7 @@ fn command_label(choice: Choice) {
   })
 }
 
-fn prospect_label(prospect: forecast.Prospect, known: Control) {
+fn prospect_label(prospect: Prospect, known: Control) {
   (text, style) = wording.prospect(prospect, known.site)
   ui.label(text, style: style, width: :fixed(17))
 }

@@ -1,4 +1,4 @@
-import ./forecast
+import ./choices
 import ./logs
 import ./probe { Command, Probe }
 import ./units { meter }
@@ -9,7 +9,7 @@ fn Mission.fly(edit self, stops: Int) {
   var flight = @next_attempt() else return
   for stop in 0..stops {
     floor = if stop == 0 { 20 * meter } else { 2 * meter }
-    while forecast.prospects(flight.control, :hover).1 is :holds(height) and height > floor {
+    while choices.prospects(flight.control, :hover).1 is :holds(height) and height > floor {
       for _ in 0..5 { flight.tick() }
     }
 
@@ -130,7 +130,7 @@ test "a retreat's column ends the mission on just the fuel that does, to the mil
     for fuel_left in [figure, figure + 1] {
       known = Control.new(place, Probe { ..hovering, fuel: fuel_left + full_tank - gone.fuel })
       is_over = logs.mission_after(place, try gone.outcome(), fuel_left).next_site() is none
-      expect (forecast.prospects(known, :retreat).0 is :retreats_for_good) == is_over
+      expect (choices.prospects(known, :retreat).0 is :retreats_for_good) == is_over
     }
   }
 }

@@ -1,7 +1,7 @@
 // The key `n`, which skips to the next event.
 import ./asteroid { Ground }
+import ./choices { Choice }
 import ./flights { Flight, Model, Orders, Plan, SpareFuel }
-import ./forecast { Choice }
 import ./keyboard
 import ./plans
 import ./player { Player, at }

@@ -1,8 +1,9 @@
 // How the screens word what the probe does, and the colors that tell old news from guesses.
 import extra/tui { Style }
 import ./asteroid { Ground }
+import ./choices { Prospect }
 import ./control { Transmission }
-import ./forecast { Estimate, Prospect }
+import ./forecast { Estimate }
 import ./probe {
   Command, Outcome, Probe, fuel_reserve, rough_speed_limit, rough_zone, slow_zone, speed_limit,
 }
