@@ -66,7 +66,7 @@ pub fn Choice.new(known: Control, command: Command) -> Choice {
 }
 
 fn Prospect.is_warning(self) -> Bool {
-  self is :leaves(:too_fast | :too_rough | :low_fuel) | :too_late
+  self is :too_late or (self is :leaves(outcome) and outcome.is_abort())
 }
 
 pub fn Choice.warns(self) -> Bool { @is_marked or @weak.is_warning() or @strong.is_warning() }
@@ -111,6 +111,6 @@ fn is_settled(ahead: Forecast, delay: Seconds) -> Bool {
   reported_at = ahead.start + ahead.estimates.size - 1 - 2 * delay
   reported_at >= ahead.start
     and reported_at % seconds_between_reports == 0
-    and ahead.at(reported_at).headlong is some(headlong)
+    and ahead.at(reported_at).risk is :within_limits(headlong)
     and headlong.is_holding()
 }

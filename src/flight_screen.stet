@@ -51,7 +51,7 @@ fn gauges(known: Control) {
           "{clock(known.now - report.time)} ago  {gauge.reading(report.probe)}",
           style: reported,
         )
-        ui.label("     now  {gauge.range(estimate)}", style: predicted)
+        ui.label("     now  {gauge.range(estimate.weak, estimate.strong)}", style: predicted)
       })
     },
   )

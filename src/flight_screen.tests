@@ -1,7 +1,6 @@
 import ./asteroid { Ground }
 import ./charts
 import ./flights { Flight, Model, Orders, Plan, SpareFuel, Wait }
-import ./forecast { Estimate }
 import ./panels { Panel }
 import ./plans
 import ./player { Player, at }
@@ -83,7 +82,7 @@ fn check_ranges(frame: Frame, model: Model) {
   strong = model.strong_track(now)[now]
   for gauge in Gauge.all {
     panel = Panel(frame, gauge.title)
-    expect panel.lines()[1] == "now {gauge.range(Estimate { weak, strong })}"
+    expect panel.lines()[1] == "now {gauge.range(weak, strong)}"
     expect panel.rows[..2].map(row => row[10].style) == [reported, predicted]
   }
 

@@ -4,24 +4,29 @@
 import ./asteroid { Ground }
 import ./control { Control }
 import ./probe { Command, Probe }
+import ./site { Site }
 import ./units { Pull, Seconds }
 
-// The strong flight may touch down where a slower probe goes on to abort. So `headlong` flies on
-// under the strongest pull as if the ground didn't stop it, and is none once it has passed a limit.
-pub data Estimate { weak: Probe, strong: Probe, headlong: Probe? = none }
+pub data Estimate { weak: Probe, strong: Probe, risk: Risk }
+
+// The strong flight may touch down where a slower probe goes on to abort. So a third one flies on
+// headlong, under the strongest pull and as if the ground didn't stop it. No probe aborts while
+// that one is within the safety limits.
+pub type Risk = within_limits(headlong: Probe) | may_have_aborted
 
 fn Estimate.exactly(probe: Probe) -> Estimate {
-  Estimate { weak: probe, strong: probe, headlong: if probe.has_aborted() { none } else { probe } }
+  risk: Risk = if probe.has_aborted() { :may_have_aborted } else { :within_limits(probe) }
+  Estimate { weak: probe, strong: probe, risk }
 }
 
-pub fn Estimate.may_have_aborted(self) -> Bool { @headlong is none }
+pub fn Estimate.may_have_aborted(self) -> Bool { @risk is :may_have_aborted }
 
 pub spec fn Estimate.contains(self, real: Probe) -> Bool {
   @strong.is_ahead_of(real) and real.is_ahead_of(@weak) and @warns_of(real)
 }
 
 spec fn Estimate.warns_of(self, real: Probe) -> Bool {
-  headlong = @headlong else return true
+  :within_limits(headlong) = @risk else return true
   match real.mode {
     :leaving(:too_fast | :too_rough | :low_fuel) => false
     :leaving(_) => true
@@ -43,7 +48,15 @@ pub fn Estimate.after_second(self, known: Control, commands: [Command]) -> Estim
   Estimate {
     weak: @weak.after_second(site, commands, site.weakest_pull(), smoothest),
     strong: @strong.after_second(site, commands, site.strongest_pull(), roughest),
-    headlong: @headlong?.after_second_headlong(site, commands, site.strongest_pull(), roughest),
+    risk: @risk.after_second(site, commands, roughest),
+  }
+}
+
+fn Risk.after_second(self, site: Site, commands: [Command], ground: Ground) -> Risk {
+  :within_limits(headlong) = self else return :may_have_aborted
+  match headlong.after_second_headlong(site, commands, site.strongest_pull(), ground) {
+    some(next) => :within_limits(next)
+    none => :may_have_aborted
   }
 }
 

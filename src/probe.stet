@@ -43,6 +43,8 @@ pub type Outcome = touched(Speed, Ground) | retreated | hopped | too_fast | too_
 
 pub fn Outcome.is_retreat(self) -> Bool { self is :retreated | :hopped }
 
+pub fn Outcome.is_abort(self) -> Bool { self is :too_fast | :too_rough | :low_fuel }
+
 pub fn Outcome.next_start(self) -> Start {
   if self is :hopped { :after_hop } else { :from_top }
 }
@@ -74,7 +76,7 @@ pub fn Probe.has_left(self) -> Bool { @mode is :leaving(_) }
 
 pub fn Probe.has_retreated(self) -> Bool { @mode is :leaving(outcome) and outcome.is_retreat() }
 
-pub fn Probe.has_aborted(self) -> Bool { @mode is :leaving(:too_fast | :too_rough | :low_fuel) }
+pub fn Probe.has_aborted(self) -> Bool { @mode is :leaving(outcome) and outcome.is_abort() }
 
 // Whether it has finished braking, and now only drifts.
 pub fn Probe.is_holding(self) -> Bool { @mode is :hovering and @speed < cm_per_second }
@@ -154,12 +156,10 @@ pub fn Probe.after_second_headlong(
   ground: Ground,
 ) -> Probe? {
   next = @after_commands(commands).moved(site, pull, ground)
-  if next.has_left() { return next }
-  if next.reason_to_leave(ground) is some(:too_fast | :too_rough) or next.fuel <= fuel_reserve {
-    none
-  } else {
-    next
-  }
+  reason = next.reason_to_leave(ground) else return next
+
+  // A touch comes before the fuel limit, and so would hide it from a probe that flies on.
+  if reason.is_abort() or next.is_low_on_fuel() { none } else { next }
 }
 
 pub fn Probe.after_commands(self, commands: [Command]) -> Probe {
@@ -221,9 +221,11 @@ fn Probe.reason_to_leave(self, ground: Ground) -> Outcome? {
   if @height < slow_zone and @speed > speed_limit { return :too_fast }
   if ground is :rough and @height < rough_zone and @speed > rough_speed_limit { return :too_rough }
   if @height == 0 { return :touched(@speed, ground) }
-  if @fuel <= fuel_reserve { return :low_fuel }
+  if @is_low_on_fuel() { return :low_fuel }
   none
 }
+
+fn Probe.is_low_on_fuel(self) -> Bool { @fuel <= fuel_reserve }
 
 fn Probe.leaving(self, outcome: Outcome) -> Probe {
   Probe { ..self, speed: -escape_speed, fuel: @fuel - escape_burn, mode: :leaving(outcome) }

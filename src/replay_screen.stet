@@ -55,7 +55,11 @@ fn knowledge(known: Control) {
     ui.label(" {wording.activity(report.probe, known.site)}", style: reported)
     known_row("", "{age} ago", "now")
     for gauge in Gauge.all {
-      known_row(gauge.title, gauge.reading(report.probe), gauge.range(estimate))
+      known_row(
+        gauge.title,
+        gauge.reading(report.probe),
+        gauge.range(estimate.weak, estimate.strong),
+      )
     }
   })
 }

@@ -2,7 +2,6 @@ import extra/tui { Frame }
 import ./asteroid { Ground }
 import ./charts
 import ./flights { Flight, Model, Orders, Plan }
-import ./forecast { Estimate }
 import ./keyboard
 import ./panels { Panel }
 import ./plans
@@ -23,14 +22,14 @@ fn check_ground(panel: Panel, state: Probe) {
 fn check_knowledge(frame: Frame, then: Model) {
   panel = Panel(frame, "What you knew")
   (now, report) = (then.now(), then.reported())
-  estimate = Estimate { weak: then.weak_track(now)[now], strong: then.strong_track(now)[now] }
+  (weak, strong) = (then.weak_track(now)[now], then.strong_track(now)[now])
 
   expect panel.lines().last_items(5) == [
     wording.activity(report, then.site),
     "{clock(now - then.report_time())} ago now",
-    "Height {meters(report.height)} m {Gauge.height.range(estimate)}",
-    "Speed {centimeters(report.speed)} cm/s {Gauge.speed.range(estimate)}",
-    "Fuel {kilograms(report.fuel)} kg {Gauge.fuel.range(estimate)}",
+    "Height {meters(report.height)} m {Gauge.height.range(weak, strong)}",
+    "Speed {centimeters(report.speed)} cm/s {Gauge.speed.range(weak, strong)}",
+    "Fuel {kilograms(report.fuel)} kg {Gauge.fuel.range(weak, strong)}",
   ]
 
   check_ground(panel, report)

@@ -3,7 +3,6 @@ import extra/tui { Style }
 import ./asteroid { Ground }
 import ./choices { Prospect }
 import ./control { Transmission }
-import ./forecast { Estimate }
 import ./probe {
   Command, Outcome, Probe, fuel_reserve, rough_speed_limit, rough_zone, slow_zone, speed_limit,
 }
@@ -122,15 +121,18 @@ fn Gauge.number(self, state: Probe) -> Text {
 pub fn Gauge.reading(self, state: Probe) -> Text { "{@number(state)} {@unit}" }
 
 // Once the strongest pull would have made the probe leave, only the weakest still gives a bound.
-pub fn Gauge.range(self, estimate: Estimate) -> Text {
-  if estimate.weak.has_left() { return "gone by now" }
-
-  (weak, strong) = (@number(estimate.weak), @number(estimate.strong))
-  if estimate.strong.has_left() {
+pub fn Gauge.range(self, weak: Probe, strong: Probe) -> Text {
+  if weak.has_left() { return "gone by now" }
+  if strong.has_left() {
     sign = if self is :speed { "≥" } else { "≤" }
-    return "{sign}{weak} {@unit}, or gone"
+    return "{sign}{@reading(weak)}, or gone"
   }
 
-  if weak == strong { return "{weak} {@unit}" }
-  if self is :speed { "{weak} to {strong} {@unit}" } else { "{strong} to {weak} {@unit}" }
+  (low, high) = if self is :speed {
+    (@number(weak), @number(strong))
+  } else {
+    (@number(strong), @number(weak))
+  }
+
+  if low == high { "{low} {@unit}" } else { "{low} to {high} {@unit}" }
 }

@@ -7,7 +7,7 @@ const low = Probe { height: 4_200_000, speed: 250_000, fuel: 9_100_000, mode: :f
 const gone = Probe { ..low, mode: :leaving(:too_fast) }
 
 fn ranges(weak: Probe, strong: Probe) -> Text {
-  Gauge.all.map(gauge => gauge.range(Estimate { weak, strong })).join("; ")
+  Gauge.all.map(gauge => gauge.range(weak, strong)).join("; ")
 }
 
 test "a range gives only the bounds that still hold" {
