@@ -79,18 +79,28 @@ pub spec fn Choice.looks_safe(self) -> Bool {
 }
 
 // The prediction if this command is sent now and nothing after it. It starts once the command has
-// acted. It ends when the probe may have aborted, or is sure to have touched or retreated, or when
-// an answer to the report of its latest stop would reach it.
+// acted, and runs until it's decided, or until the player's answer to a stop would arrive.
 pub fn forecast_if_sent(known: Control, command: Command) -> Forecast {
   claim result.start == known.now + known.site.delay + 1 and result.estimates.size > 0
   claim after_arrival(known, command) returns _
   claim result.estimates[0] == after_arrival(known, command)
   claim follows_commands(result.estimates, result.start, known)
-  claim is_settled(result, known.site.delay) and result.keeps_its_warning()
+  claim is_decided(result.last()) or ends_at_answer(result, known.site.delay)
+  claim result.keeps_its_warning()
 
   start = known.now + known.site.delay + 1
   var ahead = Forecast { start, estimates: [after_arrival(known, command)] }
-  while not is_settled(ahead, known.site.delay) {
+  while not is_decided(ahead.last()) and not reports_stop(ahead.last(), ahead.end()) {
+    ahead.estimates.push(ahead.last().after_second(known, []))
+  }
+
+  // The report of the stop takes one delay to arrive, and the player's answer takes another.
+  reported_at = ahead.end()
+  answered_at = reported_at + 2 * known.site.delay
+  while not is_decided(ahead.last()) and ahead.end() < answered_at {
+    invariant reported_at <= ahead.end() <= answered_at
+    invariant is_decided(ahead.last()) or reports_stop(ahead.at(reported_at), reported_at)
+
     ahead.estimates.push(ahead.last().after_second(known, []))
   }
 
@@ -103,14 +113,25 @@ fn after_arrival(known: Control, command: Command) -> Estimate {
   on_arrival.after_second(known, known.arriving(arrival) + [command])
 }
 
-// No probe stops later than the headlong one, or leaves later than the weak one.
-fn is_settled(ahead: Forecast, delay: Seconds) -> Bool {
-  if ahead.last().may_have_aborted() or ahead.last().weak.has_left() { return true }
+// Whether the probe may have aborted, or is sure to have left. None leaves later than the weak one.
+fn is_decided(estimate: Estimate) -> Bool {
+  estimate.may_have_aborted() or estimate.weak.has_left()
+}
 
-  // An answer that arrives in the last second is to a report that was made two delays before.
-  reported_at = ahead.start + ahead.estimates.size - 1 - 2 * delay
-  reported_at >= ahead.start
-    and reported_at % seconds_between_reports == 0
-    and ahead.at(reported_at).risk is :within_limits(headlong)
+// Whether a report is made at this time, and the probe is sure to have stopped by then. None stops
+// later than the headlong one.
+fn reports_stop(estimate: Estimate, time: Seconds) -> Bool {
+  time % seconds_between_reports == 0
+    and estimate.risk is :within_limits(headlong)
     and headlong.is_holding()
+}
+
+// Whether it ends just as an answer to the report of a stop would reach the probe.
+spec fn ends_at_answer(ahead: Forecast, delay: Int) -> Bool {
+  any reported_at in ahead.start..=ahead.end() {
+    reported_at + 2 * delay == ahead.end()
+      and reported_at % 15 == 0
+      and ahead.at(reported_at).risk is :within_limits(headlong)
+      and headlong.is_holding()
+  }
 }

@@ -127,6 +127,9 @@ pub fn Forecast.new(known: Control, until: Seconds) -> Forecast {
 
 pub fn Forecast.at(self, time: Seconds) -> Estimate { @estimates[time - @start] }
 
+// The time of the last estimate.
+pub fn Forecast.end(self) -> Seconds { @start + @estimates.size - 1 }
+
 pub fn Forecast.last(self) -> Estimate { @estimates[@estimates.size - 1] }
 
 pub spec fn Forecast.keeps_its_warning(self) -> Bool {
