@@ -2,7 +2,7 @@
 import ./asteroid { Ground }
 import ./attempt { Attempt }
 import ./control { Control }
-import ./events
+import ./events { had_event, has_event }
 import ./mission { Mission }
 import ./probe { Command }
 import ./replay { Replay }
@@ -149,14 +149,8 @@ spec fn has_passed_no_outcome(start: Int, known: Control) -> Bool {
 // Whether the clock is at the first event after `start`, or 2:00 on if there was none.
 spec fn is_at_next_event(start: Int, known: Control) -> Bool {
   start < known.now <= start + 120
-    and (every time in start + 1..known.now { not was_event(known, time) })
-    and (was_event(known, known.now) or known.now == start + 120)
-}
-
-// A last chance goes by what was known in that very second.
-spec fn was_event(known: Control, time: Int) -> Bool {
-  known.had_event(time)
-    or (time >= 0 and known.as_of(time) returns _ and events.is_last_safe_second(known.as_of(time)))
+    and (every time in start + 1..known.now { not had_event(known, time) })
+    and (had_event(known, known.now) or known.now == start + 120)
 }
 
 // Goes on to the next stage, if this one is over.
@@ -212,11 +206,11 @@ fn fly_to_next_event(edit flight: Attempt) {
   for _ in 0..longest_skip {
     invariant flight.control.outcome() is none
     invariant every time in (old flight).control.now + 1..=flight.control.now {
-      not was_event(flight.control, time)
+      not had_event(flight.control, time)
     }
 
     flight.tick()
-    if flight.control.has_event() or events.is_last_chance(flight.control) { return }
+    if has_event(flight.control) { return }
   }
 }
 

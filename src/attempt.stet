@@ -3,6 +3,7 @@
 import ./asteroid { Ground }
 import ./choices { Choice, forecast_if_sent }
 import ./control { Control, Report }
+import ./events { had_event, has_event }
 import ./forecast { Forecast }
 import ./probe { Command, Probe, fuel_reserve, seconds_between_reports }
 import ./site { Site }
@@ -121,8 +122,8 @@ pub fn Attempt.send(edit self, command: Command) {
 pub fn Attempt.tick(edit self) {
   claim @control.now == old @control.now + 1 and @control.sent[@control.now].is_empty()
   claim every time in 0..@control.now { @control.sent[time] == (old @control.sent)[time] }
-  claim @control.has_event() == @control.had_event(@control.now)
-  claim every time in 0..@control.now { @control.had_event(time) == (old @control).had_event(time) }
+  claim has_event(@control) == had_event(@control, @control.now)
+  claim every time in 0..@control.now { had_event(@control, time) == had_event(old @control, time) }
   claim every time in @control.site.delay..@control.now {
     @control.as_of(time) == (old @control).as_of(time)
   }

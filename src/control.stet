@@ -94,33 +94,6 @@ pub fn Control.arriving_from(self, time: Seconds) -> List<Transmission> {
 // flight.
 pub fn Control.unconfirmed(self) -> List<Transmission> { @arriving_from(@last_report().time) }
 
-// Whether, in this very second, a command has reached the probe or a report has brought news.
-pub fn Control.has_event(self) -> Bool { not @arriving(@now).is_empty() or @has_news() }
-
-fn Control.has_news(self) -> Bool {
-  [.., previous, latest] = @reports else return false
-  if latest.time + @site.delay != @now { return false }
-  latest.probe.activity() != previous.probe.activity()
-    or latest.probe.ground != previous.probe.ground
-}
-
-// Whether a command reached the probe in that second, or a report arrived that read differently
-// from the one before.
-pub spec fn Control.had_event(self, time: Int) -> Bool {
-  sent_at = time - @site.delay
-  (0 <= sent_at <= @now and @sent[sent_at].size > 0) or any index in 1..@reports.size {
-    @reports[index].time == sent_at
-      and reads_differently(@reports[index - 1].probe, @reports[index].probe)
-  }
-}
-
-// The status line calls a hover "braking" until it's under 1 cm/s.
-spec fn reads_differently(before: Probe, after: Probe) -> Bool {
-  before.mode != after.mode
-    or (after.mode is :hovering and (before.speed < 10_000) != (after.speed < 10_000))
-    or before.ground != after.ground
-}
-
 // What mission control knew at the end of an earlier second.
 pub fn Control.as_of(self, time: Size) -> Control {
   require @site.delay <= time <= @now
