@@ -17,8 +17,8 @@ proof fn tracks_agree(one: Attempt, other: Attempt, until: Size) {
   if until > 0 { tracks_agree(one, other, until - 1) }
 }
 
-// It holds the real probe to its end, and by then the probe has left for good, unless the player
-// could have answered its stop.
+// A row's forecast holds the real probe for as long as it runs. After that the probe has left for
+// good, unless the player could have answered its stop.
 proof fn forecast_if_sent_comes_true(
   earlier: Attempt,
   later: Attempt,

@@ -101,9 +101,9 @@ pub proof fn forecast_comes_true(earlier: Attempt, later: Attempt, until: Size, 
   }
 }
 
-// No new command can act within one delay, so up to the chart's "arrival" line it holds whatever is
-// sent.
-pub proof fn forecast_contains_real_probe(
+// This is a special case of `forecast_comes_true`. No new command can act within one delay, so up
+// to the chart's "arrival" line the prediction holds whatever is sent.
+pub proof fn forecast_comes_true_until_arrival(
   earlier: Attempt,
   later: Attempt,
   until: Size,
@@ -126,23 +126,6 @@ spec fn Attempt.has_sent_only(self, command: Command, earlier: Attempt) -> Bool 
     and every time in then + 1..=@control.now { @control.sent[time].size == 0 }
 }
 
-// If a row of "If you send now" looks safe, and the player sends that command and nothing more, the
-// probe doesn't abort until the command has brought it to a stop. A touch or a retreat is final.
-pub proof fn safe_choice_never_aborts(earlier: Attempt, later: Attempt, command: Command) {
-  spec arrival = earlier.control.now + earlier.control.site.delay
-
-  require Choice.new(earlier.control, command).looks_safe(), later.has_sent_only(command, earlier)
-  require every time in arrival + 1..later.control.now { not later.track[time].is_holding() }
-
-  claim not later.track[later.control.now].has_aborted()
-
-  if later.control.now <= arrival {
-    forecast_comes_true(earlier, later, arrival, later.control.now)
-  } else {
-    forecast_if_sent_comes_true(earlier, later, command, later.control.now)
-  }
-}
-
 // Whether an answer to a stop could have reached the probe before `time`. That takes one delay for
 // a report of the stop, made after `arrival`, and another for the answer.
 spec fn Attempt.could_have_answered(self, arrival: Int, time: Int) -> Bool {
@@ -153,11 +136,13 @@ spec fn Attempt.could_have_answered(self, arrival: Int, time: Int) -> Bool {
   }
 }
 
-// After a hover that looks safe, the probe doesn't abort before the player can answer its stop.
-pub proof fn safe_hover_leaves_time_to_answer(earlier: Attempt, later: Attempt) {
+// If a row of "If you send now" looks safe, and the player sends that command and nothing more, the
+// probe doesn't abort until it has stopped and the player could have answered that. So one that
+// touches or retreats without stopping never aborts at all.
+pub proof fn safe_choice_never_aborts(earlier: Attempt, later: Attempt, command: Command) {
   spec arrival = earlier.control.now + earlier.control.site.delay
 
-  require Choice.new(earlier.control, :hover).looks_safe(), later.has_sent_only(:hover, earlier)
+  require Choice.new(earlier.control, command).looks_safe(), later.has_sent_only(command, earlier)
   require not later.could_have_answered(arrival, later.control.now)
 
   claim not later.track[later.control.now].has_aborted()
@@ -165,6 +150,6 @@ pub proof fn safe_hover_leaves_time_to_answer(earlier: Attempt, later: Attempt) 
   if later.control.now <= arrival {
     forecast_comes_true(earlier, later, arrival, later.control.now)
   } else {
-    forecast_if_sent_comes_true(earlier, later, :hover, later.control.now)
+    forecast_if_sent_comes_true(earlier, later, command, later.control.now)
   }
 }
