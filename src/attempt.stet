@@ -6,7 +6,7 @@ import ./asteroid { Ground }
 import ./choices { Choice, forecast_if_sent }
 import ./control { Control, Report }
 import ./events { had_event, has_event }
-import ./forecast { Forecast }
+import ./forecast { Estimate, Forecast }
 import ./probe { Command, Probe, fuel_reserve, seconds_between_reports }
 import ./site { Site }
 import ./units { Milligrams, Pull }

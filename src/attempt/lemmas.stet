@@ -17,6 +17,49 @@ proof fn tracks_agree(one: Attempt, other: Attempt, until: Size) {
   if until > 0 { tracks_agree(one, other, until - 1) }
 }
 
+proof fn earlier_reports_are_kept(earlier: Attempt, later: Attempt) {
+  spec then = earlier.control.now
+  spec reports = later.control.reports
+  spec delay = later.control.site.delay
+
+  require later.continues(earlier)
+
+  claim reports.filter(report => report.time + delay <= then) == earlier.control.reports
+
+  (had, since) = (reports[..earlier.control.reports.size], reports[earlier.control.reports.size..])
+  prove had == earlier.control.reports
+  prove reports == had + since
+  prove had.filter(report => report.time + delay <= then) == had
+  prove since.filter(report => report.time + delay <= then).size == 0
+  prove (had + since).filter(report => report.time + delay <= then) == had
+}
+
+proof fn holds_a_second_later(earlier: Attempt, later: Attempt, estimate: Estimate, time: Size) {
+  require later.continues(earlier), time < later.control.now, estimate.contains(later.track[time])
+
+  claim estimate.after_second(earlier.control, later.control.arriving(time))
+    .contains(later.track[time + 1])
+
+  (real, commands) = (later.track[time], later.control.arriving(time))
+  pull = asteroid.pull_at(later.control.site, later.seed, time)
+  forecast.still_contains(estimate, real, earlier.control, commands, pull, later.ground)
+}
+
+proof fn forecast_holds_each_second(earlier: Attempt, later: Attempt, until: Size, time: Size) {
+  spec ahead = Forecast.new(earlier.control, until)
+
+  require later.continues(earlier)
+  require earlier.control.last_report().time <= time <= later.control.now, time <= until
+  require not later.has_new_orders(earlier, time)
+
+  claim ahead.at(time).contains(later.track[time])
+
+  if time > ahead.start {
+    forecast_holds_each_second(earlier, later, until, time - 1)
+    holds_a_second_later(earlier, later, ahead.at(time - 1), time - 1)
+  }
+}
+
 // A row's forecast holds the real probe for as long as it runs. After that the probe has left for
 // good, unless the player could have answered its stop.
 proof fn forecast_if_sent_comes_true(
@@ -40,32 +83,16 @@ proof fn forecast_if_sent_comes_true(
 
   decreases time
 
-  (site, real) = (later.control.site, later.track[time - 1])
-  (commands, pull) =
-    (later.control.arriving(time - 1), asteroid.pull_at(site, later.seed, time - 1))
   if time == ahead.start {
-    forecast_comes_true(earlier, later, time - 1, time - 1)
-    forecast.still_contains(
-      Forecast.new(earlier.control, time - 1).at(time - 1),
-      real,
-      earlier.control,
-      commands,
-      pull,
-      later.ground,
-    )
+    forecast_holds_each_second(earlier, later, time - 1, time - 1)
+    on_arrival = Forecast.new(earlier.control, time - 1).at(time - 1)
+    holds_a_second_later(earlier, later, on_arrival, time - 1)
   } else {
     forecast_if_sent_comes_true(earlier, later, command, time - 1)
     if time < ahead.start + ahead.estimates.size {
-      forecast.still_contains(
-        ahead.at(time - 1),
-        real,
-        earlier.control,
-        commands,
-        pull,
-        later.ground,
-      )
+      holds_a_second_later(earlier, later, ahead.at(time - 1), time - 1)
     } else if not ahead.last().weak.has_left() {
-      reported_at = ahead.start + ahead.estimates.size - 1 - 2 * site.delay
+      reported_at = ahead.end() - 2 * later.control.site.delay
       forecast_if_sent_comes_true(earlier, later, command, reported_at)
       prove later.control.reports[reported_at / 15].time == reported_at
       leaving_is_final(later, reported_at, time - 1)

@@ -54,13 +54,7 @@ pub proof fn hindsight_is_exact(earlier: Attempt, later: Attempt) {
 
   claim later.control.as_of(then) == earlier.control
 
-  (reports, delay) = (later.control.reports, later.control.site.delay)
-  (had, since) = (reports[..earlier.control.reports.size], reports[earlier.control.reports.size..])
-  prove had == earlier.control.reports
-  prove reports == had + since
-  prove had.filter(report => report.time + delay <= then) == had
-  prove since.filter(report => report.time + delay <= then).size == 0
-  prove (had + since).filter(report => report.time + delay <= then) == had
+  earlier_reports_are_kept(earlier, later)
 }
 
 // Whether any command that was sent after `earlier` has acted on the probe by `time`.
@@ -85,20 +79,7 @@ pub proof fn forecast_comes_true(earlier: Attempt, later: Attempt, until: Size, 
     Forecast.new(earlier.control, until).at(time).may_have_aborted()
   }
 
-  if time > earlier.control.last_report().time {
-    forecast_comes_true(earlier, later, until, time - 1)
-    estimate = Forecast.new(earlier.control, until).at(time - 1)
-    pull = asteroid.pull_at(later.control.site, later.seed, time - 1)
-    commands = earlier.control.arriving(time - 1)
-    forecast.still_contains(
-      estimate,
-      later.track[time - 1],
-      earlier.control,
-      commands,
-      pull,
-      later.ground,
-    )
-  }
+  forecast_holds_each_second(earlier, later, until, time)
 }
 
 // This is a special case of `forecast_comes_true`. No new command can act within one delay, so up
