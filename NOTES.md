@@ -43,7 +43,7 @@
 - A touch's speed is rounded up to a whole cm/s wherever it's shown, though its grams go by the exact speed. The Speed gauge rounds to the nearest.
 
 ### "If you send now"
-- A row with no ABORT or "too late" gets its `!` if sending the command, and nothing more, would turn the band red, even past the chart's edge. While a row is marked, the panel's lower border says `! may abort`.
+- A row with no ABORT or "too late" gets its `!` if sending the command, and nothing more, would turn the band red before the probe is sure to have touched or retreated, even past the chart's edge. While a row is marked, the panel's lower border says `! may abort`.
 - A hover's mark supposes the latest stop that the prediction allows, told by the first report made at or after it, and answered in the second that it's heard of. Even a repeated hover stops no sooner than it has acted, which is a second after it arrives.
 - A retreat reads "save the site" or "end the mission" by the site's fuel figure from the top. Once a report says rough, it reads "hop to smooth" or "end the mission" by the figure after a hop.
 - Over unseen ground, the retreat's row supposes smooth ground, even for "too late", and says nothing of a hop. So it can read "end the mission" twice, though the retreat turns out to be a hop that leaves enough.
@@ -53,6 +53,7 @@
 - Each briefing gives both fuel figures for its site, and the one from the top for each site still to come.
 - An attempt is offered by the exact fuel, though the screens round it to the nearest 0.1 kg. So "4.0 kg left" may be just enough for Heron Flats, or just too little.
 - With too little fuel the mission ends "Out of fuel", and the summary gives the figure that ended it. A mission that has used all three sites is complete whatever is left.
+- Only the log adds "on rough ground" to a touch.
 - A hop reads "hopped to smooth ground" even if it ends the mission.
 
 ### The command and the terminal

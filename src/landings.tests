@@ -6,6 +6,30 @@ import ./player { Player, at }
 import ./site { Site }
 import ./units { Seconds }
 
+test "the README's first landing runs as shown, though the player is slow to press n" {
+  var player = Player.new(7, ground: :smooth)
+  player.press("\r")
+  player.wait(each(0, 30, 300))
+  while player.known().now < at(8, 18) { player.press("n") }
+  expect player.shows("T+8:18  paused")
+  expect player.choices() == [
+    "p proceed ABORT, too fast / ABORT, too fast",
+    "h hover stop at 32 m / stop at 9.0 m",
+    "r retreat save the site / save the site",
+  ]
+  for (keys, time, words) in [
+    ("h", "T+8:18", "hover arrives in 2:00"),
+    ("nnnnn", "T+14:45", "Last report, 2:00 old: hovering"),
+    ("", "T+14:45", "ago  27 m"),
+    ("", "T+14:45", "p proceed!"),
+    ("pnnnnnn", "T+23:00", "touched at 23 cm/s, got 42 g. The attempt is over."),
+    ("\r", "T+2:00", "At T+20:50 it touched"),
+  ] {
+    player.press(keys)
+    expect player.shows(time) and player.shows(words)
+  }
+}
+
 // When to send the hover and the proceed, and what comes of them.
 table landing(place: Site) -> (Seconds, Seconds, Str) {
   :flats   => (at(8, 43), at(15, 0), "touched at 13 cm/s, got 81 g")
