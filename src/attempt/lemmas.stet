@@ -27,7 +27,6 @@ proof fn earlier_reports_are_kept(earlier: Attempt, later: Attempt) {
   claim reports.filter(report => report.time + delay <= then) == earlier.control.reports
 
   (had, since) = (reports[..earlier.control.reports.size], reports[earlier.control.reports.size..])
-  prove had == earlier.control.reports
   prove reports == had + since
   prove had.filter(report => report.time + delay <= then) == had
   prove since.filter(report => report.time + delay <= then).size == 0
