@@ -33,19 +33,16 @@ fn prospect(known: Control, command: Command, pull: Pull) -> Prospect {
 
   // A fall ends at the ground, and braking ends in a hold.
   flying = on_arrival.after_second(site, [command], pull, ground)
-  loop {
-    if flying.outcome() is some(outcome) {
-      has_fuel = site.can_be_tried_on(flying.fuel, outcome.next_start())
-      return if outcome.is_retreat() and not has_fuel {
-        :retreats_for_good
-      } else {
-        :leaves(outcome)
-      }
-    }
-
-    if flying.is_holding() { return :holds(flying.height) }
+  while not flying.has_left() and not flying.is_holding() {
     flying = flying.after_second(site, [], pull, ground)
   }
+
+  outcome = flying.outcome() else return :holds(flying.height)
+  if outcome.is_retreat() and not site.can_be_tried_on(flying.fuel, outcome.next_start()) {
+    return :retreats_for_good
+  }
+
+  :leaves(outcome)
 }
 
 // A row of "If you send now". Its two prospects are only examples, since a pull that changes can do
